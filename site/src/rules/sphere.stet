@@ -79,6 +79,11 @@ fn GreatCircle.blend(self, of_origin: Ratio, of_heading: Ratio) -> Vector {
 // The place that's 90 degrees from all of the circle.
 pub fn GreatCircle.pole(self) -> Direction { @origin.cross(@heading) }
 
+// The circle that leaves the same origin, turned aside by an angle.
+pub fn GreatCircle.twisted(self, angle: F64) -> GreatCircle {
+  GreatCircle { ..self, heading: @heading * cosine(angle) + @pole() * sine(angle) }
+}
+
 // How far the circle passes from a place.
 pub fn GreatCircle.miss(self, target: Direction) -> F64 {
   (90.0 - separation(@pole(), target)).abs()

@@ -1,0 +1,96 @@
+// The camera: where it may point, which meteors it catches, and what it measures of them.
+import json { Json }
+import random
+import ./horizon { Bearing }
+import ./hours { Hour }
+import ./night { Meteor, Month, Night }
+import ./sphere { Arc, Direction, GreatCircle, separation }
+
+pub const field_radius = 20.0
+
+// Any lower, and the frame would take in the trees.
+pub const lowest_aim = night.lowest_altitude + field_radius
+
+// The usual errors in a streak's direction, in degrees, and in its speed, in km/s.
+pub const direction_error = 1.3
+pub const speed_error = 1.5
+
+// No error is more than this many times the usual one.
+pub const worst_error = 2.5
+
+// The camera stands on a tripod, so the stars drift through its frame.
+pub data Aim { azimuth: F64, altitude: F64 }
+  where 0.0 <= azimuth <= 360.0 and lowest_aim <= altitude <= 90.0
+
+pub Aim is Json
+
+pub fn Aim.nearest_to(bearing: Bearing) -> Aim {
+  Aim {
+    azimuth: bearing.azimuth.floor_mod(360.0),
+    altitude: bearing.altitude.clamp(lowest_aim, 90.0),
+  }
+}
+
+// The place among the stars that's in the middle of the frame at this time.
+pub fn Aim.center(self, month: Month, time: F64) -> Direction {
+  month.horizon(time).direction(Bearing { azimuth: @azimuth, altitude: @altitude })
+}
+
+// Such as "south-east, 45° up".
+pub fn Aim.words(self) -> Text {
+  if @altitude >= 85.0 { return "overhead" }
+  points = [
+    "north", "north-east", "east", "south-east", "south", "south-west", "west", "north-west",
+  ]
+  "{points[(@azimuth / 45.0).round().to_int_clamped(0, 8) % 8]}, {@altitude.to_fixed(0)}° up"
+}
+
+fn is_in_frame(meteor: Meteor, aim: Aim, month: Month) -> Bool {
+  separation(meteor.path.middle(), aim.center(month, meteor.time)) <= field_radius
+}
+
+// The meteors that were caught, given the aim for each hour so far. They're in order of time, so a
+// later hour never renumbers them.
+pub fn catches(sky: Night, aims: [Aim]) -> List<Meteor> {
+  sky.meteors.filter(meteor => {
+    meteor.hour < aims.size and is_in_frame(meteor, aims[meteor.hour], sky.month)
+  })
+}
+
+// What the camera records of a meteor, which leaves out where it came from. The track starts in the
+// middle of the streak, and heads back the way that the meteor came.
+pub data Streak {
+  hour: Hour,
+  time: F64,
+  track: GreatCircle,
+  length: F64,
+  speed: Int,
+  brightness: F64,
+}
+
+// The errors are seeded by the meteor's time, so measuring it again gives the same streak.
+pub fn measure(meteor: Meteor) -> Streak {
+  var rng = random.new(meteor.time.bits())
+  twist = direction_error * rng.normal().clamp(-worst_error, worst_error)
+  speed = meteor.speed + speed_error * rng.normal().clamp(-worst_error, worst_error)
+  track = GreatCircle.through(meteor.path.middle(), meteor.path.start)
+    else panic("every meteor has a length")
+  Streak {
+    hour: meteor.hour,
+    time: meteor.time,
+    track: track.twisted(twist),
+    length: meteor.path.length(),
+    speed: speed.round().to_int_clamped(),
+    brightness: meteor.brightness,
+  }
+}
+
+pub fn Streak.path(self) -> Arc { @track.arc(@length / 2.0, -@length / 2.0) }
+
+// A track is followed a little farther back than a source can be.
+pub const track_length = night.farthest_from_source + 5.0
+
+// Whether the track, followed backward from the streak, passes this close to a place.
+pub fn leads_back_to(track: GreatCircle, place: Direction, within: F64) -> Bool {
+  track.miss(place) <= within and 0.0 < track.distance_to(place) <= track_length
+}

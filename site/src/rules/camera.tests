@@ -1,0 +1,50 @@
+const south = Aim { azimuth: 180.0, altitude: 45.0 }
+const east = Aim { azimuth: 90.0, altitude: 60.0 }
+
+test "an aim is kept out of the trees" {
+  expect Aim.nearest_to(Bearing { azimuth: -90.0, altitude: -40.0 })
+    == Aim { azimuth: 270.0, altitude: 30.0 }
+}
+
+test "an aim is told by the nearest compass point" {
+  expect south.words() == "south, 45° up"
+  expect Aim { azimuth: 350.0, altitude: 30.4 }.words() == "north, 30° up"
+  expect Aim { azimuth: 120.0, altitude: 70.0 }.words() == "south-east, 70° up"
+  expect Aim { azimuth: 120.0, altitude: 88.0 }.words() == "overhead"
+}
+
+test "aimed overhead, the camera catches just the meteors above 70 degrees, in the hours that it ran" {
+  sky = Night(3, :busy)
+  high = sky.meteors.filter(meteor => {
+    meteor.time < 5.0 and sky.month.horizon(meteor.time).altitude(meteor.path.middle()) >= 70.0
+  })
+
+  expect high.size > 20
+  expect catches(sky, List.filled(5, Aim { azimuth: 0.0, altitude: 90.0 })) == high
+}
+
+test "each hour goes by its own aim, and leaves the earlier catches as they were" {
+  sky = Night(3, :busy)
+  (first, both) = (catches(sky, [south]), catches(sky, [south, east]))
+  expect catches(sky, []).is_empty() and not first.is_empty()
+  expect both == first + catches(sky, [east, east]).filter(meteor => meteor.hour == 1)
+}
+
+test "at any hour, a shower's streak leads back to its source, give or take the camera's error" {
+  sky = Night(each(1..6), :storm)
+  for meteor in sky.meteors {
+    streak = measure(meteor)
+    expect separation(streak.path().start, meteor.path.start) < 0.5
+    expect (F64(streak.speed) - meteor.speed).abs() <= 4.25
+    :shower(index) = meteor.origin else continue
+    expect leads_back_to(streak.track, sky.showers[index].source, 3.26)
+  }
+}
+
+test "a track doesn't lead back to a place that's ahead of the streak, or off to one side" {
+  northward = GreatCircle.leaving(sphere.place(0.0, 0.0), 0.0)
+  expect leads_back_to(northward, sphere.place(0.2, 40.0), 3.0)
+  expect not leads_back_to(northward, sphere.place(0.4, 40.0), 3.0)
+  expect not leads_back_to(northward, sphere.place(0.0, -40.0), 3.0)
+  expect not leads_back_to(northward, sphere.place(12.0, 60.0), 3.0)
+}
