@@ -1,0 +1,41 @@
+// Maps the sky to the canvas as a fisheye lens would see it from the ground, with north at the top
+// and so east on the left. The map is stereographic, which keeps the angles at which tracks cross.
+import vectors { Vec2, vec2 }
+import ../rules/horizon { Horizon }
+import ../rules/sphere { Direction }
+
+pub type Point = Vec2<F64>
+
+// The zenith is drawn at `center`, and the horizon is `radius` pixels from it.
+pub data Lens { horizon: Horizon, center: Point, radius: F64 }
+
+// The place straight down would be infinitely far off, so the map stops short of it.
+fn Lens.stretch(self, place: Direction) -> F64 {
+  @radius / max(1.0 + place.dot(@horizon.zenith), 0.01)
+}
+
+pub fn Lens.point(self, place: Direction) -> Point {
+  @center - vec2(place.dot(@horizon.east), place.dot(@horizon.north)) * @stretch(place)
+}
+
+pub fn Lens.place(self, point: Point) -> Direction {
+  flat = (@center - point) / @radius
+  spread = flat.length_squared()
+  level = @horizon.east * flat.x + @horizon.north * flat.y
+  (level * 2.0 + @horizon.zenith * (1.0 - spread)) / (1.0 + spread)
+}
+
+pub fn Lens.pixels_a_degree(self, place: Direction) -> F64 { @stretch(place).to_radians() }
+
+// Places far below the horizon are too stretched to be worth drawing.
+pub fn Lens.reaches(self, place: Direction) -> Bool { place.dot(@horizon.zenith) > -0.8 }
+
+// Fits the sky to a canvas. At an `openness` of 0 the horizon fills it. At 1 there's room for all
+// that rises and sets in a night, which reaches farther to the east and the west.
+pub fn Lens.fitted(horizon: Horizon, size: Point, openness: F64) -> Lens {
+  margin = 22.0
+  dome = max(min(size.x, size.y) / 2.0 - margin, 1.0)
+  chart = min(dome, max(size.x / 3.1, 1.0))
+  center = size / 2.0 + vec2(0.0, 0.1 * chart * openness)
+  Lens { horizon, center, radius: dome + (chart - dome) * openness }
+}

@@ -1,0 +1,19 @@
+import ../rules/horizon { Bearing }
+
+fn square() -> Lens { Lens.fitted(Horizon(5.0, 0.0), vec2(644.0, 644.0), 0.0) }
+
+fn pixel(azimuth: F64, altitude: F64) -> (F64, F64) {
+  point = square().point(square().horizon.direction(Bearing { azimuth, altitude }))
+  (point.x.round(), point.y.round())
+}
+
+test "the zenith is in the middle, north is at the top, and east is on the left" {
+  expect pixel(0.0, 90.0) == (322.0, 322.0)
+  expect pixel(0.0, 0.0) == (322.0, 22.0) and pixel(90.0, 0.0) == (22.0, 322.0)
+  expect pixel(180.0, 30.0) == (322.0, 495.0)  // The tangent of 30 degrees is 0.577.
+}
+
+test "a place is drawn at the point that it was read from" (x: u8, y: u8) {
+  point = vec2(F64(x), F64(y)) * 4.0 - vec2(200.0, 200.0)
+  expect (square().point(square().place(point)) - point).length() < 1e-6
+}
