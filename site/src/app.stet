@@ -1,5 +1,6 @@
 import ./state/session
 import ./views/stage { Stage }
+import ./views/timeline { Timeline }
 
 view Page() {
   <main class="observatory dark">
@@ -12,5 +13,6 @@ view Page() {
       </hgroup>
     </header>
     <Stage/>
+    <Timeline/>
   </main>
 }

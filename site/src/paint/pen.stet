@@ -62,3 +62,8 @@ pub fn add_line(pen: Pen, lens: Lens, places: [Direction]) {
 }
 
 pub fn write(pen: Pen, text: Str, at: Point) { pen.fill_text(text, at.x, at.y) }
+
+// Adds the circle that's some degrees from a place on the sky.
+pub fn add_ring(pen: Pen, lens: Lens, center: Direction, radius: F64) {
+  add_line(pen, lens, List.filled_by(73, i => GreatCircle.leaving(center, F64(i) * 5.0).at(radius)))
+}

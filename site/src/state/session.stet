@@ -1,5 +1,6 @@
 // The game that's being played, which is kept in the browser, and what follows from it.
 import storage
+import ../rules/camera { Aim }
 import ../rules/game { Game }
 import ../rules/night { Night }
 
@@ -12,3 +13,9 @@ pub live game = @saved.value
 live number = @game.number
 live difficulty = @game.difficulty
 pub live sky = Night(@number, @difficulty)
+
+live aims = @game.aims
+pub live caught = camera.catches(@sky, @aims)
+pub live streaks = @caught.map(camera.measure)
+
+pub fn expose(aim: Aim) { @saved.change(it => it.expose(aim)) }

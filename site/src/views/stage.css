@@ -11,3 +11,25 @@ canvas {
   width: 100%;
   height: 100%;
 }
+
+#sky {
+  touch-action: none;
+  cursor: crosshair;
+}
+
+.readout {
+  position: absolute;
+  top: 0.9rem;
+  left: 1.1rem;
+  display: grid;
+  color: #9aa7cf;
+  font-size: 0.85rem;
+  pointer-events: none;
+  text-shadow: 0 0 6px #04060d;
+
+  strong {
+    color: #e8ecfb;
+    font: 2rem / 1.15 var(--font-heading);
+    font-variant-numeric: lining-nums tabular-nums;
+  }
+}

@@ -1,40 +1,62 @@
-// The sky itself.
+// The sky itself. The stars have a canvas of their own, so that they aren't painted again each time
+// that the pointer moves.
 import browser
 import vectors { vec2 }
-import ../paint/backdrop { Backdrop }
+import ../paint/backdrop
+import ../paint/overlay
 import ../paint/pen { Pen, fresh_pen }
+import ../rules/hours
 import ../sky/atlas
+import ../state/pointing
+import ../state/scenes
 import ../state/viewing
+import ../state/watch
 
 live faint_stars = atlas.faint_stars(3600)
-
-live scenery = Backdrop {
-  lens: viewing.lens,
-  size: viewing.size,
-  ground: 1.0,
-  figures: 1.0,
-  twilight: 0.0,
-}
 
 fn pen_for(canvas: HTMLCanvasElement) -> Pen? {
   fresh_pen(canvas, viewing.size, window.device_pixel_ratio)
 }
 
 fn follow_size(element: HTMLElement) {
-  ResizeObserver(_ => viewing.resize(vec2(F64(element.client_width), F64(element.client_height))))
-    .observe(element)
+  observer = ResizeObserver(_ => {
+    viewing.resize(vec2(F64(element.client_width), F64(element.client_height)))
+  })
+
+  observer.observe(element)
 }
 
 pub view Stage() {
   task paint_backdrop {
-    restart on @scenery
+    restart on scenes.scenery
 
     await next_draw()
     pen = pen_for(document.element("canvas#backdrop")) else return
-    backdrop.paint(pen, @scenery, @faint_stars)
+    backdrop.paint(pen, scenes.scenery, @faint_stars)
+  }
+
+  task paint_overlay {
+    restart on scenes.work
+
+    await next_draw()
+    pen = pen_for(document.element("canvas#sky")) else return
+    overlay.paint(pen, scenes.work)
   }
 
   <div class="stage" on.mount={follow_size(element)}>
-    <canvas id="backdrop" role="img" aria-label="The night sky"></canvas>
+    <canvas id="backdrop" aria-hidden="true"></canvas>
+    <canvas
+      id="sky"
+      role="img"
+      aria-label="The sky, with {watch.streaks.size.with_noun("streak", "streaks")}"
+      on.pointerdown={pointing.press(event)}
+      on.pointermove={pointing.move(event)}
+      on.pointerup={pointing.lift(event)}
+      on.pointercancel={pointing.cancel(event)}
+    ></canvas>
+    <div class="readout">
+      <strong>{hours.clock(watch.now)}</strong>
+      if watch.phase == :watching { <span>"Camera: {watch.aim.words()}"</span> }
+    </div>
   </div>
 }

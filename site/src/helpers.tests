@@ -1,0 +1,51 @@
+// Steps that the page tests share.
+import test_tabs { BrowserTab, TestColor, css, open_blank_tab, wait }
+import vectors { vec2 }
+import ./rules/camera { Aim }
+import ./rules/horizon { Bearing }
+import ./rules/hours
+import ./rules/night { Night }
+import ./rules/sphere { Direction }
+import ./sky/lens { Lens, Point }
+
+// The night that a new player gets.
+pub fn first_night() -> Night { Night(3, :quiet) }
+
+// With `is_still`, nothing is animated, so an hour passes at once.
+pub fn open_page(is_still: Bool = true) -> BrowserTab {
+  tab = open_blank_tab()
+  tab.resize(1280, 800)
+  tab.set_reduced_motion(is_still)
+  tab.set_frame_rate(10)
+  tab.visit("/")
+  settle()
+  tab
+}
+
+pub fn settle() { wait(200ms) }
+
+// The lens that shows the first night's sky at this time.
+pub fn dome(tab: BrowserTab, time: F64) -> Lens {
+  box = tab.bounding_box(css("#sky"))
+  Lens.fitted(first_night().month.horizon(time), vec2(box.width.round(), box.height.round()), 0.0)
+}
+
+pub fn point_at(tab: BrowserTab, point: Point) { tab.point_at(css("#sky"), point.x, point.y) }
+
+pub fn click_at(tab: BrowserTab, point: Point) {
+  point_at(tab, point)
+  tab.pointer_down()
+  tab.pointer_up()
+}
+
+pub fn expose(tab: BrowserTab, hour: Int) { tab.click("Expose {hours.span(hour)}") }
+
+pub fn readout(tab: BrowserTab) -> List<Text> { tab.texts(css(".readout > *")) }
+
+// The brightest pixel of the overlay that's next to a point, since a thin line may not cover the
+// point's own.
+pub fn paint_near(tab: BrowserTab, point: Point) -> TestColor {
+  around = [vec2(0.0, 0.0), vec2(-0.7, 0.0), vec2(0.7, 0.0), vec2(0.0, -0.7), vec2(0.0, 0.7)]
+  colors = around.map(step => tab.color_at(css("#sky"), point.x + step.x, point.y + step.y))
+  colors.max_by(color => color.a) else panic("there are five colors")
+}

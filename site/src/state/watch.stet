@@ -1,0 +1,57 @@
+// The passing of the night. An hour is saved as soon as the shutter opens, so a reload can't take
+// it back. It's then played out, and the page shows only what has happened so far.
+import ../rules/camera { Aim }
+import ../rules/game { Phase }
+import ./session
+
+const seconds_an_hour = 4.0
+
+// A track takes this much of an hour to grow back from its streak.
+pub const growing_time = 0.2
+
+// Where the camera will point for the next hour.
+pub var aim = session.game.aims.last() else Aim { azimuth: 150.0, altitude: 55.0 }
+
+// While an hour is played out, this runs through it and a little beyond, to let the tracks grow.
+pub var playhead: F64? = none
+
+pub live is_exposing = @playhead is not none
+pub live exposed = F64(session.game.aims.size)
+pub live now = min(@playhead else @exposed, @exposed)
+pub live phase: Phase = if @is_exposing { :watching } else { session.game.phase() }
+
+live seen_count = session.streaks.count(streak => streak.time <= @now)
+pub live streaks = session.streaks[..@seen_count].list()
+
+pub fn point_camera(to: Aim) {
+  if not @is_exposing { @aim = to }
+}
+
+pub fn prefers_stillness() -> Bool { Window.matches_media("(prefers-reduced-motion: reduce)") }
+
+pub action expose() {
+  skip if running
+
+  if @phase != :watching { return }
+  var time = @now
+  end = time + 1.0 + growing_time
+  session.expose(@aim)
+  if prefers_stillness() { return }
+  @playhead = time
+  var last_frame = await Window.next_frame()
+  while time < end {
+    frame = await Window.next_frame()
+
+    // A hidden tab gets no frames, so a long gap counts as a short one.
+    time += min(frame - last_frame, 250.0) / 1000.0 / seconds_an_hour
+    last_frame = frame
+    @playhead = time
+  }
+
+  @playhead = none
+}
+
+pub fn skip_ahead() {
+  expose.stop()
+  @playhead = none
+}

@@ -1,0 +1,38 @@
+.timeline {
+  grid-area: timeline;
+  display: flex;
+  align-items: center;
+  gap: 0.75rem 1.25rem;
+  padding: 0.75rem 1.1rem;
+  border-top: 1px solid var(--border);
+}
+
+ol {
+  flex: 1;
+  display: grid;
+  grid-template-columns: repeat(8, minmax(0, 1fr));
+  gap: 3px;
+  margin: 0;
+  padding: 0;
+  list-style: none;
+}
+
+/* Each hour fills from the left as it's exposed. */
+li {
+  display: grid;
+  margin: 0;
+  padding: 0.25rem 0.5rem;
+  border-radius: 5px;
+  background: linear-gradient(to right, #1d2a4f var(--progress), #10172c 0);
+  font-variant-numeric: tabular-nums;
+  white-space: nowrap;
+}
+
+li.next { box-shadow: inset 0 0 0 1px var(--primary); }
+time, small { color: #9aa7cf; font-size: 0.75rem; }
+
+button {
+  min-width: 13rem;
+  height: 2.9rem;
+  font-size: 1rem;
+}

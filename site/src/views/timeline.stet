@@ -1,0 +1,47 @@
+// The night's hours, and the button that moves it on.
+import icons { Icon }
+import ../rules/hours { Hour }
+import ../state/session
+import ../state/watch
+
+pub view Timeline() {
+  <footer class="timeline">
+    <ol aria-label="Meteors caught, out of all that fell">
+      for hour in hours.all { <HourCell hour={hour}/> }
+    </ol>
+    <NextStep/>
+  </footer>
+}
+
+view HourCell(hour: Hour) {
+  live progress = (watch.now - F64(hour)).clamp(0.0, 1.0)
+  live caught = watch.streaks.count(streak => streak.hour == hour)
+  live fallen =
+    session.sky.meteors.count(meteor => meteor.hour == hour and meteor.time <= watch.now)
+
+  <li class.next={watch.now.floor() == F64(hour)} style.--progress="{100.0 * @progress}%">
+    <time>{hours.short_name(hour)}<span class="wide-only">":00"</span></time>
+    <span class="tally">
+      if @progress > 0.0 { <b>{@caught}</b> <small>" of {@fallen}"</small> } else { "·" }
+    </span>
+  </li>
+}
+
+// This is one button throughout, so that it keeps the focus.
+view NextStep() {
+  live next_hour = Hour.of(session.game.aims.size)
+
+  <button
+    class.primary={not watch.is_exposing}
+    disabled={watch.phase != :watching}
+    on.click={if watch.is_exposing { watch.skip_ahead() } else { watch.expose() }}
+  >
+    if watch.is_exposing {
+      <Icon name={icons.fast_forward}/> "Skip ahead"
+    } else if @next_hour is some(hour) {
+      <Icon name={icons.aperture}/> "Expose {hours.span(hour)}"
+    } else {
+      "Dawn"
+    }
+  </button>
+}

@@ -1,0 +1,83 @@
+// Aiming the camera and exposing the hours.
+import test_tabs { css, wait }
+import vectors { vec2 }
+import ./helpers {
+  click_at, dome, expose, first_night, open_page, paint_near, point_at, readout, settle,
+}
+import ./rules/camera { Aim }
+import ./rules/sphere
+
+with test_tabs
+
+const first_aim = Aim { azimuth: 150.0, altitude: 55.0 }
+
+test "a click or a drag aims the camera, though never into the trees" {
+  tab = open_page()
+  lens = dome(tab, 0.0)
+  expect readout(tab) == ["22:00", "Camera: south-east, 55° up"]
+  click_at(tab, lens.center + vec2(0.4142 * lens.radius, 0.0))
+  expect readout(tab) == ["22:00", "Camera: west, 45° up"]
+
+  tab.pointer_down()
+  point_at(tab, lens.center + vec2(0.0, -lens.radius))
+  expect readout(tab) == ["22:00", "Camera: north, 30° up"]
+  tab.pointer_up()
+  point_at(tab, lens.center)
+  expect readout(tab) == ["22:00", "Camera: north, 30° up"]
+}
+
+test "an hour's tally counts what fell in the frame, out of all that fell" {
+  tab = open_page()
+  click_at(tab, dome(tab, 0.0).center)
+  expose(tab, 0)
+  expose(tab, 1)
+  sky = first_night()
+  expected = [0, 1].map(hour => {
+    fallen = sky.meteors.filter(meteor => meteor.hour == hour)
+    high =
+      fallen.count(meteor => sky.month.horizon(meteor.time).altitude(meteor.path.middle()) >= 70.0)
+    "{high} of {fallen.size}"
+  })
+
+  expect tab.texts(css(".tally")) == expected + List.filled(6, "·")
+  expect readout(tab) == ["00:00", "Camera: overhead"]
+}
+
+test "an hour plays out with the camera locked, and can be skipped" {
+  tab = open_page(is_still: false)
+  expose(tab, 0)
+  wait(2s)
+  click_at(tab, dome(tab, 0.0).center)
+  expect "22:20" < readout(tab)[0] < "22:35" and readout(tab)[1] == "Camera: south-east, 55° up"
+  wait(4s)
+  expect readout(tab)[0] == "23:00"
+  expose(tab, 1)
+  tab.click("Skip ahead")
+  wait(5s)
+  expect readout(tab)[0] == "00:00" and tab.is_visible("Expose 00:00–01:00")
+}
+
+test "a reload in the middle of an hour doesn't give it back" {
+  tab = open_page(is_still: false)
+  click_at(tab, dome(tab, 0.0).center)
+  expose(tab, 0)
+  wait(1s)
+  tab.reload()
+  expect readout(tab) == ["23:00", "Camera: overhead"]
+}
+
+test "each streak is drawn among the stars, with a track that goes backward along a great circle" {
+  tab = open_page()
+  expose(tab, 0)
+  expose(tab, 1)
+  settle()
+  lens = dome(tab, 2.0)
+  streaks = camera.catches(first_night(), [first_aim, first_aim]).map(camera.measure)
+  expect streaks.size >= 3
+  for streak in streaks {
+    expect paint_near(tab, lens.point(streak.track.at(-streak.length / 4.0))).a > 200
+    expect paint_near(tab, lens.point(streak.track.at(45.0))).a > 25
+  }
+
+  expect streaks.count(streak => paint_near(tab, lens.point(streak.track.at(-45.0))).a > 25) <= 1
+}
