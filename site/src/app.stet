@@ -1,3 +1,4 @@
+import widgets/tooltips
 import ./state/session
 import ./views/stage { Stage }
 import ./views/timeline { Timeline }
@@ -14,5 +15,6 @@ view Page() {
     </header>
     <Stage/>
     <Timeline/>
+    <tooltips.Tooltips/>
   </main>
 }

@@ -4,7 +4,7 @@ import vectors { vec2 }
 import ./rules/camera { Aim }
 import ./rules/horizon { Bearing }
 import ./rules/hours
-import ./rules/night { Night }
+import ./rules/night { Month, Night }
 import ./rules/sphere { Direction }
 import ./sky/lens { Lens, Point }
 
@@ -26,8 +26,17 @@ pub fn settle() { wait(200ms) }
 
 // The lens that shows the first night's sky at this time.
 pub fn dome(tab: BrowserTab, time: F64) -> Lens {
+  Lens.fitted(Month.december.horizon(time), sky_size(tab), 0.0)
+}
+
+// The lens that shows the whole of the first night.
+pub fn chart(tab: BrowserTab) -> Lens {
+  Lens.fitted(Month.december.horizon(4.0), sky_size(tab), 1.0)
+}
+
+fn sky_size(tab: BrowserTab) -> Point {
   box = tab.bounding_box(css("#sky"))
-  Lens.fitted(first_night().month.horizon(time), vec2(box.width.round(), box.height.round()), 0.0)
+  vec2(box.width.round(), box.height.round())
 }
 
 pub fn point_at(tab: BrowserTab, point: Point) { tab.point_at(css("#sky"), point.x, point.y) }

@@ -12,9 +12,9 @@ import ./watch
 pub live scenery = Backdrop {
   lens: viewing.lens,
   size: viewing.size,
-  ground: 1.0,
+  ground: 1.0 - viewing.pose.openness,
   figures: 1.0,
-  twilight: (watch.now - (hours.dawn - 1.5)).clamp(0.0, 1.5) / 1.5,
+  twilight: (viewing.pose.time - (hours.dawn - 1.5)).clamp(0.0, 1.5) / 1.5,
 }
 
 pub live work = Overlay {
@@ -30,9 +30,16 @@ fn grown_reach(streak: Streak) -> F64 {
   camera.track_length * min((playhead - streak.time) / watch.growing_time, 1.0)
 }
 
+// Turned back to an hour that's over, the sky shows where the camera pointed then.
 fn frame() -> Frame? {
-  if watch.phase != :watching { return none }
-  Frame { center: watch.aim.center(session.sky.month, watch.now), is_open: watch.is_exposing }
+  aim = match viewing.outlook {
+    :chart => return none
+    :turned(time) if time < watch.exposed => session.game.aims[time.to_int_clamped()]
+    _ if watch.phase == :watching => watch.aim
+    else => return none
+  }
+
+  Frame { center: aim.center(session.sky.month, viewing.pose.time), is_open: watch.is_exposing }
 }
 
 // The meteors that are in the air, anywhere in the sky.

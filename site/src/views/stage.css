@@ -33,3 +33,9 @@ canvas {
     font-variant-numeric: lining-nums tabular-nums;
   }
 }
+
+.chart-switch {
+  position: absolute;
+  top: 0.9rem;
+  right: 0.75rem;
+}

@@ -1,7 +1,9 @@
 // The sky itself. The stars have a canvas of their own, so that they aren't painted again each time
 // that the pointer moves.
 import browser
+import icons { Icon }
 import vectors { vec2 }
+import extra/zoomable/buttons
 import ../paint/backdrop
 import ../paint/overlay
 import ../paint/pen { Pen, fresh_pen }
@@ -52,11 +54,37 @@ pub view Stage() {
       on.pointerdown={pointing.press(event)}
       on.pointermove={pointing.move(event)}
       on.pointerup={pointing.lift(event)}
+      on.wheel.prevent={pointing.turn_wheel(event)}
       on.pointercancel={pointing.cancel(event)}
     ></canvas>
-    <div class="readout">
-      <strong>{hours.clock(watch.now)}</strong>
-      if watch.phase == :watching { <span>"Camera: {watch.aim.words()}"</span> }
-    </div>
+    <Readout/>
+    <button
+      class="chart-switch"
+      aria-pressed={viewing.outlook == :chart}
+      disabled={watch.is_exposing}
+      on.click={viewing.look(if viewing.outlook == :chart { :present } else { :chart })}
+    >
+      <Icon name={icons.map}/> "Whole night"
+    </button>
+    <buttons.Buttons
+      can_zoom_in={viewing.zoomed.scale < viewing.most_zoom}
+      can_zoom_out={viewing.zoomed.scale > 1.0}
+      on.zoom={viewing.zoom_by(value)}
+    />
+  </div>
+}
+
+view Readout() {
+  <div class="readout">
+    <strong>
+      if viewing.outlook == :chart { "All night" } else { {hours.clock(viewing.time)} }
+    </strong>
+    <span>
+      match viewing.outlook {
+        :chart => "Held still among the stars"
+        :turned(time) => if time < watch.now { "Looking back" } else { "Looking ahead" }
+        :present => if watch.phase == :watching { "Camera: {watch.aim.words()}" } else { "Dawn" }
+      }
+    </span>
   </div>
 }

@@ -7,8 +7,10 @@
   border-top: 1px solid var(--border);
 }
 
+.hours { flex: 1; display: grid; gap: 0.2rem; min-width: 0; }
+.hours input { width: 100%; height: 1.1rem; min-height: 0; margin: 0; }
+
 ol {
-  flex: 1;
   display: grid;
   grid-template-columns: repeat(8, minmax(0, 1fr));
   gap: 3px;

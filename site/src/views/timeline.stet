@@ -2,13 +2,17 @@
 import icons { Icon }
 import ../rules/hours { Hour }
 import ../state/session
+import ../state/viewing
 import ../state/watch
 
 pub view Timeline() {
   <footer class="timeline">
-    <ol aria-label="Meteors caught, out of all that fell">
-      for hour in hours.all { <HourCell hour={hour}/> }
-    </ol>
+    <div class="hours">
+      <ol aria-label="Meteors caught, out of all that fell">
+        for hour in hours.all { <HourCell hour={hour}/> }
+      </ol>
+      <SkyTurner/>
+    </div>
     <NextStep/>
   </footer>
 }
@@ -27,6 +31,35 @@ view HourCell(hour: Hour) {
   </li>
 }
 
+const steps_an_hour = 12
+
+view SkyTurner() {
+  live time = if viewing.outlook is :turned(time) { time } else { watch.now }
+  live step = (@time * F64(steps_an_hour)).round().to_int_clamped()
+
+  fn turn_to(step: Int) {
+    chosen = F64(step) / F64(steps_an_hour)
+    viewing.look(if chosen == watch.now { :present } else { :turned(chosen) })
+  }
+
+  <input
+    type="range"
+    aria-label="Turn the sky"
+    aria-valuetext={hours.clock(@time)}
+    data-tip="Drag to turn the sky"
+    min="0"
+    max={hours.hour_count * steps_an_hour}
+    disabled={watch.is_exposing}
+    value={@step}
+    on.input={turn_to(value)}
+  />
+}
+
+fn expose() {
+  viewing.look(:present)
+  watch.expose()
+}
+
 // This is one button throughout, so that it keeps the focus.
 view NextStep() {
   live next_hour = Hour.of(session.game.aims.size)
@@ -34,7 +67,7 @@ view NextStep() {
   <button
     class.primary={not watch.is_exposing}
     disabled={watch.phase != :watching}
-    on.click={if watch.is_exposing { watch.skip_ahead() } else { watch.expose() }}
+    on.click={if watch.is_exposing { watch.skip_ahead() } else { expose() }}
   >
     if watch.is_exposing {
       <Icon name={icons.fast_forward}/> "Skip ahead"
