@@ -9,6 +9,7 @@
   --card: #121a30;
   --popover: #121a30;
   --border: #232d4a;
+  --muted-foreground: #9aa7cf;
   color-scheme: dark;
 }
 
@@ -34,4 +35,39 @@
   hgroup { flex: 1; }
   h1 { font-size: 1.4rem; font-weight: 500; }
   p { margin: 0; font-size: 0.8rem; }
+}
+
+.desk {
+  grid-area: desk;
+  display: grid;
+  align-content: start;
+  gap: 1.1rem;
+  padding: 0.25rem 1.25rem 1.25rem;
+  border-left: 1px solid var(--border);
+  overflow-y: auto;
+
+  section > header {
+    display: flex;
+    align-items: baseline;
+    justify-content: space-between;
+    min-height: 1.6rem;
+  }
+
+  h2 { margin: 0; font-size: 1.1rem; font-weight: 500; }
+  p { margin: 0; }
+  header p { color: var(--muted-foreground); font-size: 0.85rem; }
+}
+
+.observatory button:not(.primary, .ghost, .plain, .link, [role="tab"]) {
+  border-color: var(--border);
+  background: #141d38;
+
+  &:hover:enabled { background: #1d2a4f; }
+
+  &[aria-pressed="true"],
+  &[aria-pressed="true"]:hover:enabled {
+    border-color: var(--primary);
+    background: #33291d;
+    color: var(--primary);
+  }
 }

@@ -1,4 +1,7 @@
+import widgets/toasts
 import widgets/tooltips
+import ./views/groups { Groups }
+import ./views/toolbar { Toolbar }
 import ./state/session
 import ./views/stage { Stage }
 import ./views/timeline { Timeline }
@@ -14,7 +17,10 @@ view Page() {
       </hgroup>
     </header>
     <Stage/>
+    <Toolbar/>
     <Timeline/>
+    <aside class="desk"><Groups/></aside>
+    <toasts.ToastList/>
     <tooltips.Tooltips/>
   </main>
 }

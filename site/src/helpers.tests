@@ -1,6 +1,8 @@
 // Steps that the page tests share.
+import json
 import test_tabs { BrowserTab, TestColor, css, open_blank_tab, wait }
 import vectors { vec2 }
+import ./rules/game { Game }
 import ./rules/camera { Aim }
 import ./rules/horizon { Bearing }
 import ./rules/hours
@@ -58,3 +60,32 @@ pub fn paint_near(tab: BrowserTab, point: Point) -> TestColor {
   colors = around.map(step => tab.color_at(css("#sky"), point.x + step.x, point.y + step.y))
   colors.max_by(color => color.a) else panic("there are five colors")
 }
+
+// Aims that catch each of the first night's showers from several sides.
+pub fn roving_aims(hour_count: Size) -> List<Aim> {
+  List.filled_by(hour_count, hour => Aim { azimuth: F64(hour * 135 % 360), altitude: 55.0 })
+}
+
+pub fn game_after(aims: [Aim]) -> Game {
+  var game = Game(3, :quiet)
+  for aim in aims { game.expose(aim) }
+  game
+}
+
+// Opens the page with a game already saved.
+pub fn open_game(game: Game) -> BrowserTab {
+  tab = open_page()
+  tab.store(:local, "game", json.encode(game))
+  tab.reload()
+  settle()
+  tab
+}
+
+pub fn saved_game(tab: BrowserTab) -> Game {
+  json.try_decode<Game>(tab.stored(:local, "game") else "") else panic("no game is saved")
+}
+
+pub fn choose_group(tab: BrowserTab, letter: Str) { tab.click(css(".letter", text: letter)) }
+
+// How many streaks each group has, as its tab says.
+pub fn group_sizes(tab: BrowserTab) -> List<Text> { tab.texts(css("[role=tab] .size")) }

@@ -1,25 +1,48 @@
 // Paints the player's work over the stars: the camera's frame, the streaks and their tracks.
 import browser
+import vectors { vec2 }
+import ../rules/notebook { Group, ring_radius }
 import ../rules/camera { Streak, field_radius }
 import ../rules/night { Meteor }
 import ../rules/sphere { Direction, GreatCircle, cosine, sine }
-import ../sky/lens { Lens }
+import ../sky/lens { Lens, Point }
 import ./colors
 import ./meteors
-import ./pen { Pen, add_line, add_ring }
+import ./pen { Pen, add_line, add_ring, label }
+
+// How a streak is shown. `active` is for the group that's being worked on, `filed` for the other
+// groups, and `offered` for what the tool would act on. The rest are a track's width and opacity,
+// and the streak's opacity.
+pub table Look | width: F64 | track: F64 | streak: F64 {
+  loose        | 1.0        | 0.4        | 1.0
+  active       | 1.6        | 0.8        | 1.0
+  filed        | 0.0        | 0.0        | 0.45
+  offered      | 1.6        | 0.9        | 1.0
+}
 
 // `reach` is how many degrees of the streak's track to draw.
-pub data Trace { streak: Streak, reach: F64 }
+pub data Trace { streak: Streak, look: Look, group: Group?, reach: F64 }
+
+// What's drawn at the pointer: the ring that gathers, and a few words.
+pub data Cursor { point: Point, has_ring: Bool, words: Text }
 
 pub data Frame { center: Direction, is_open: Bool }
 
-pub data Overlay { lens: Lens, traces: List<Trace>, frame: Frame?, now: F64, flashes: List<Meteor> }
+pub data Overlay {
+  lens: Lens,
+  traces: List<Trace>,
+  frame: Frame?,
+  cursor: Cursor?,
+  now: F64,
+  flashes: List<Meteor>,
+}
 
 pub fn paint(pen: Pen, scene: Overlay) {
   if scene.frame is some(frame) { paint_frame(pen, scene.lens, frame) }
   for trace in scene.traces { paint_track(pen, scene.lens, trace) }
   for trace in scene.traces { paint_streak(pen, scene.lens, trace) }
   for meteor in scene.flashes { meteors.paint_flash(pen, scene.lens, meteor, scene.now) }
+  if scene.cursor is some(cursor) { paint_cursor(pen, scene.lens, cursor) }
 }
 
 fn paint_frame(pen: Pen, lens: Lens, frame: Frame) {
@@ -40,27 +63,50 @@ fn paint_frame(pen: Pen, lens: Lens, frame: Frame) {
 }
 
 fn paint_track(pen: Pen, lens: Lens, trace: Trace) {
+  if trace.look.track == 0.0 { return }
   steps = (trace.reach / 3.0).ceil().to_int_clamped(1, 60)
+  places = List.filled_by(steps + 1, i => trace.streak.track.at(trace.reach * F64(i) / F64(steps)))
   pen.begin_path()
-  add_line(
-    pen,
-    lens,
-    List.filled_by(steps + 1, i => trace.streak.track.at(trace.reach * F64(i) / F64(steps))),
-  )
-  pen.stroke_style = colors.of_speed(F64(trace.streak.speed), opacity: 0.35)
-  pen.line_width = 1
+  add_line(pen, lens, places)
+  pen.stroke_style = if trace.look == :offered {
+    "white"
+  } else {
+    colors.of_speed(F64(trace.streak.speed))
+  }
+
+  pen.global_alpha = trace.look.track
+  pen.line_width = trace.look.width
   pen.stroke()
+  pen.global_alpha = 1
 }
 
+// A streak that's in a group has the group's letter just ahead of it.
 fn paint_streak(pen: Pen, lens: Lens, trace: Trace) {
-  path = trace.streak.path()
+  (path, speed) = (trace.streak.path(), F64(trace.streak.speed))
   if not lens.reaches(path.start) { return }
-  width = 3.0 + 2.0 * trace.streak.brightness
-  meteors.paint_glowing(
-    pen,
-    lens.point(path.start),
-    lens.point(path.end),
-    width,
-    F64(trace.streak.speed),
-  )
+  (tail, head) = (lens.point(path.start), lens.point(path.end))
+  pen.global_alpha = trace.look.streak
+  meteors.paint_glowing(pen, tail, head, 3.0 + 2.0 * trace.streak.brightness, speed)
+  if trace.group is some(group) {
+    pen.font = "600 10px system-ui, sans-serif"
+    label(pen, group.letter, head + (head - tail).normalize_or_zero() * 8.0, colors.of_speed(speed))
+  }
+
+  pen.global_alpha = 1
+}
+
+fn paint_cursor(pen: Pen, lens: Lens, cursor: Cursor) {
+  var clearance = 20.0
+  if cursor.has_ring {
+    place = lens.place(cursor.point)
+    pen.begin_path()
+    add_ring(pen, lens, place, ring_radius)
+    pen.stroke_style = "white"
+    pen.line_width = 1.5
+    pen.stroke()
+    clearance = 14.0 + ring_radius * lens.pixels_a_degree(place)
+  }
+
+  pen.font = "600 13px system-ui, sans-serif"
+  label(pen, cursor.words, cursor.point - vec2(0.0, clearance), "white")
 }

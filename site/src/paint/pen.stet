@@ -67,3 +67,12 @@ pub fn write(pen: Pen, text: Str, at: Point) { pen.fill_text(text, at.x, at.y) }
 pub fn add_ring(pen: Pen, lens: Lens, center: Direction, radius: F64) {
   add_line(pen, lens, List.filled_by(73, i => GreatCircle.leaving(center, F64(i) * 5.0).at(radius)))
 }
+
+// Writes with a dark edge, so that the words can be read over tracks and stars.
+pub fn label(pen: Pen, text: Str, at: Point, color: Str) {
+  pen.stroke_style = "rgb(4 6 13 / 0.85)"
+  pen.line_width = 4
+  pen.stroke_text(text, at.x, at.y)
+  pen.fill_style = color
+  write(pen, text, at)
+}

@@ -2,7 +2,7 @@
 // and so east on the left. The map is stereographic, which keeps the angles at which tracks cross.
 import vectors { Vec2, vec2 }
 import ../rules/horizon { Horizon }
-import ../rules/sphere { Direction }
+import ../rules/sphere { Arc, Direction }
 
 pub type Point = Vec2<F64>
 
@@ -26,6 +26,13 @@ pub fn Lens.place(self, point: Point) -> Direction {
 }
 
 pub fn Lens.pixels_a_degree(self, place: Direction) -> F64 { @stretch(place).to_radians() }
+
+// How far a point is from a short arc, as that's drawn.
+pub fn Lens.pixels_from(self, arc: Arc, point: Point) -> F64 {
+  (start, end) = (@point(arc.start), @point(arc.end))
+  share = (point - start).dot(end - start) / max((end - start).length_squared(), 1e-9)
+  (point - start.mix(end, share.clamp(0.0, 1.0))).length()
+}
 
 // Places far below the horizon are too stretched to be worth drawing.
 pub fn Lens.reaches(self, place: Direction) -> Bool { place.dot(@horizon.zenith) > -0.8 }

@@ -1,7 +1,9 @@
 // Gathers what the painters need from the rest of the state.
+import ./pointing
+import ./sorting
 import ../paint/backdrop { Backdrop }
 import ../paint/meteors { flash_time }
-import ../paint/overlay { Frame, Overlay, Trace }
+import ../paint/overlay { Cursor, Frame, Look, Overlay, Trace }
 import ../rules/camera { Streak }
 import ../rules/hours
 import ../rules/night { Meteor }
@@ -19,10 +21,38 @@ pub live scenery = Backdrop {
 
 pub live work = Overlay {
   lens: viewing.lens,
-  traces: watch.streaks.map(streak => Trace { streak, reach: grown_reach(streak) }),
+  traces: List.filled_by(watch.streaks.size, trace_of),
+  cursor: cursor(),
   frame: frame(),
   now: watch.playhead else watch.now,
   flashes: flashes(),
+}
+
+fn trace_of(at: Size) -> Trace {
+  (streak, group) = (watch.streaks[at], session.book.group_of(at))
+  look: Look = if pointing.offered.has(at) {
+    :offered
+  } else if group is none {
+    :loose
+  } else if group == sorting.group {
+    :active
+  } else {
+    :filed
+  }
+
+  Trace { streak, look, group, reach: grown_reach(streak) }
+}
+
+fn cursor() -> Cursor? {
+  point = try pointing.cursor
+  if sorting.tool == :gather {
+    count = pointing.offered.size
+    words = if count == 0 { "" } else { "Add {count} to {sorting.group.letter}" }
+    return Cursor { point, has_ring: true, words }
+  }
+
+  streak = watch.streaks[try pointing.offered.first()]
+  Cursor { point, has_ring: false, words: "{streak.speed} km/s at {hours.clock(streak.time)}" }
 }
 
 fn grown_reach(streak: Streak) -> F64 {

@@ -1,11 +1,16 @@
 // The game that's being played, which is kept in the browser, and what follows from it.
 import storage
+import extra/undo { History }
+import ../rules/notebook { Notebook }
 import ../rules/camera { Aim }
 import ../rules/game { Game }
 import ../rules/night { Night }
 
 // The first night has a December sky, for the sake of Orion.
-live saved = storage.slot("game", Game(3, :quiet))
+live saved = storage.slot("game", Game(3, :quiet), on.outside_change: @history.clear())
+
+// Earlier versions of the notebook. Another tab's change clears them, or Undo would erase its work.
+var history = History<Notebook>.new()
 
 pub live game = @saved.value
 
@@ -19,3 +24,26 @@ pub live caught = camera.catches(@sky, @aims)
 pub live streaks = @caught.map(camera.measure)
 
 pub fn expose(aim: Aim) { @saved.change(it => it.expose(aim)) }
+
+pub live book = @game.notebook
+pub live can_undo = @history.can_undo() and not @game.is_developed
+pub live can_redo = @history.can_redo() and not @game.is_developed
+
+// Makes a change to the notebook, as one step for Undo.
+pub fn change_book(make_change: fn(edit Notebook)) {
+  var changed = copy @book
+  @history.change(edit changed, make_change)
+  write(changed)
+}
+
+pub fn undo() {
+  var earlier = copy @book
+  if @history.undo(edit earlier) { write(earlier) }
+}
+
+pub fn redo() {
+  var later = copy @book
+  if @history.redo(edit later) { write(later) }
+}
+
+fn write(notebook: Notebook) { @saved.change(it => it.write(notebook)) }

@@ -55,6 +55,7 @@ pub view Stage() {
       on.pointermove={pointing.move(event)}
       on.pointerup={pointing.lift(event)}
       on.wheel.prevent={pointing.turn_wheel(event)}
+      on.pointerleave={pointing.leave()}
       on.pointercancel={pointing.cancel(event)}
     ></canvas>
     <Readout/>

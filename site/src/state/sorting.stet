@@ -1,0 +1,63 @@
+// Sorting streaks into groups, and the tool that's in hand.
+import widgets/toasts
+import ../rules/notebook { Group }
+import ../rules/sphere { Direction }
+import ./session
+import ./viewing
+import ./watch
+
+pub table Tool | label: Str {
+  aim          | "Aim"
+  gather       | "Gather"
+  pick         | "Pick"
+}
+
+var chosen_tool = Tool.aim
+
+// The group that's being worked on.
+pub var group = Group.a
+
+pub live tools: List<Tool> = match watch.phase {
+  :watching => [:aim, :gather, :pick]
+  :dawn => [:gather, :pick]
+  :developed => []
+}
+
+// The chart has no ground to aim from.
+live can_aim = watch.phase == :watching and viewing.outlook != :chart
+
+pub live tool: Tool? = if @tools.is_empty() or watch.is_exposing {
+  none
+} else if @chosen_tool == :aim and not @can_aim {
+  :gather
+} else {
+  @chosen_tool
+}
+
+pub fn take_up(tool: Tool) {
+  @chosen_tool = tool
+  if tool == :aim { viewing.look(:present) }
+}
+
+pub fn choose(group: Group) { @group = group }
+
+pub fn gatherable(place: Direction) -> List<Int> {
+  session.book.gatherable(watch.streaks, place, notebook.all_speeds)
+}
+
+pub fn gather(place: Direction) {
+  found = gatherable(place)
+  if found.is_empty() {
+    return toasts.show("No loose tracks lead back through that ring.")
+  }
+
+  put(found, @group)
+}
+
+// Puts a streak in the group, or sets it loose if it's there already.
+pub fn toggle(streak: Int) {
+  put([streak], if session.book.group_of(streak) == @group { none } else { @group })
+}
+
+pub fn put(streaks: [Int], group: Group?) { session.change_book(book => book.put(streaks, group)) }
+pub fn clear(group: Group) { session.change_book(book => book.clear(group)) }
