@@ -2,6 +2,7 @@
 import json
 import test_tabs { BrowserTab, TestColor, css, open_blank_tab, wait }
 import vectors { vec2 }
+import ./rules/notebook { Group }
 import ./rules/game { Game }
 import ./rules/camera { Aim }
 import ./rules/horizon { Bearing }
@@ -89,3 +90,14 @@ pub fn choose_group(tab: BrowserTab, letter: Str) { tab.click(css(".letter", tex
 
 // How many streaks each group has, as its tab says.
 pub fn group_sizes(tab: BrowserTab) -> List<Text> { tab.texts(css("[role=tab] .size")) }
+
+// The game with each shower's streaks rightly sorted, the first's into A and so on.
+pub fn rightly_sorted(take game: Game) -> Game {
+  var book = copy game.notebook
+  for streak, meteor in camera.catches(first_night(), game.aims) {
+    if meteor.origin is :shower(index) { book.put([streak], Group.all[index]) }
+  }
+
+  game.write(book)
+  game
+}

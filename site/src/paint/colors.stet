@@ -7,3 +7,4 @@ pub fn of_speed(speed: F64, opacity: F64 = 1.0) -> Text {
 }
 
 pub const brass = "#f2b866"
+pub const warning = "#ffab85"

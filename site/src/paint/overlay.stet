@@ -1,6 +1,7 @@
 // Paints the player's work over the stars: the camera's frame, the streaks and their tracks.
 import browser
 import vectors { vec2 }
+import ./sources { Guess }
 import ../rules/notebook { Group, ring_radius }
 import ../rules/camera { Streak, field_radius }
 import ../rules/night { Meteor }
@@ -31,6 +32,7 @@ pub data Frame { center: Direction, is_open: Bool }
 pub data Overlay {
   lens: Lens,
   traces: List<Trace>,
+  guesses: List<Guess>,
   frame: Frame?,
   cursor: Cursor?,
   now: F64,
@@ -41,6 +43,7 @@ pub fn paint(pen: Pen, scene: Overlay) {
   if scene.frame is some(frame) { paint_frame(pen, scene.lens, frame) }
   for trace in scene.traces { paint_track(pen, scene.lens, trace) }
   for trace in scene.traces { paint_streak(pen, scene.lens, trace) }
+  for guess in scene.guesses { sources.paint_guess(pen, scene.lens, guess) }
   for meteor in scene.flashes { meteors.paint_flash(pen, scene.lens, meteor, scene.now) }
   if scene.cursor is some(cursor) { paint_cursor(pen, scene.lens, cursor) }
 }

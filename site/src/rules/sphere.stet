@@ -33,6 +33,13 @@ pub fn right_ascension(at: Direction) -> F64 {
 
 pub fn declination(at: Direction) -> F64 { 90.0 - separation(at, north_pole) }
 
+// As an atlas gives them, such as "5h 55m, +7.4°".
+pub fn coordinates(at: Direction) -> Text {
+  minutes = (right_ascension(at) * 60.0).round().to_int_clamped() % (24 * 60)
+  sign = if declination(at) < 0.0 { "−" } else { "+" }
+  "{minutes / 60}h {(minutes % 60).zero_pad(2)}m, {sign}{declination(at).abs().to_fixed(1)}°"
+}
+
 pub fn separation(a: Direction, b: Direction) -> F64 {
   a.cross(b).length().atan2(a.dot(b)).to_degrees()
 }

@@ -14,6 +14,8 @@ test "the Dipper's pointers are 5.4 degrees apart, and lead to the Pole Star" {
 test "a place gives back its coordinates" {
   expect right_ascension(place(18.6, -38.5)).is_near(18.6, 1e-9)
   expect declination(place(18.6, -38.5)).is_near(-38.5, 1e-9)
+  expect coordinates(place(18.6, -38.5)) == "18h 36m, −38.5°"
+  expect coordinates(place(23.999, 7.44)) == "0h 00m, +7.4°"
 }
 
 test "a great circle that sets out east leaves its parallel, and reaches the equator" {

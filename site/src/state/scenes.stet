@@ -1,4 +1,6 @@
 // Gathers what the painters need from the rest of the state.
+import ../paint/sources { Guess }
+import ../rules/summary { Summary }
 import ./pointing
 import ./sorting
 import ../paint/backdrop { Backdrop }
@@ -22,6 +24,7 @@ pub live scenery = Backdrop {
 pub live work = Overlay {
   lens: viewing.lens,
   traces: List.filled_by(watch.streaks.size, trace_of),
+  guesses: sorting.summaries.filter_map(guess_of),
   cursor: cursor(),
   frame: frame(),
   now: watch.playhead else watch.now,
@@ -41,6 +44,15 @@ fn trace_of(at: Size) -> Trace {
   }
 
   Trace { streak, look, group, reach: grown_reach(streak) }
+}
+
+fn guess_of(summary: Summary) -> Guess? {
+  Guess {
+    group: summary.group,
+    estimate: try summary.fit.estimate,
+    is_firm: summary.fit.verdict == :firm,
+    is_active: summary.group == sorting.group,
+  }
 }
 
 fn cursor() -> Cursor? {

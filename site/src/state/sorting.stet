@@ -1,5 +1,6 @@
 // Sorting streaks into groups, and the tool that's in hand.
 import widgets/toasts
+import ../rules/summary { Summary, summarize }
 import ../rules/notebook { Group }
 import ../rules/sphere { Direction }
 import ./session
@@ -16,6 +17,10 @@ var chosen_tool = Tool.aim
 
 // The group that's being worked on.
 pub var group = Group.a
+
+pub live summaries = Group.all.map(group => summarize(group, session.book, watch.streaks))
+
+pub fn summary_of(group: Group) -> Summary { @summaries[Int(group)] }
 
 pub live tools: List<Tool> = match watch.phase {
   :watching => [:aim, :gather, :pick]

@@ -1,0 +1,76 @@
+// What the page says of a group.
+import json
+import test_tabs { BrowserTab, css }
+import ./helpers {
+  chart, choose_group, click_at, dome, first_night, game_after, group_sizes, open_game, paint_near,
+  rightly_sorted, roving_aims, settle,
+}
+import ./rules/camera { Aim }
+import ./rules/hours
+import ./rules/sphere { Direction }
+
+with test_tabs
+
+fn verdict(tab: BrowserTab) -> Text { tab.texts(css(".fit strong")).join("") }
+
+// Reads back a line such as "5h 55m, +7.4°, give or take 1.2°".
+fn fitted_source(tab: BrowserTab) -> Direction {
+  line = tab.texts(css(".place")).join("")
+  parts = line.replace("h", "").replace("m,", "").replace("°,", "").words().list()
+  [hours, minutes, declination] =
+    parts[..3].filter_map(part => part.to_float()) else panic("can't read {line}")
+  sphere.place(hours + minutes / 60.0, declination)
+}
+
+test "a well sorted group has a firm fit at its source, its speed and its hourly counts" {
+  tab = open_game(rightly_sorted(game_after(roving_aims(8))))
+  caught = camera.catches(first_night(), roving_aims(8))
+  for index, letter in ["A", "B", "C"] {
+    shower = first_night().showers[index]
+    choose_group(tab, letter)
+    settle()
+    expect verdict(tab) == "A firm fit"
+    expect sphere.separation(fitted_source(tab), shower.source) < 2.0
+    expect paint_near(tab, chart(tab).point(fitted_source(tab))).r == 255
+    own = caught.filter(meteor => meteor.origin == :shower(index))
+    expect tab.texts(css(".count"))
+      == hours.all.map(hour => "{own.count(meteor => meteor.hour == hour)}")
+    speed = tab.texts(css(".groups figcaption")).join("").words().list()[5].to_float()
+    expect (speed else 0.0).is_near(shower.speed, 2.0)
+  }
+}
+
+test "turning the sky doesn't move a fitted source among the stars" {
+  tab = open_game(rightly_sorted(game_after(roving_aims(8))))
+  source = fitted_source(tab)
+  for (step, time) in [("0", 0.0), ("42", 3.5), ("90", 7.5)] {
+    tab.type("Turn the sky", step)
+    settle()
+    expect fitted_source(tab) == source and paint_near(tab, dome(tab, time).point(source)).r == 255
+  }
+}
+
+test "one hour's tracks from far off get the warning, and hours from other sides lift it" {
+  aims = [Aim { azimuth: 150.0, altitude: 55.0 }] + roving_aims(8)[1..]
+  index =
+    first_night().showers.find_where(shower => shower.busiest == 0) else panic("none is early")
+  tab = open_game(rightly_sorted(game_after(aims[..1])))
+  choose_group(tab, ["A", "B", "C"][index])
+  expect verdict(tab) == "Nearly parallel tracks: the source is uncertain"
+  tab.store(:local, "game", json.encode(rightly_sorted(game_after(aims))))
+  settle()
+  expect verdict(tab) == "A firm fit"
+}
+
+test "a stray spoils a fit until it's dropped" {
+  tab = open_game(rightly_sorted(game_after(roving_aims(8))))
+  sizes = group_sizes(tab)
+  source = first_night().showers[0].source
+  strays = camera.catches(first_night(), roving_aims(8)).filter(meteor => meteor.origin == :stray)
+  wide = strays.map(camera.measure).first_where(streak => 8.0 < streak.track.miss(source) < 20.0)
+  tab.click("Pick")
+  click_at(tab, chart(tab).point((wide else panic("no stray is wide")).track.origin))
+  expect verdict(tab) == "These tracks don't all meet"
+  tab.click("Drop 1 misfit")
+  expect verdict(tab) == "A firm fit" and group_sizes(tab) == sizes
+}

@@ -1,0 +1,29 @@
+import ./hours { Hour }
+import ./sphere { GreatCircle }
+
+const source = sphere.place(7.5, 33.0)
+
+fn streak_at(angle: F64, hour: Hour, speed: Int, twist: F64 = 0.0) -> Streak {
+  seen = GreatCircle.leaving(source, angle).at(40.0)
+  track = GreatCircle.through(seen, source) else panic("they're apart")
+  Streak { hour, time: F64(hour), track: track.twisted(twist), length: 5.0, speed, brightness: 0.5 }
+}
+
+test "a summary counts only its own group, and finds the streaks that don't belong" {
+  streaks = [
+    streak_at(0.0, 0, 40),
+    streak_at(45.0, 2, 41),
+    streak_at(90.0, 2, 70),
+    streak_at(135.0, 2, 42),
+    streak_at(180.0, 2, 48),
+    streak_at(225.0, 3, 43, twist: 14.0),
+    streak_at(270.0, 7, 37),
+    streak_at(315.0, 7, 44),
+  ]
+  var book = Notebook()
+  book.put([0, 1, 3, 4, 5, 6, 7], :b)
+  summary = summarize(:b, book, streaks)
+  expect summary.speed == 42 and summary.hourly == [1, 0, 3, 1, 0, 0, 0, 2]
+  expect summary.misfits == [4, 5]
+  expect summarize(:a, book, streaks).speed is none
+}
