@@ -1,5 +1,6 @@
 import widgets/toasts
 import widgets/tooltips
+import ./views/speeds { Speeds }
 import ./views/groups { Groups }
 import ./views/toolbar { Toolbar }
 import ./state/session
@@ -19,7 +20,7 @@ view Page() {
     <Stage/>
     <Toolbar/>
     <Timeline/>
-    <aside class="desk"><Groups/></aside>
+    <aside class="desk"><Speeds/><Groups/></aside>
     <toasts.ToastList/>
     <tooltips.Tooltips/>
   </main>

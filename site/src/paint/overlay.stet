@@ -12,12 +12,13 @@ import ./meteors
 import ./pen { Pen, add_line, add_ring, label }
 
 // How a streak is shown. `active` is for the group that's being worked on, `filed` for the other
-// groups, and `offered` for what the tool would act on. The rest are a track's width and opacity,
-// and the streak's opacity.
+// groups, `muted` for speeds that aren't being looked at, and `offered` for what the tool would act
+// on. The columns are the track's width and opacity, and the streak's opacity.
 pub table Look | width: F64 | track: F64 | streak: F64 {
   loose        | 1.0        | 0.4        | 1.0
   active       | 1.6        | 0.8        | 1.0
   filed        | 0.0        | 0.0        | 0.45
+  muted        | 0.0        | 0.0        | 0.15
   offered      | 1.6        | 0.9        | 1.0
 }
 

@@ -63,6 +63,7 @@ fn aim_at(point: Point) {
 fn streak_near(point: Point) -> Int? {
   var nearest: Int? = none, least = picking_range
   for at, streak in watch.streaks {
+    if not sorting.band.has(streak.speed) { continue }
     distance = viewing.lens.pixels_from(streak.path(), point)
     if distance < least { (nearest, least) = (at, distance) }
   }

@@ -35,6 +35,8 @@ fn trace_of(at: Size) -> Trace {
   (streak, group) = (watch.streaks[at], session.book.group_of(at))
   look: Look = if pointing.offered.has(at) {
     :offered
+  } else if not sorting.band.has(streak.speed) {
+    :muted
   } else if group is none {
     :loose
   } else if group == sorting.group {

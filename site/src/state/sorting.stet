@@ -1,7 +1,7 @@
 // Sorting streaks into groups, and the tool that's in hand.
 import widgets/toasts
 import ../rules/summary { Summary, summarize }
-import ../rules/notebook { Group }
+import ../rules/notebook { Band, Group }
 import ../rules/sphere { Direction }
 import ./session
 import ./viewing
@@ -17,6 +17,9 @@ var chosen_tool = Tool.aim
 
 // The group that's being worked on.
 pub var group = Group.a
+
+// Streaks of other speeds are dimmed, and the tools pass over them.
+pub var band = notebook.all_speeds
 
 pub live summaries = Group.all.map(group => summarize(group, session.book, watch.streaks))
 
@@ -46,8 +49,10 @@ pub fn take_up(tool: Tool) {
 
 pub fn choose(group: Group) { @group = group }
 
+pub fn show_speeds(band: Band) { @band = band }
+
 pub fn gatherable(place: Direction) -> List<Int> {
-  session.book.gatherable(watch.streaks, place, notebook.all_speeds)
+  session.book.gatherable(watch.streaks, place, @band)
 }
 
 pub fn gather(place: Direction) {
