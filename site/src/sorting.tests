@@ -101,3 +101,11 @@ test "two tabs share one notebook, and neither's Undo erases the other's work" {
   expect group_sizes(first) == group_sizes(second) and not group_sizes(first)[..2].has("0")
   expect first.is_disabled("Undo") and second.is_enabled("Undo")
 }
+
+test "gathering at a second source starts a new group, and doesn't spoil the first" {
+  tab = open_game(game_after(roving_aims(8)))
+  click_at(tab, chart(tab).point(first_night().showers[0].source))
+  first = group_sizes(tab)[0]
+  click_at(tab, chart(tab).point(first_night().showers[1].source))
+  expect group_sizes(tab)[0] == first and group_sizes(tab)[1] != "0" and tab.is_visible("Clear B")
+}

@@ -16,10 +16,10 @@ import ./pen { Pen, add_line, add_ring, label }
 // on. The columns are the track's width and opacity, and the streak's opacity.
 pub table Look | width: F64 | track: F64 | streak: F64 {
   loose        | 1.0        | 0.4        | 1.0
-  active       | 1.6        | 0.8        | 1.0
+  active       | 1.3        | 0.8        | 1.0
   filed        | 0.0        | 0.0        | 0.45
   muted        | 0.0        | 0.0        | 0.15
-  offered      | 1.6        | 0.9        | 1.0
+  offered      | 2.2        | 1.0        | 1.0
 }
 
 // `reach` is how many degrees of the streak's track to draw.
@@ -72,12 +72,7 @@ fn paint_track(pen: Pen, lens: Lens, trace: Trace) {
   places = List.filled_by(steps + 1, i => trace.streak.track.at(trace.reach * F64(i) / F64(steps)))
   pen.begin_path()
   add_line(pen, lens, places)
-  pen.stroke_style = if trace.look == :offered {
-    "white"
-  } else {
-    colors.of_speed(F64(trace.streak.speed))
-  }
-
+  pen.stroke_style = colors.of_speed(F64(trace.streak.speed))
   pen.global_alpha = trace.look.track
   pen.line_width = trace.look.width
   pen.stroke()

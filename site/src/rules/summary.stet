@@ -1,4 +1,5 @@
 // What can be said of a group from its streaks alone.
+import ./sphere { Direction, separation }
 import ./camera { Streak }
 import ./fit { Fit }
 import ./hours
@@ -39,4 +40,25 @@ fn is_misfit(streak: Streak, speed: Int, found: Fit) -> Bool {
   found.verdict == :scattered
     and found.estimate is some(estimate)
     and not estimate.explains(streak.track)
+}
+
+pub fn Summary.firm_source(self) -> Direction? {
+  if @fit.verdict == :firm { @fit.estimate?.source } else { none }
+}
+
+// Two sources are always farther apart than this.
+const same_source = 10.0
+
+// The group that should get the tracks which cross at a place. It's easy to forget to change
+// groups, and that shouldn't mix a second shower into a group that's already firm.
+pub fn group_for(place: Direction, summaries: [Summary], active: Group) -> Group {
+  for summary in summaries {
+    if summary.firm_source() is some(source) and separation(source, place) < same_source {
+      return summary.group
+    }
+  }
+
+  is_taken = summaries.any(summary => summary.group == active and summary.fit.verdict == :firm)
+  if not is_taken { return active }
+  summaries.first_where(summary => summary.members.is_empty())?.group else active
 }

@@ -27,3 +27,16 @@ test "a summary counts only its own group, and finds the streaks that don't belo
   expect summary.misfits == [4, 5]
   expect summarize(:a, book, streaks).speed is none
 }
+
+test "tracks go to the firm group that's there, or else to one that's free" {
+  streaks = [0.0, 45.0, 90.0, 135.0, 280.0].map(angle => streak_at(angle, 0, 40))
+  var book = Notebook()
+  book.put([0, 1, 2, 3], :a)
+  book.put([4], :b)
+  summaries = Group.all[..3].map(group => summarize(group, book, streaks))
+  (near, far) = (sphere.place(7.5, 42.0), sphere.place(7.5, 44.0))
+  expect group_for(near, summaries, :b) == :a
+  expect group_for(far, summaries, :b) == :b
+  expect group_for(far, summaries, :a) == :c
+  expect group_for(far, summaries[..2], :a) == :a
+}

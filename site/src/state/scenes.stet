@@ -45,7 +45,18 @@ fn trace_of(at: Size) -> Trace {
     :filed
   }
 
-  Trace { streak, look, group, reach: grown_reach(streak) }
+  Trace { streak, look, group, reach: min(grown_reach(streak), needed_reach(streak, look)) }
+}
+
+// Once it's known where a track leads, the rest of it would only be clutter.
+fn needed_reach(streak: Streak, look: Look) -> F64 {
+  end = match look {
+    :active => sorting.summary_of(sorting.group).firm_source()
+    :offered if sorting.tool == :gather => pointing.cursor.map(point => viewing.lens.place(point))
+    else => none
+  }
+
+  end.map(place => streak.track.distance_to(place) + 9.0) else camera.track_length
 }
 
 fn guess_of(summary: Summary) -> Guess? {
@@ -61,7 +72,8 @@ fn cursor() -> Cursor? {
   point = try pointing.cursor
   if sorting.tool == :gather {
     count = pointing.offered.size
-    words = if count == 0 { "" } else { "Add {count} to {sorting.group.letter}" }
+    group = sorting.destination(viewing.lens.place(point))
+    words = if count == 0 { "" } else { "Add {count} to {group.letter}" }
     return Cursor { point, has_ring: true, words }
   }
 

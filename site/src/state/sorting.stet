@@ -1,6 +1,6 @@
 // Sorting streaks into groups, and the tool that's in hand.
 import widgets/toasts
-import ../rules/summary { Summary, summarize }
+import ../rules/summary { Summary, group_for, summarize }
 import ../rules/notebook { Band, Group }
 import ../rules/sphere { Direction }
 import ./session
@@ -55,12 +55,17 @@ pub fn gatherable(place: Direction) -> List<Int> {
   session.book.gatherable(watch.streaks, place, @band)
 }
 
+pub fn destination(place: Direction) -> Group {
+  group_for(place, @summaries[..session.game.groups().size], @group)
+}
+
 pub fn gather(place: Direction) {
   found = gatherable(place)
   if found.is_empty() {
     return toasts.show("No loose tracks lead back through that ring.")
   }
 
+  @group = destination(place)
   put(found, @group)
 }
 
