@@ -1,7 +1,7 @@
 // Paints the player's work over the stars: the camera's frame, the streaks and their tracks.
 import browser
 import vectors { vec2 }
-import ./sources { Guess }
+import ./sources { Guess, Pin }
 import ../rules/notebook { Group, ring_radius }
 import ../rules/camera { Streak, field_radius }
 import ../rules/night { Meteor }
@@ -34,6 +34,7 @@ pub data Overlay {
   lens: Lens,
   traces: List<Trace>,
   guesses: List<Guess>,
+  pins: List<Pin>,
   frame: Frame?,
   cursor: Cursor?,
   now: F64,
@@ -45,6 +46,7 @@ pub fn paint(pen: Pen, scene: Overlay) {
   for trace in scene.traces { paint_track(pen, scene.lens, trace) }
   for trace in scene.traces { paint_streak(pen, scene.lens, trace) }
   for guess in scene.guesses { sources.paint_guess(pen, scene.lens, guess) }
+  for pin in scene.pins { sources.paint_pin(pen, scene.lens, pin) }
   for meteor in scene.flashes { meteors.paint_flash(pen, scene.lens, meteor, scene.now) }
   if scene.cursor is some(cursor) { paint_cursor(pen, scene.lens, cursor) }
 }

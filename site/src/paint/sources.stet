@@ -1,6 +1,7 @@
 // Paints where the sources are thought to be.
 import browser
 import vectors { vec2 }
+import ../rules/sphere { Direction }
 import ../rules/fit { Estimate }
 import ../rules/notebook { Group }
 import ../sky/lens { Lens }
@@ -31,4 +32,27 @@ pub fn paint_guess(pen: Pen, lens: Lens, guess: Guess) {
   words = if guess.is_firm { guess.group.letter } else { "{guess.group.letter}?" }
   label(pen, words, center + vec2(20.0, -18.0), color)
   pen.global_alpha = 1
+}
+
+// The player's answer for a group's source.
+pub data Pin { group: Group, place: Direction }
+
+pub fn paint_pin(pen: Pen, lens: Lens, pin: Pin) {
+  if not lens.reaches(pin.place) { return }
+  center = lens.point(pin.place)
+  pen.begin_path()
+  for arm in [vec2(1.0, 0.0), vec2(0.0, 1.0), vec2(-1.0, 0.0), vec2(0.0, -1.0)] {
+    (inner, outer) = (center + arm * 4.0, center + arm * 13.0)
+    pen.move_to(inner.x, inner.y)
+    pen.line_to(outer.x, outer.y)
+  }
+
+  pen.stroke_style = "#04060d"
+  pen.line_width = 5
+  pen.stroke()
+  pen.stroke_style = colors.brass
+  pen.line_width = 2
+  pen.stroke()
+  pen.font = "600 14px system-ui, sans-serif"
+  label(pen, pin.group.letter, center + vec2(-16.0, -16.0), colors.brass)
 }

@@ -52,6 +52,7 @@ fn use_tool(point: Point) {
     :aim => aim_at(point)
     :gather => sorting.gather(viewing.lens.place(point))
     :pick => if streak_near(point) is some(streak) { sorting.toggle(streak) }
+    :mark => sorting.mark_source(sorting.group, viewing.lens.place(point))
   }
 }
 

@@ -1,5 +1,5 @@
 // Gathers what the painters need from the rest of the state.
-import ../paint/sources { Guess }
+import ../paint/sources { Guess, Pin }
 import ../rules/summary { Summary }
 import ./pointing
 import ./sorting
@@ -25,11 +25,16 @@ pub live work = Overlay {
   lens: viewing.lens,
   traces: List.filled_by(watch.streaks.size, trace_of),
   guesses: sorting.summaries.filter_map(guess_of),
+  pins: @pins,
   cursor: cursor(),
   frame: frame(),
   now: watch.playhead else watch.now,
   flashes: flashes(),
 }
+
+live pins = session.game.groups().filter_map(group => {
+  session.book.answer(group).source.map(place => Pin { group, place })
+})
 
 fn trace_of(at: Size) -> Trace {
   (streak, group) = (watch.streaks[at], session.book.group_of(at))
@@ -75,6 +80,10 @@ fn cursor() -> Cursor? {
     group = sorting.destination(viewing.lens.place(point))
     words = if count == 0 { "" } else { "Add {count} to {group.letter}" }
     return Cursor { point, has_ring: true, words }
+  }
+
+  if sorting.tool == :mark {
+    return Cursor { point, has_ring: false, words: "Mark {sorting.group.letter} here" }
   }
 
   streak = watch.streaks[try pointing.offered.first()]

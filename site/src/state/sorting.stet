@@ -1,5 +1,6 @@
 // Sorting streaks into groups, and the tool that's in hand.
 import widgets/toasts
+import ../rules/hours { Hour }
 import ../rules/summary { Summary, group_for, summarize }
 import ../rules/notebook { Band, Group }
 import ../rules/sphere { Direction }
@@ -11,6 +12,7 @@ pub table Tool | label: Str {
   aim          | "Aim"
   gather       | "Gather"
   pick         | "Pick"
+  mark         | "Mark"
 }
 
 var chosen_tool = Tool.aim
@@ -27,16 +29,14 @@ pub fn summary_of(group: Group) -> Summary { @summaries[Int(group)] }
 
 pub live tools: List<Tool> = match watch.phase {
   :watching => [:aim, :gather, :pick]
-  :dawn => [:gather, :pick]
+  :dawn => [:gather, :pick, :mark]
   :developed => []
 }
 
 // The chart has no ground to aim from.
-live can_aim = watch.phase == :watching and viewing.outlook != :chart
-
 pub live tool: Tool? = if @tools.is_empty() or watch.is_exposing {
   none
-} else if @chosen_tool == :aim and not @can_aim {
+} else if not @tools.has(@chosen_tool) or (@chosen_tool == :aim and viewing.outlook == :chart) {
   :gather
 } else {
   @chosen_tool
@@ -76,3 +76,11 @@ pub fn toggle(streak: Int) {
 
 pub fn put(streaks: [Int], group: Group?) { session.change_book(book => book.put(streaks, group)) }
 pub fn clear(group: Group) { session.change_book(book => book.clear(group)) }
+
+pub fn mark_source(group: Group, source: Direction) {
+  session.change_book(book => book.mark_source(group, source))
+}
+
+pub fn mark_busiest(group: Group, hour: Hour) {
+  session.change_book(book => book.mark_busiest(group, hour))
+}

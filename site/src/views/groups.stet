@@ -1,9 +1,10 @@
 // The player's groups, and what's known of the one that's being worked on.
 import icons { Icon }
 import widgets/tabs
+import ./fit_report { FitReport }
+import ./histogram { Histogram }
+import ../rules/notebook { Answer }
 import ../paint/colors
-import ../rules/crossing
-import ../rules/fit { Estimate, Verdict }
 import ../rules/hours
 import ../rules/sphere
 import ../rules/summary { Summary }
@@ -41,95 +42,63 @@ view GroupLabel(summary: Summary) {
     {summary.group.letter}
   </span>
   <span class="size">{summary.members.size}</span>
+  if not session.game.unfinished().has(summary.group) {
+    <span class="done" role="img" aria-label="marked"><Icon name={icons.check}/></span>
+  }
 }
 
 view Details(summary: Summary) {
+  live answer = session.book.answer(summary.group)
+
   <div class="details">
     <FitReport summary={summary}/>
-    if summary.speed is some(speed) { <Histogram summary={summary} speed={speed}/> }
-    <div class="actions">
-      if not summary.misfits.is_empty() {
-        <button
-          class="small"
-          disabled={watch.is_exposing}
-          on.click={sorting.put(summary.misfits, none)}
-        >
-          "Drop {summary.misfits.size.with_noun("misfit", "misfits")}"
-        </button>
-      }
-      if not summary.members.is_empty() {
-        <button
-          class="small ghost"
-          disabled={watch.is_exposing}
-          on.click={sorting.clear(summary.group)}
-        >
-          "Clear {summary.group.letter}"
-        </button>
-      }
-    </div>
+    if watch.phase == :dawn or not summary.members.is_empty() { <Histogram summary={summary}/> }
+    if watch.phase == :dawn { <AnswerSoFar answer={@answer}/> }
+    if not watch.is_exposing { <Actions summary={summary} answer={@answer}/> }
   </div>
 }
 
-view FitReport(summary: Summary) {
-  live verdict = summary.fit.verdict
-
-  <div class="fit fit-{@verdict.name}" role="status">
-    match @verdict {
-      :firm => <Icon name={icons.circle_check}/>
-      :too_few => <Icon name={icons.circle_dashed}/>
-      :parallel | :scattered => <Icon name={icons.triangle_alert}/>
-    }
-    <div>
-      if summary.members.is_empty() {
-        <strong>"Nothing in {summary.group.letter} yet"</strong>
-        <p>"Use Gather where several tracks of one color cross."</p>
+view AnswerSoFar(answer: Answer) {
+  <div class="answer">
+    <p>
+      "Source: "
+      if answer.source is some(source) {
+        <b>{sphere.coordinates(source)}</b>
       } else {
-        <strong>{headline(@verdict)}</strong>
-        if summary.fit.estimate is some(estimate) { <p class="place">{whereabouts(estimate)}</p> }
-        if @verdict != :firm { <p>{advice(@verdict, watch.phase == :watching)}</p> }
+        "use Mark on the sky, or take the fit"
       }
-    </div>
+    </p>
+    <p>
+      "Busiest hour: "
+      if answer.busiest is some(hour) { <b>{hours.span(hour)}</b> } else { "click one of the bars" }
+    </p>
   </div>
 }
 
-table headline(verdict: Verdict) -> Str {
-  :too_few   => "Too few tracks to be sure"
-  :parallel  => "Nearly parallel tracks: the source is uncertain"
-  :scattered => "These tracks don't all meet"
-  :firm      => "A firm fit"
-}
-
-table advice(verdict: Verdict, is_night: Bool) -> Str {
-  :parallel  | true  => "It could lie well along them. Aim off to one side, to catch tracks that cut across."
-  :parallel  | false => "It could lie well along them. Look for loose tracks that cut across."
-  :scattered | _     => "Some may be strays, or from another shower."
-  _          | _     => "Add more, from different sides if you can."
-}
-
-fn whereabouts(estimate: Estimate) -> Text {
-  doubt = estimate.doubt.long_radius
-  margin = if doubt < crossing.longest_radius {
-    "{doubt.to_fixed(1)}°"
-  } else {
-    "{doubt.to_fixed(0)}° or more"
-  }
-
-  "{sphere.coordinates(estimate.source)}, give or take {margin}"
-}
-
-view Histogram(summary: Summary, speed: Int) {
-  live tallest = max(summary.hourly.max() else 0, 1)
-
-  <figure style.--hue={colors.hue(F64(speed))}>
-    <figcaption>"Caught each hour, at about {speed} km/s"</figcaption>
-    <div class="bars">
-      for hour in hours.all {
-        <div class="hour">
-          <span class="count">{summary.hourly[hour]}</span>
-          <span class="bar" style.--share={F64(summary.hourly[hour]) / F64(@tallest)}></span>
-          <small>{hours.short_name(hour)}</small>
-        </div>
-      }
-    </div>
-  </figure>
+view Actions(summary: Summary, answer: Answer) {
+  <div class="actions">
+    if watch.phase == :dawn and summary.fit.estimate is some(estimate) {
+      <button
+        class="small"
+        disabled={answer.source == estimate.source}
+        on.click={sorting.mark_source(summary.group, estimate.source)}
+      >
+        <Icon name={icons.crosshair}/> "Mark at the fit"
+      </button>
+    }
+    if not summary.misfits.is_empty() {
+      <button
+        class="small"
+        data-tip="These miss the source, or don't share the group's speed"
+        on.click={sorting.put(summary.misfits, none)}
+      >
+        "Drop {summary.misfits.size.with_noun("misfit", "misfits")}"
+      </button>
+    }
+    if not summary.members.is_empty() or answer != Answer {} {
+      <button class="small ghost" on.click={sorting.clear(summary.group)}>
+        "Clear {summary.group.letter}"
+      </button>
+    }
+  </div>
 }

@@ -17,6 +17,7 @@ pub view Toolbar() {
             :aim => <Icon name={icons.focus}/>
             :gather => <Icon name={icons.magnet}/>
             :pick => <Icon name={icons.mouse_pointer_2}/>
+            :mark => <Icon name={icons.crosshair}/>
           }
           {tool.label}
         </button>

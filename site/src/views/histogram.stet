@@ -1,0 +1,42 @@
+// A group's streaks hour by hour. At dawn the bars are how its busiest hour is chosen.
+import ../paint/colors
+import ../rules/hours { Hour }
+import ../rules/summary { Summary }
+import ../state/session
+import ../state/sorting
+import ../state/watch
+
+pub view Histogram(summary: Summary) {
+  live busiest = session.book.answer(summary.group).busiest
+
+  <figure style.--hue={colors.hue(F64(summary.speed else 0))}>
+    <figcaption>
+      "Caught each hour"
+      if summary.speed is some(speed) { ", at about {speed} km/s" }
+    </figcaption>
+    <div class="bars">
+      for hour in hours.all {
+        if watch.phase == :dawn {
+          <button
+            class="plain hour"
+            class.chosen={@busiest == hour}
+            aria-label="Busiest at {hours.clock(F64(hour))}"
+            aria-description="{summary.hourly[hour]} caught"
+            aria-pressed={@busiest == hour}
+            on.click={sorting.mark_busiest(summary.group, hour)}
+          >
+            <Bar counts={summary.hourly} hour={hour}/>
+          </button>
+        } else {
+          <div class="hour"><Bar counts={summary.hourly} hour={hour}/></div>
+        }
+      }
+    </div>
+  </figure>
+}
+
+view Bar(counts: List<Size>, hour: Hour) {
+  <span class="count">{counts[hour]}</span>
+  <span class="bar" style.--share={F64(counts[hour]) / F64(max(counts.max() else 0, 1))}></span>
+  <small>{hours.short_name(hour)}</small>
+}
