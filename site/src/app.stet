@@ -1,5 +1,8 @@
+import widgets/dialog
 import widgets/toasts
 import widgets/tooltips
+import ./views/results { Results }
+import ./state/watch
 import ./views/speeds { Speeds }
 import ./views/groups { Groups }
 import ./views/toolbar { Toolbar }
@@ -18,9 +21,17 @@ view Page() {
       </hgroup>
     </header>
     <Stage/>
-    <Toolbar/>
+    if watch.phase != :developed { <Toolbar/> }
     <Timeline/>
-    <aside class="desk"><Speeds/><Groups/></aside>
+    <aside class="desk">
+      if watch.phase == :developed {
+        <Results/>
+      } else {
+        <Speeds/>
+        <Groups/>
+      }
+    </aside>
+    <dialog.ConfirmDialog/>
     <toasts.ToastList/>
     <tooltips.Tooltips/>
   </main>

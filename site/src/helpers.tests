@@ -8,7 +8,7 @@ import ./rules/camera { Aim }
 import ./rules/horizon { Bearing }
 import ./rules/hours
 import ./rules/night { Month, Night }
-import ./rules/sphere { Direction }
+import ./rules/sphere { GreatCircle }
 import ./sky/lens { Lens, Point }
 
 // The night that a new player gets.
@@ -96,6 +96,19 @@ pub fn rightly_sorted(take game: Game) -> Game {
   var book = copy game.notebook
   for streak, meteor in camera.catches(first_night(), game.aims) {
     if meteor.origin is :shower(index) { book.put([streak], Group.all[index]) }
+  }
+
+  game.write(book)
+  game
+}
+
+// A whole night, rightly sorted, with each source marked `error` degrees north of the truth.
+pub fn answered_game(error: F64) -> Game {
+  var game = rightly_sorted(game_after(roving_aims(8)))
+  var book = copy game.notebook
+  for index, shower in first_night().showers {
+    book.mark_source(Group.all[index], GreatCircle.leaving(shower.source, 0.0).at(error))
+    book.mark_busiest(Group.all[index], shower.busiest)
   }
 
   game.write(book)

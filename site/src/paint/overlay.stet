@@ -9,7 +9,7 @@ import ../rules/sphere { Direction, GreatCircle, cosine, sine }
 import ../sky/lens { Lens, Point }
 import ./colors
 import ./meteors
-import ./pen { Pen, add_line, add_ring, label }
+import ./pen { Pen, add_line, add_ring, add_stretch, label }
 
 // How a streak is shown. `active` is for the group that's being worked on, `filed` for the other
 // groups, `muted` for speeds that aren't being looked at, and `offered` for what the tool would act
@@ -70,10 +70,8 @@ fn paint_frame(pen: Pen, lens: Lens, frame: Frame) {
 
 fn paint_track(pen: Pen, lens: Lens, trace: Trace) {
   if trace.look.track == 0.0 { return }
-  steps = (trace.reach / 3.0).ceil().to_int_clamped(1, 60)
-  places = List.filled_by(steps + 1, i => trace.streak.track.at(trace.reach * F64(i) / F64(steps)))
   pen.begin_path()
-  add_line(pen, lens, places)
+  add_stretch(pen, lens, trace.streak.track, trace.reach)
   pen.stroke_style = colors.of_speed(F64(trace.streak.speed))
   pen.global_alpha = trace.look.track
   pen.line_width = trace.look.width
@@ -81,14 +79,14 @@ fn paint_track(pen: Pen, lens: Lens, trace: Trace) {
   pen.global_alpha = 1
 }
 
-// A streak that's in a group has the group's letter just ahead of it.
+// A streak in the group that's being worked on has the group's letter just ahead of it.
 fn paint_streak(pen: Pen, lens: Lens, trace: Trace) {
   (path, speed) = (trace.streak.path(), F64(trace.streak.speed))
   if not lens.reaches(path.start) { return }
   (tail, head) = (lens.point(path.start), lens.point(path.end))
   pen.global_alpha = trace.look.streak
   meteors.paint_glowing(pen, tail, head, 3.0 + 2.0 * trace.streak.brightness, speed)
-  if trace.group is some(group) {
+  if trace.group is some(group) and trace.look != :filed {
     pen.font = "600 10px system-ui, sans-serif"
     label(pen, group.letter, head + (head - tail).normalize_or_zero() * 8.0, colors.of_speed(speed))
   }

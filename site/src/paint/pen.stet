@@ -63,6 +63,12 @@ pub fn add_line(pen: Pen, lens: Lens, places: [Direction]) {
 
 pub fn write(pen: Pen, text: Str, at: Point) { pen.fill_text(text, at.x, at.y) }
 
+// Adds the first `length` degrees of a great circle, which the lens bends into a curve.
+pub fn add_stretch(pen: Pen, lens: Lens, circle: GreatCircle, length: F64) {
+  steps = (length / 4.0).ceil().to_int_clamped(1, 90)
+  add_line(pen, lens, List.filled_by(steps + 1, i => circle.at(length * F64(i) / F64(steps))))
+}
+
 // Adds the circle that's some degrees from a place on the sky.
 pub fn add_ring(pen: Pen, lens: Lens, center: Direction, radius: F64) {
   add_line(pen, lens, List.filled_by(73, i => GreatCircle.leaving(center, F64(i) * 5.0).at(radius)))

@@ -34,7 +34,8 @@ test "at any hour, a shower's streak leads back to its source, give or take the 
   sky = Night(each(1..6), :storm)
   for meteor in sky.meteors {
     streak = measure(meteor)
-    expect separation(streak.path().start, meteor.path.start) < 0.5
+    widest_swing = streak.length / 2.0 * 3.25.to_radians()
+    expect separation(streak.path().start, meteor.path.start) <= widest_swing
     expect (F64(streak.speed) - meteor.speed).abs() <= 4.25
     :shower(index) = meteor.origin else continue
     expect leads_back_to(streak.track, sky.showers[index].source, 3.26)

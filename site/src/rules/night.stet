@@ -109,11 +109,13 @@ fn members_in(
   members
 }
 
+pub const peak_activity = 110
+
 // How many of a shower's meteors may fall in an hour. The peak is sharp, so that it shows even in
 // the few that a narrow camera catches.
 fn activity(busiest: Hour, hour: Hour) -> Size {
   match (hour - busiest).abs() {
-    0 => 110
+    0 => peak_activity
     1 => 38
     2 => 16
     else => 9
@@ -202,7 +204,7 @@ fn Spot.meteor(self, edit rng: Rng, origin: Origin, path: Arc, speed: F64) -> Me
 }
 
 fn side_on_length(edit rng: Rng, speed: F64) -> F64 {
-  (3.5 + speed / 14.0) * between(edit rng, 0.7, 1.4)
+  (5.5 + speed / 10.0) * between(edit rng, 0.7, 1.4)
 }
 
 fn between(edit rng: Rng, low: F64, high: F64) -> F64 { low + (high - low) * rng.float() }

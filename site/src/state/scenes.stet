@@ -1,4 +1,6 @@
 // Gathers what the painters need from the rest of the state.
+import ../paint/exposure { Exposure }
+import ./ending
 import ../paint/sources { Guess, Pin }
 import ../rules/summary { Summary }
 import ./pointing
@@ -17,7 +19,7 @@ pub live scenery = Backdrop {
   lens: viewing.lens,
   size: viewing.size,
   ground: 1.0 - viewing.pose.openness,
-  figures: 1.0,
+  figures: if watch.phase == :developed { 0.0 } else { 1.0 },
   twilight: (viewing.pose.time - (hours.dawn - 1.5)).clamp(0.0, 1.5) / 1.5,
 }
 
@@ -30,6 +32,17 @@ pub live work = Overlay {
   frame: frame(),
   now: watch.playhead else watch.now,
   flashes: flashes(),
+}
+
+// Under the horizon of one moment, the picture keeps to the hour round that moment.
+pub live picture = Exposure {
+  lens: viewing.lens,
+  from: if viewing.outlook == :chart { 0.0 } else { viewing.pose.time - 0.5 },
+  until: if viewing.outlook == :chart { ending.developed_until } else { viewing.pose.time + 0.5 },
+  spotlight: ending.spotlight,
+  showers: ending.showers,
+  is_labeled: ending.developed_until == hours.dawn,
+  pins: @pins,
 }
 
 live pins = session.game.groups().filter_map(group => {

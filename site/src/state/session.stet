@@ -24,6 +24,7 @@ pub live caught = camera.catches(@sky, @aims)
 pub live streaks = @caught.map(camera.measure)
 
 pub fn expose(aim: Aim) { @saved.change(it => it.expose(aim)) }
+pub fn develop() { @saved.change(it => it.develop()) }
 
 pub live book = @game.notebook
 pub live can_undo = @history.can_undo() and not @game.is_developed

@@ -4,6 +4,8 @@ import browser
 import icons { Icon }
 import vectors { vec2 }
 import extra/zoomable/buttons
+import ../paint/exposure
+import ../state/session
 import ../paint/backdrop
 import ../paint/overlay
 import ../paint/pen { Pen, fresh_pen }
@@ -38,11 +40,21 @@ pub view Stage() {
   }
 
   task paint_overlay {
+    run while watch.phase != :developed
     restart on scenes.work
 
     await next_draw()
     pen = pen_for(document.element("canvas#sky")) else return
     overlay.paint(pen, scenes.work)
+  }
+
+  task paint_exposure {
+    run while watch.phase == :developed
+    restart on scenes.picture
+
+    await next_draw()
+    pen = pen_for(document.element("canvas#sky")) else return
+    exposure.paint(pen, scenes.picture, session.sky.meteors)
   }
 
   <div class="stage" on.mount={follow_size(element)}>
@@ -82,6 +94,7 @@ view Readout() {
     </strong>
     <span>
       match viewing.outlook {
+        :chart if watch.phase == :developed => "Every meteor, in one exposure"
         :chart => "Held still among the stars"
         :turned(time) => if time < watch.now { "Looking back" } else { "Looking ahead" }
         :present => if watch.phase == :watching { "Camera: {watch.aim.words()}" } else { "Dawn" }

@@ -1,5 +1,6 @@
 // The night's hours, and the button that moves it on.
 import icons { Icon }
+import ../state/ending
 import ../rules/hours { Hour }
 import ../state/session
 import ../state/viewing
@@ -55,9 +56,16 @@ view SkyTurner() {
   />
 }
 
-fn expose() {
-  viewing.look(:present)
-  watch.expose()
+fn go_on() {
+  if watch.is_exposing { return watch.skip_ahead() }
+  match watch.phase {
+    :watching => {
+      viewing.look(:present)
+      watch.expose()
+    }
+    :dawn => ending.develop()
+    :developed => {}
+  }
 }
 
 // This is one button throughout, so that it keeps the focus.
@@ -66,15 +74,15 @@ view NextStep() {
 
   <button
     class.primary={not watch.is_exposing}
-    disabled={watch.phase != :watching}
-    on.click={if watch.is_exposing { watch.skip_ahead() } else { expose() }}
+    disabled={watch.phase == :developed}
+    on.click={go_on()}
   >
     if watch.is_exposing {
       <Icon name={icons.fast_forward}/> "Skip ahead"
     } else if @next_hour is some(hour) {
       <Icon name={icons.aperture}/> "Expose {hours.span(hour)}"
     } else {
-      "Dawn"
+      <Icon name={icons.sunrise}/> "Develop the night"
     }
   </button>
 }

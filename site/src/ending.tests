@@ -1,0 +1,115 @@
+// Developing the night: the score, the report and the picture.
+import test_tabs { BrowserTab, css, wait }
+import ./helpers {
+  answered_game, chart, choose_group, click_at, expose, first_night, game_after, open_game,
+  open_page, paint_near, roving_aims, settle, dome,
+}
+import ./rules/camera
+import ./rules/hours
+import ./rules/night { Meteor, Origin }
+import ./rules/horizon { Bearing }
+
+with test_tabs
+
+fn score_of(tab: BrowserTab) -> List<Text> { tab.texts(css(".score b")) }
+
+fn caught_of(origin: Origin) -> Size {
+  camera.catches(first_night(), roving_aims(8)).count(meteor => meteor.origin == origin)
+}
+
+test "a whole night can be played by hand, and scores well" {
+  set_time_limit(2m)
+  tab = open_page()
+  for hour, aim in roving_aims(8) {
+    lens = dome(tab, F64(hour))
+    click_at(tab, lens.point(aim.center(:december, F64(hour))))
+    expose(tab, hour)
+    settle()
+  }
+
+  for shower in first_night().showers {
+    click_at(tab, chart(tab).point(shower.source))
+    if tab.count(css("button", text: "misfit")) == 1 { tab.click(css("button", text: "misfit")) }
+    tab.click("Mark at the fit")
+    counts = tab.texts(css(".count")).filter_map(count => count.to_int())
+    tab.click("Busiest at {hours.clock(F64(counts.find(counts.max() else 0) else 0))}")
+  }
+
+  tab.click("Develop the night")
+  expect (score_of(tab).join("").to_int() else 0) >= 90
+}
+
+test "the report gives each shower's truth, and the points for each part of the answer" {
+  var game = answered_game(3.5), book = copy game.notebook
+  caught = camera.catches(first_night(), game.aims)
+  stray = caught.find_where(meteor => meteor.origin == :stray) else panic("no stray was caught")
+  book.put([stray], :a)
+  book.mark_busiest(:a, 5)
+  book.clear(:c)
+  game.write(book)
+  tab = open_game(game)
+  tab.click("Develop the night")
+  tab.click("Develop anyway")
+  expect first_night().showers.map(shower => shower.busiest) == [4, 3, 0]
+  expect tab.texts(css("h3")) == ["Camelopardalids", "Cepheids", "Ursae Majorids", "Strays"]
+  expect tab.texts(css(".what")) == [
+    "Your mark A was 3.5° away",
+    "You said 03:00–04:00",
+    "You grouped 16 of its 16, and 1 other",
+    "Your mark B was 3.5° away",
+    "You said 01:00–02:00",
+    "You grouped {caught_of(:shower(1))} of its {caught_of(:shower(1))}",
+    "Not found. You caught {caught_of(:shower(2))} of its meteors",
+  ]
+  expect tab.texts(css(".points"))
+    == ["40/50", "10/25", "23/25", "40/50", "25/25", "25/25", "0/100"]
+  expect score_of(tab) == ["54"]
+  expect tab.texts(css(".facts"))[0] == "55 km/s · busiest 02:00–03:00"
+  expect tab.is_visible("You caught {caught_of(:stray)}, and left {caught_of(:stray) - 1} loose")
+  expect tab.is_visible("{first_night().meteors.size} meteors fell, and you caught {caught.size}.")
+}
+
+test "developing with answers missing asks first, and afterward nothing can be changed" {
+  tab = open_game(game_after(roving_aims(8)))
+  tab.click("Develop the night")
+  expect tab.has_text(css("dialog"), "missing from A, B, C.")
+  tab.click("Keep working")
+  expect score_of(tab) == [] and tab.is_visible("Gather")
+  tab.click("Develop the night")
+  tab.click("Develop anyway")
+  saved = tab.stored(:local, "game")
+  click_at(tab, chart(tab).point(first_night().showers[0].source))
+  tab.reload()
+  expect score_of(tab) == ["0"] and not tab.is_visible("Gather")
+  expect tab.stored(:local, "game") == saved
+}
+
+// How many of five bright meteors that pass a test show plainly in the picture. Each is probed near
+// its head, so it's left out if a label or another meteor could be there.
+fn showing(tab: BrowserTab, is_wanted: fn(Meteor) -> Bool) -> Size {
+  (lens, sky) = (chart(tab), first_night())
+  bright = sky.meteors.filter(meteor => meteor.brightness > 0.25 and is_wanted(meteor))
+  probes = bright.map(meteor => lens.point(meteor.path.start).mix(lens.point(meteor.path.end), 0.8))
+  clear = probes.filter(probe => {
+    sky.showers.all(shower => (lens.point(shower.source) - probe).length() > 80.0)
+      and sky.meteors.count(meteor => lens.pixels_from(meteor.path, probe) < 4.0) == 1
+  })
+
+  clear[..5].count(probe => paint_near(tab, probe).a > 90)
+}
+
+test "the picture builds up to hold the whole night, and one shower can be picked out" {
+  set_time_limit(2m)
+  tab = open_game(answered_game(0.0))
+  tab.set_reduced_motion(false)
+  tab.click("Develop the night")
+  wait(2s)
+  expect showing(tab, meteor => meteor.time < 2.0) == 5
+  expect showing(tab, meteor => meteor.time > 5.0) == 0
+  wait(4s)
+  expect showing(tab, meteor => meteor.time > 5.0) == 5 and score_of(tab) == ["100"]
+  tab.click("Camelopardalids")
+  settle()
+  expect showing(tab, meteor => meteor.origin == :shower(0)) == 5
+  expect showing(tab, meteor => meteor.origin == :shower(1)) == 0
+}
