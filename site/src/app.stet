@@ -1,6 +1,8 @@
+import icons { Icon }
 import widgets/dialog
 import widgets/toasts
 import widgets/tooltips
+import ./views/new_night { NewNight }
 import ./views/results { Results }
 import ./state/watch
 import ./views/speeds { Speeds }
@@ -11,6 +13,8 @@ import ./views/stage { Stage }
 import ./views/timeline { Timeline }
 
 view Page() {
+  var is_choosing_night = false
+
   <main class="observatory dark">
     <header class="masthead">
       <hgroup>
@@ -19,18 +23,27 @@ view Page() {
           "Night {session.game.number} · {session.sky.month.title} · {session.game.difficulty.title}"
         </p>
       </hgroup>
+      <button
+        class="ghost icon"
+        aria-label="New night"
+        data-tip="New night"
+        on.click={@is_choosing_night = true}
+      >
+        <Icon name={icons.moon_star}/>
+      </button>
     </header>
     <Stage/>
     if watch.phase != :developed { <Toolbar/> }
-    <Timeline/>
+    <Timeline on.new_night={@is_choosing_night = true}/>
     <aside class="desk">
       if watch.phase == :developed {
         <Results/>
-      } else {
+      } else if not session.game.aims.is_empty() {
         <Speeds/>
         <Groups/>
       }
     </aside>
+    if @is_choosing_night { <NewNight on.close={@is_choosing_night = false}/> }
     <dialog.ConfirmDialog/>
     <toasts.ToastList/>
     <tooltips.Tooltips/>

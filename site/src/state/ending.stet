@@ -3,7 +3,6 @@ import widgets/dialog
 import ../paint/exposure { NamedShower }
 import ../rules/hours
 import ../rules/night { Origin }
-import ../rules/score
 import ../sky/atlas
 import ./session
 import ./viewing
@@ -17,9 +16,6 @@ pub var developed_until = hours.dawn
 // The meteors that are picked out in the picture.
 pub var spotlight: Origin? = none
 
-pub live outcomes = score.judge(session.sky.showers, session.caught, session.book)
-pub live total = score.total(@outcomes)
-
 live names = atlas.shower_names(session.sky.showers.map(shower => shower.source))
 
 pub live showers = List.filled_by(@names.size, index => {
@@ -30,12 +26,19 @@ pub fn toggle_spotlight(origin: Origin) {
   @spotlight = if @spotlight == origin { none } else { origin }
 }
 
+task put_picture_away {
+  run while not session.game.is_developed
+
+  develop.stop()
+  @developed_until = hours.dawn
+  @spotlight = none
+}
+
 pub action develop() {
   skip if running
 
   if not await is_ready() { return }
   session.develop()
-  @spotlight = none
   if watch.prefers_stillness() { return }
   @developed_until = 0.0
   start = await Window.next_frame()

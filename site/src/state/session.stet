@@ -1,10 +1,11 @@
 // The game that's being played, which is kept in the browser, and what follows from it.
 import storage
 import extra/undo { History }
+import ../rules/score
 import ../rules/notebook { Notebook }
 import ../rules/camera { Aim }
 import ../rules/game { Game }
-import ../rules/night { Night }
+import ../rules/night { Difficulty, Night, NightNumber }
 
 // The first night has a December sky, for the sake of Orion.
 live saved = storage.slot("game", Game(3, :quiet), on.outside_change: @history.clear())
@@ -23,8 +24,25 @@ live aims = @game.aims
 pub live caught = camera.catches(@sky, @aims)
 pub live streaks = @caught.map(camera.measure)
 
+pub live outcomes = score.judge(@sky.showers, @caught, @book)
+pub live total = score.total(@outcomes)
+
+live best = storage.slot("best", Map<Difficulty, Int>())
+pub live best_scores = @best.value
+
 pub fn expose(aim: Aim) { @saved.change(it => it.expose(aim)) }
-pub fn develop() { @saved.change(it => it.develop()) }
+
+pub fn develop() {
+  @saved.change(it => it.develop())
+  if not @game.is_developed { return }
+  (level, points) = (@difficulty, @total)
+  @best.change(it => it[level] = max(points, it.get(level) else 0))
+}
+
+pub fn start(number: NightNumber, difficulty: Difficulty) {
+  @saved.set(Game(number, difficulty))
+  @history.clear()
+}
 
 pub live book = @game.notebook
 pub live can_undo = @history.can_undo() and not @game.is_developed

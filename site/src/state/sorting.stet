@@ -17,8 +17,10 @@ pub table Tool | label: Str {
 
 var chosen_tool = Tool.aim
 
-// The group that's being worked on.
-pub var group = Group.a
+var chosen_group = Group.a
+
+// The group that's being worked on. Another tab may have started a night that has fewer.
+pub live group = if session.game.groups().has(@chosen_group) { @chosen_group } else { Group.a }
 
 // Streaks of other speeds are dimmed, and the tools pass over them.
 pub var band = notebook.all_speeds
@@ -42,12 +44,19 @@ pub live tool: Tool? = if @tools.is_empty() or watch.is_exposing {
   @chosen_tool
 }
 
+task tidy_up_at_dusk {
+  run while session.game.aims.is_empty()
+
+  @chosen_tool = :aim
+  @chosen_group = :a
+}
+
 pub fn take_up(tool: Tool) {
   @chosen_tool = tool
   if tool == :aim { viewing.look(:present) }
 }
 
-pub fn choose(group: Group) { @group = group }
+pub fn choose(group: Group) { @chosen_group = group }
 
 pub fn show_speeds(band: Band) { @band = band }
 
@@ -65,7 +74,7 @@ pub fn gather(place: Direction) {
     return toasts.show("No loose tracks lead back through that ring.")
   }
 
-  @group = destination(place)
+  @chosen_group = destination(place)
   put(found, @group)
 }
 

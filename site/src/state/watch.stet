@@ -55,3 +55,10 @@ pub fn skip_ahead() {
   expose.stop()
   @playhead = none
 }
+
+// A new night may be started while an hour of the old one is playing.
+task stop_at_dusk {
+  run while session.game.aims.is_empty()
+
+  skip_ahead()
+}

@@ -9,16 +9,16 @@ import ../state/session
 pub view Results() {
   <section class="results">
     <div class="score" role="status">
-      <p class="figure"><b>{ending.total}</b><small>" / 100"</small></p>
+      <p class="figure"><b>{session.total}</b><small>" / 100"</small></p>
       <div>
-        <h2>{score.rank(ending.total)}</h2>
+        <h2>{score.rank(session.total)}</h2>
         <p class="fell">
           "{session.sky.meteors.size.with_commas()} meteors fell, and you caught {session.caught.size}."
         </p>
       </div>
     </div>
     <p class="hint">"Choose a shower to pick it out in the picture."</p>
-    for index, outcome in ending.outcomes key index {
+    for index, outcome in session.outcomes key index {
       <ShowerCard index={index} outcome={outcome}/>
     }
     <StrayCard/>

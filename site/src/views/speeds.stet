@@ -16,6 +16,8 @@ const margin = 16.0
 // A click on the chart shows the speeds that are this near to it.
 const band_reach = 5
 
+const whole_range = Range { low: all_speeds.low, high: all_speeds.high }
+
 fn x_of(speed: Int) -> F64 {
   margin
     + (width - 2.0 * margin) * F64(speed - all_speeds.low) / F64(all_speeds.high - all_speeds.low)
@@ -24,7 +26,7 @@ fn x_of(speed: Int) -> F64 {
 fn y_of(time: F64) -> F64 { 4.0 + (plot_height - 8.0) * time / hours.dawn }
 
 pub view Speeds() {
-  var range = Range { low: sorting.band.low, high: sorting.band.high }
+  var range = whole_range
 
   task follow_slider {
     restart on @range
@@ -51,33 +53,30 @@ pub view Speeds() {
         <p>
           <span>"{sorting.band.low}–{sorting.band.high} km/s"</span>
           " · "
-          <button
-            class="link"
-            on.click={@range = Range { low: all_speeds.low, high: all_speeds.high }}
-          >
-            "All speeds"
-          </button>
+          <button class="link" on.click={@range = whole_range}>"All speeds"</button>
         </p>
       }
     </header>
-    <svg
-      viewBox="0 0 {width} {plot_height + 15.0}"
-      role="img"
-      aria-label="Each streak's speed and time"
-      on.click={show_around(event)}
-    >
-      <Axes/>
-      for at, streak in watch.streaks key at {
-        <circle
-          cx={x_of(streak.speed)}
-          cy={y_of(streak.time)}
-          r="2.8"
-          style.--hue={colors.hue(F64(streak.speed))}
-          class.filed={session.book.group_of(at) is not none}
-          class.muted-dot={not sorting.band.has(streak.speed)}
-        />
-      }
-    </svg>
+    // The slider below does the same for the keyboard.
+    <div role="presentation" on.click={show_around(event)}>
+      <svg
+        viewBox="0 0 {width} {plot_height + 15.0}"
+        role="img"
+        aria-label="Each streak's speed and time"
+      >
+        <Axes/>
+        for at, streak in watch.streaks key at {
+          <circle
+            cx={x_of(streak.speed)}
+            cy={y_of(streak.time)}
+            r="2.8"
+            style.--hue={colors.hue(F64(streak.speed))}
+            class.filed={session.book.group_of(at) is not none}
+            class.muted-dot={not sorting.band.has(streak.speed)}
+          />
+        }
+      </svg>
+    </div>
     <range_slider.Slider
       aria-label="Speeds to show"
       low_label="Slowest"

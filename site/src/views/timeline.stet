@@ -6,7 +6,7 @@ import ../state/session
 import ../state/viewing
 import ../state/watch
 
-pub view Timeline() {
+pub view Timeline(on.new_night) {
   <footer class="timeline">
     <div class="hours">
       <ol aria-label="Meteors caught, out of all that fell">
@@ -14,7 +14,7 @@ pub view Timeline() {
       </ol>
       <SkyTurner/>
     </div>
-    <NextStep/>
+    <NextStep on.new_night={on.new_night()}/>
   </footer>
 }
 
@@ -56,33 +56,31 @@ view SkyTurner() {
   />
 }
 
-fn go_on() {
-  if watch.is_exposing { return watch.skip_ahead() }
-  match watch.phase {
-    :watching => {
-      viewing.look(:present)
-      watch.expose()
-    }
-    :dawn => ending.develop()
-    :developed => {}
-  }
-}
-
 // This is one button throughout, so that it keeps the focus.
-view NextStep() {
+view NextStep(on.new_night) {
   live next_hour = Hour.of(session.game.aims.size)
 
-  <button
-    class.primary={not watch.is_exposing}
-    disabled={watch.phase == :developed}
-    on.click={go_on()}
-  >
+  fn go_on() {
+    if watch.is_exposing { return watch.skip_ahead() }
+    match watch.phase {
+      :watching => {
+        viewing.look(:present)
+        watch.expose()
+      }
+      :dawn => ending.develop()
+      :developed => on.new_night()
+    }
+  }
+
+  <button class.primary={not watch.is_exposing} on.click={go_on()}>
     if watch.is_exposing {
       <Icon name={icons.fast_forward}/> "Skip ahead"
     } else if @next_hour is some(hour) {
       <Icon name={icons.aperture}/> "Expose {hours.span(hour)}"
-    } else {
+    } else if watch.phase == :dawn {
       <Icon name={icons.sunrise}/> "Develop the night"
+    } else {
+      <Icon name={icons.moon_star}/> "Watch another night"
     }
   </button>
 }

@@ -1,0 +1,68 @@
+// Starting another night.
+import test_tabs { BrowserTab, css, wait }
+import ./helpers {
+  answered_game, choose_group, expose, game_after, group_sizes, open_game, open_page, readout,
+  rightly_sorted, roving_aims,
+}
+
+with test_tabs
+
+fn begin_night(tab: BrowserTab, sky: Str, number: Str) {
+  tab.click("New night")
+  tab.click(sky)
+  tab.type("Night number", number)
+  tab.click("Begin")
+}
+
+test "a new night starts at dusk, with nothing left of the old one" {
+  tab = open_game(rightly_sorted(game_after(roving_aims(5))))
+  choose_group(tab, "C")
+  tab.click("Clear C")
+  tab.click("Pick")
+  tab.type("Fastest", "30")
+  begin_night(tab, "Storm", "4821")
+  expect tab.is_visible("Night 4821 · February · Storm") and readout(tab)[0] == "22:00"
+  expect tab.attribute("Aim", "aria-pressed") == "true" and tab.is_disabled("Undo")
+  expose(tab, 0)
+  expect group_sizes(tab) == ["0", "0", "0", "0", "0"] and tab.is_visible("Nothing in A yet")
+  expect tab.value("Fastest") == "75" and tab.count(css(".muted-dot")) == 0
+}
+
+test "a bad number can't be begun, and canceling keeps the night" {
+  tab = open_game(game_after(roving_aims(2)))
+  tab.click("New night")
+  expect tab.is_visible("This gives up the night that you're in the middle of.")
+  for number in ["", "0", "100000", "4.5", "soon"] {
+    tab.type("Night number", number)
+    expect tab.is_disabled("Begin")
+  }
+
+  tab.click("Cancel")
+  expect tab.is_visible("Night 3 · December · Quiet") and readout(tab)[0] == "00:00"
+}
+
+test "a night that's begun during an exposure stops it" {
+  tab = open_page(is_still: false)
+  expose(tab, 0)
+  wait(1s)
+  begin_night(tab, "Quiet", "3")
+  expect tab.is_visible("Expose 22:00–23:00") and readout(tab)[0] == "22:00"
+}
+
+test "the best score for each sky is kept" {
+  tab = open_game(answered_game(3.5))
+  tab.click("Develop the night")
+  begin_night(tab, "Quiet", "9")
+  for hour in 0..8 { expose(tab, hour) }
+  tab.click("Develop the night")
+  tab.click("Develop anyway")
+  tab.click("Watch another night")
+  expect tab.texts(css(".badge")) == ["Best 90"]
+}
+
+test "a saved game that can't be read gives way to the first night" {
+  tab = open_page()
+  tab.store(:local, "game", `{"number":5,"difficulty":"busy","aims":[{"azimuth":0,"altitude":-5}]}`)
+  tab.reload()
+  expect tab.is_visible("Night 3 · December · Quiet") and readout(tab)[0] == "22:00"
+}

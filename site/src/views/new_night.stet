@@ -1,0 +1,61 @@
+// The form that starts another night.
+import widgets/dialog
+import ../rules/night { Difficulty, NightNumber }
+import ../state/session
+
+table outline(difficulty: Difficulty) -> Str {
+  :quiet => "Three showers, each with a speed of its own."
+  :busy  => "Four showers, two of them at the same speed."
+  :storm => "Five showers at three speeds, and twice the strays."
+}
+
+pub view NewNight(on.close) {
+  var difficulty = session.game.difficulty
+  var number: NightNumber? = NightNumber.of(1 + Random.below(99_999))
+
+  fn begin() {
+    session.start(@number else return, @difficulty)
+    on.close()
+  }
+
+  <dialog.Dialog aria-label="A new night" on.close={on.close()}>
+    <form on.submit={begin()}>
+      <h2>"A new night"</h2>
+      <fieldset>
+        <legend>"The sky"</legend>
+        for choice in Difficulty.all {
+          <label>
+            <input
+              type="radio"
+              name="difficulty"
+              aria-label={choice.title}
+              checked={@difficulty == choice}
+              on.change={@difficulty = choice}
+            />
+            <span>
+              <b>{choice.title}</b>
+              if session.best_scores.get(choice) is some(best) {
+                <span class="badge">"Best {best}"</span>
+              }
+              <small>{outline(choice)}</small>
+            </span>
+          </label>
+        }
+      </fieldset>
+      <label>
+        "Night number"
+        <input inputmode="numeric" aria-label="Night number" value={edit @number}/>
+        <small>
+          "From 1 to 99999. A friend who picks the same sky and number gets the same meteors."
+        </small>
+      </label>
+      if not session.game.aims.is_empty() and not session.game.is_developed {
+        <p class="warning">"This gives up the night that you're in the middle of."</p>
+      }
+      <footer>
+        <button type="button" on.click={on.close()}>"Cancel"</button>
+        <button class="primary" disabled={@number is none}>"Begin"</button>
+      </footer>
+    </form>
+  </dialog.Dialog>
+}
