@@ -59,14 +59,13 @@
 }
 
 .observatory button:not(.primary, .ghost, .plain, .link, [role="tab"]) {
-  border-color: var(--border);
-  background: #141d38;
+  background: #1b2648;
 
-  &:hover:enabled { background: #1d2a4f; }
+  &:hover:enabled { background: #26345f; }
 
   &[aria-pressed="true"],
   &[aria-pressed="true"]:hover:enabled {
-    border-color: var(--primary);
+    box-shadow: inset 0 0 0 1px var(--primary);
     background: #33291d;
     color: var(--primary);
   }

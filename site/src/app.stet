@@ -1,51 +1,82 @@
 import icons { Icon }
 import widgets/dialog
+import widgets/shortcuts
 import widgets/toasts
 import widgets/tooltips
+import ./state/commands
+import ./state/session
+import ./state/watch
+import ./views/groups { Groups }
+import ./views/guide { Coach, Introduction }
+import ./views/help { Help }
 import ./views/new_night { NewNight }
 import ./views/results { Results }
-import ./state/watch
 import ./views/speeds { Speeds }
-import ./views/groups { Groups }
-import ./views/toolbar { Toolbar }
-import ./state/session
 import ./views/stage { Stage }
 import ./views/timeline { Timeline }
+import ./views/toolbar { Toolbar }
 
 view Page() {
-  var is_choosing_night = false
+  var listener = shortcuts.Listener()
 
-  <main class="observatory dark">
-    <header class="masthead">
-      <hgroup>
-        <h1>"Where the Meteors Begin"</h1>
-        <p>
-          "Night {session.game.number} · {session.sky.month.title} · {session.game.difficulty.title}"
-        </p>
-      </hgroup>
-      <button
-        class="ghost icon"
-        aria-label="New night"
-        data-tip="New night"
-        on.click={@is_choosing_night = true}
-      >
-        <Icon name={icons.moon_star}/>
-      </button>
-    </header>
+  <main
+    class="observatory dark"
+    on.keydown={if @listener.press(event, commands.available) is some(deed) { commands.run(deed) }}
+  >
+    <Masthead/>
     <Stage/>
     if watch.phase != :developed { <Toolbar/> }
-    <Timeline on.new_night={@is_choosing_night = true}/>
-    <aside class="desk">
-      if watch.phase == :developed {
-        <Results/>
-      } else if not session.game.aims.is_empty() {
-        <Speeds/>
-        <Groups/>
+    <Timeline/>
+    <Desk/>
+    if commands.dialog is some(open) {
+      match open {
+        :new_night => <NewNight on.close={commands.close_dialog()}/>
+        :help => <Help on.close={commands.close_dialog()}/>
       }
-    </aside>
-    if @is_choosing_night { <NewNight on.close={@is_choosing_night = false}/> }
+    }
     <dialog.ConfirmDialog/>
     <toasts.ToastList/>
     <tooltips.Tooltips/>
   </main>
+}
+
+view Masthead() {
+  <header class="masthead">
+    <hgroup>
+      <h1>"Where the Meteors Begin"</h1>
+      <p>
+        "Night {session.game.number} · {session.sky.month.title} · {session.game.difficulty.title}"
+      </p>
+    </hgroup>
+    <button
+      class="ghost icon"
+      aria-label="New night"
+      data-tip="New night"
+      on.click={commands.open(:new_night)}
+    >
+      <Icon name={icons.moon_star}/>
+    </button>
+    <button
+      class="ghost icon"
+      aria-label="How to play"
+      data-tip="How to play"
+      on.click={commands.open(:help)}
+    >
+      <Icon name={icons.circle_question_mark}/>
+    </button>
+  </header>
+}
+
+view Desk() {
+  <aside class="desk">
+    if watch.phase == :developed {
+      <Results/>
+    } else if session.game.aims.is_empty() {
+      <Introduction/>
+    } else {
+      <Coach/>
+      <Speeds/>
+      <Groups/>
+    }
+  </aside>
 }

@@ -5,7 +5,6 @@ import vectors { vec2 }
 import ./rules/notebook { Group }
 import ./rules/game { Game }
 import ./rules/camera { Aim }
-import ./rules/horizon { Bearing }
 import ./rules/hours
 import ./rules/night { Month, Night }
 import ./rules/sphere { GreatCircle }
@@ -15,11 +14,12 @@ import ./sky/lens { Lens, Point }
 pub fn first_night() -> Night { Night(3, :quiet) }
 
 // With `is_still`, nothing is animated, so an hour passes at once.
-pub fn open_page(is_still: Bool = true) -> BrowserTab {
+pub fn open_page(is_still: Bool = true, saved: Text? = none) -> BrowserTab {
   tab = open_blank_tab()
   tab.resize(1280, 800)
   tab.set_reduced_motion(is_still)
   tab.set_frame_rate(10)
+  tab.store(:local, "game", saved)
   tab.visit("/")
   settle()
   tab
@@ -74,13 +74,7 @@ pub fn game_after(aims: [Aim]) -> Game {
 }
 
 // Opens the page with a game already saved.
-pub fn open_game(game: Game) -> BrowserTab {
-  tab = open_page()
-  tab.store(:local, "game", json.encode(game))
-  tab.reload()
-  settle()
-  tab
-}
+pub fn open_game(game: Game) -> BrowserTab { open_page(saved: json.encode(game)) }
 
 pub fn saved_game(tab: BrowserTab) -> Game {
   json.try_decode<Game>(tab.stored(:local, "game") else "") else panic("no game is saved")

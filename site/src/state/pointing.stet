@@ -1,6 +1,7 @@
-// What the pointer does on the sky.
+// What the pointer and the arrow keys do on the sky.
 import vectors { vec2 }
-import extra/gestures
+import extra/gestures { Motion }
+import ./session
 import ../rules/camera { Aim, Streak }
 import ../sky/lens { Point }
 import ./sorting
@@ -46,6 +47,45 @@ pub fn lift(event: PointerEvent) {
 }
 
 pub fn turn_wheel(event: PointerEvent) { viewing.follow(gestures.wheel(event, always_zooms: true)) }
+
+pub fn press_key(event: KeyEvent) {
+  if event.ctrl or event.meta or event.alt { return }
+  if arrow(event.key) is some(way) and sorting.tool is not none {
+    nudge(way * (if event.shift { 2.0 } else { 12.0 }))
+  } else if event.key == "Enter" and sorting.tool != :aim {
+    use_tool(@cursor else return)
+  } else {
+    viewing.follow(gestures.key(event, viewing.size.x, viewing.size.y) else return)
+  }
+
+  event.prevent_default()
+}
+
+table arrow(key: Str) -> Point? {
+  "ArrowLeft"  => vec2(-1.0, 0.0)
+  "ArrowRight" => vec2(1.0, 0.0)
+  "ArrowUp"    => vec2(0.0, -1.0)
+  "ArrowDown"  => vec2(0.0, 1.0)
+  else         => none
+}
+
+// At the edge of the canvas, the cursor stops and the view moves in its place.
+fn nudge(step: Point) {
+  if sorting.tool == :aim {
+    center = watch.aim.center(session.sky.month, viewing.pose.time)
+    return aim_at(viewing.lens.point(center) + step)
+  }
+
+  wanted = (@cursor else (viewing.size / 2.0)) + step
+  inside = wanted.max(Point.zero()).min(viewing.size)
+  @cursor = inside
+  viewing.follow(Motion {
+    x: inside.x,
+    y: inside.y,
+    dx: inside.x - wanted.x,
+    dy: inside.y - wanted.y,
+  })
+}
 
 fn use_tool(point: Point) {
   match sorting.tool else return {

@@ -8,11 +8,11 @@ import ./session
 import ./viewing
 import ./watch
 
-pub table Tool | label: Str {
-  aim          | "Aim"
-  gather       | "Gather"
-  pick         | "Pick"
-  mark         | "Mark"
+pub table Tool | label: Str | key: Str {
+  aim          | "Aim"      | "a"
+  gather       | "Gather"   | "g"
+  pick         | "Pick"     | "p"
+  mark         | "Mark"     | "m"
 }
 
 var chosen_tool = Tool.aim

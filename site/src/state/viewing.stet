@@ -43,6 +43,13 @@ fn usual_outlook() -> Outlook {
 }
 
 pub fn look(outlook: Outlook) { @outlook = outlook }
+
+pub fn toggle_chart() {
+  if not watch.is_exposing {
+    @outlook = if @outlook == :chart { :present } else { :chart }
+  }
+}
+
 pub fn resize(to: Point) { @size = to }
 
 pub fn follow(motion: Motion) {

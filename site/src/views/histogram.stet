@@ -36,7 +36,9 @@ pub view Histogram(summary: Summary) {
 }
 
 view Bar(counts: List<Size>, hour: Hour) {
-  <span class="count">{counts[hour]}</span>
+  <span class="count">
+    if F64(hour) < watch.now { {counts[hour]} }
+  </span>
   <span class="bar" style.--share={F64(counts[hour]) / F64(max(counts.max() else 0, 1))}></span>
   <small>{hours.short_name(hour)}</small>
 }

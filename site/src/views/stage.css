@@ -15,7 +15,11 @@ canvas {
 #sky {
   touch-action: none;
   cursor: crosshair;
+  outline-offset: -2px;
 }
+
+#sky.tool-aim { cursor: move; }
+#sky.tool-none { cursor: default; }
 
 .readout {
   position: absolute;

@@ -4,6 +4,7 @@ import browser
 import icons { Icon }
 import vectors { vec2 }
 import extra/zoomable/buttons
+import ../state/sorting
 import ../paint/exposure
 import ../state/session
 import ../paint/backdrop
@@ -61,8 +62,12 @@ pub view Stage() {
     <canvas id="backdrop" aria-hidden="true"></canvas>
     <canvas
       id="sky"
-      role="img"
+      role="application"
+      tabindex="0"
+      class="tool-{sorting.tool?.name else "none"}"
       aria-label="The sky, with {watch.streaks.size.with_noun("streak", "streaks")}"
+      on.keydown={pointing.press_key(event)}
+      on.blur={pointing.leave()}
       on.pointerdown={pointing.press(event)}
       on.pointermove={pointing.move(event)}
       on.pointerup={pointing.lift(event)}
@@ -75,7 +80,7 @@ pub view Stage() {
       class="chart-switch"
       aria-pressed={viewing.outlook == :chart}
       disabled={watch.is_exposing}
-      on.click={viewing.look(if viewing.outlook == :chart { :present } else { :chart })}
+      on.click={viewing.toggle_chart()}
     >
       <Icon name={icons.map}/> "Whole night"
     </button>

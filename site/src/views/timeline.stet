@@ -1,12 +1,12 @@
 // The night's hours, and the button that moves it on.
 import icons { Icon }
-import ../state/ending
+import ../state/commands
 import ../rules/hours { Hour }
 import ../state/session
 import ../state/viewing
 import ../state/watch
 
-pub view Timeline(on.new_night) {
+pub view Timeline() {
   <footer class="timeline">
     <div class="hours">
       <ol aria-label="Meteors caught, out of all that fell">
@@ -14,7 +14,7 @@ pub view Timeline(on.new_night) {
       </ol>
       <SkyTurner/>
     </div>
-    <NextStep on.new_night={on.new_night()}/>
+    <NextStep/>
   </footer>
 }
 
@@ -57,22 +57,10 @@ view SkyTurner() {
 }
 
 // This is one button throughout, so that it keeps the focus.
-view NextStep(on.new_night) {
+view NextStep() {
   live next_hour = Hour.of(session.game.aims.size)
 
-  fn go_on() {
-    if watch.is_exposing { return watch.skip_ahead() }
-    match watch.phase {
-      :watching => {
-        viewing.look(:present)
-        watch.expose()
-      }
-      :dawn => ending.develop()
-      :developed => on.new_night()
-    }
-  }
-
-  <button class.primary={not watch.is_exposing} on.click={go_on()}>
+  <button class.primary={not watch.is_exposing} on.click={commands.go_on()}>
     if watch.is_exposing {
       <Icon name={icons.fast_forward}/> "Skip ahead"
     } else if @next_hour is some(hour) {

@@ -1,8 +1,15 @@
-// The tools that act on the sky, with a line on how to use the one that's in hand.
+// The tools that act on the sky.
 import icons { Icon }
 import ../state/session
 import ../state/sorting { Tool }
 import ../state/watch
+
+table purpose(tool: Tool) -> Str {
+  :aim    => "Drag the camera over the sky"
+  :gather => "Click where tracks cross, to group them"
+  :pick   => "Click one streak, to add it or drop it"
+  :mark   => "Click where the group's source is"
+}
 
 pub view Toolbar() {
   <div class="toolbar">
@@ -10,6 +17,8 @@ pub view Toolbar() {
       for tool in sorting.tools {
         <button
           aria-pressed={sorting.tool == tool}
+          data-tip={purpose(tool)}
+          data-tip-keys={tool.key.upper_ascii()}
           disabled={watch.is_exposing}
           on.click={sorting.take_up(tool)}
         >

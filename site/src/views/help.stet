@@ -1,0 +1,45 @@
+import widgets/dialog
+import widgets/shortcuts
+import ../rules/score
+import ../state/commands
+
+pub view Help(on.close) {
+  <dialog.Dialog class="wide" aria-label="How to play" on.close={on.close()}>
+    <div class="help" tabindex="-1" autofocus>
+      <h2>"How to play"</h2>
+      <section>
+        <p>
+          "You're lying on your back, with north at the top and so east on the left. "
+          "The sky turns all night, but streaks and sources keep their places among the stars."
+        </p>
+        <dl class="tools">
+          <dt>"Aim"</dt>
+          <dd>
+            "Moves the camera. Tracks from one part of the sky run nearly parallel, so move it often."
+          </dd>
+          <dt>"Gather"</dt>
+          <dd>
+            "Takes every loose track that passes through its ring. Narrow the speeds first, and fewer strays will come along."
+          </dd>
+          <dt>"Pick"</dt>
+          <dd>"Puts one streak in the chosen group, or sets it loose again."</dd>
+          <dt>"Mark"</dt>
+          <dd>"At dawn, puts your answer for the chosen group's source on the sky."</dd>
+        </dl>
+        <p>
+          "Each shower is worth {score.source_worth} points for its source, {score.hour_worth} for its busiest hour "
+          "and {score.sorting_worth} for its streaks. Your score is their average."
+        </p>
+      </section>
+      <section>
+        <h3>"Keys"</h3>
+        <p>
+          "While the sky has the focus, the arrows move the camera or the tool, and Shift makes the steps fine. "
+          "Enter uses the tool, and + and − zoom."
+        </p>
+        <shortcuts.Sheet commands={commands.available}/>
+      </section>
+      <button on.click={on.close()}>"Close"</button>
+    </div>
+  </dialog.Dialog>
+}
