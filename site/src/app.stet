@@ -44,9 +44,7 @@ view Masthead() {
   <header class="masthead">
     <hgroup>
       <h1>"Where the Meteors Begin"</h1>
-      <p>
-        "Night {session.game.number} · {session.sky.month.title} · {session.game.difficulty.title}"
-      </p>
+      <p>{session.title}</p>
     </hgroup>
     <button
       class="ghost icon"

@@ -113,3 +113,20 @@ test "the picture builds up to hold the whole night, and one shower can be picke
   expect showing(tab, meteor => meteor.origin == :shower(0)) == 5
   expect showing(tab, meteor => meteor.origin == :shower(1)) == 0
 }
+
+test "the picture is saved as a large PNG" {
+  set_time_limit(2m)
+  tab = open_game(answered_game(0.0))
+  tab.click("Develop the night")
+  tab.click("Save the picture")
+
+  // The browser encodes it in real time, which a wait skips and a screenshot doesn't.
+  while tab.downloads().is_empty() {
+    tab.screenshot("saving")
+    settle()
+  }
+
+  [file] = tab.downloads() else panic("there should be one download")
+  expect file.name == "meteors-night-3.png" and file.body[1..].starts_with("PNG")
+  expect (file.body.be32(16), file.body.be32(20)) == (2400, 1720) and file.body.size > 500_000
+}

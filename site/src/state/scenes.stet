@@ -1,4 +1,5 @@
 // Gathers what the painters need from the rest of the state.
+import ../sky/atlas
 import ../paint/exposure { Exposure }
 import ./ending
 import ../paint/sources { Guess, Pin }
@@ -14,6 +15,8 @@ import ../rules/night { Meteor }
 import ./session
 import ./viewing
 import ./watch
+
+pub live faint_stars = atlas.faint_stars(3600)
 
 pub live scenery = Backdrop {
   lens: viewing.lens,

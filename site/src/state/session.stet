@@ -19,6 +19,7 @@ pub live game = @saved.value
 live number = @game.number
 live difficulty = @game.difficulty
 pub live sky = Night(@number, @difficulty)
+pub live title = "Night {@number} · {@sky.month.title} · {@difficulty.title}"
 
 live aims = @game.aims
 pub live caught = camera.catches(@sky, @aims)

@@ -1,4 +1,5 @@
 // The score, and how each shower compares with the player's answer.
+import ./save_button { SaveButton }
 import ../paint/colors
 import ../rules/hours
 import ../rules/night { Origin }
@@ -22,6 +23,7 @@ pub view Results() {
       <ShowerCard index={index} outcome={outcome}/>
     }
     <StrayCard/>
+    <SaveButton/>
   </section>
 }
 

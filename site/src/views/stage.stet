@@ -11,13 +11,10 @@ import ../paint/backdrop
 import ../paint/overlay
 import ../paint/pen { Pen, fresh_pen }
 import ../rules/hours
-import ../sky/atlas
 import ../state/pointing
 import ../state/scenes
 import ../state/viewing
 import ../state/watch
-
-live faint_stars = atlas.faint_stars(3600)
 
 fn pen_for(canvas: HTMLCanvasElement) -> Pen? {
   fresh_pen(canvas, viewing.size, window.device_pixel_ratio)
@@ -37,7 +34,7 @@ pub view Stage() {
 
     await next_draw()
     pen = pen_for(document.element("canvas#backdrop")) else return
-    backdrop.paint(pen, scenes.scenery, @faint_stars)
+    backdrop.paint(pen, scenes.scenery, scenes.faint_stars)
   }
 
   task paint_overlay {
