@@ -70,3 +70,23 @@
     color: var(--primary);
   }
 }
+
+/* On a narrow screen everything is in one column, and the page scrolls. */
+@media (width < 56rem) {
+  .observatory {
+    grid-template:
+      "masthead" auto
+      "stage" min(100vw + 4.5rem, 80dvh)
+      "toolbar" auto
+      "timeline" auto
+      "desk" auto
+      / minmax(0, 1fr);
+    align-content: start;
+    height: auto;
+    min-height: 100dvh;
+  }
+
+  .masthead { padding: 0.5rem 0.5rem 0.5rem 0.8rem; border: 0; }
+  .masthead h1 { font-size: 1.2rem; }
+  .desk { justify-self: center; width: min(100%, 34rem); padding: 0.5rem 0.8rem 2rem; border: 0; }
+}

@@ -65,3 +65,31 @@ test "the keys gather a shower, mark it and undo that" {
   tab.press("ctrl+z")
   expect group_sizes(tab) == ["0", "0", "0"] and tab.count(css(".answer b")) == 0
 }
+
+test "every stage of the night fits a phone" {
+  set_time_limit(2m)
+  tab = open_game(
+    each(game_after([]), rightly_sorted(game_after(roving_aims(3))), answered_game(1.0))
+  )
+  tab.resize(360, 740)
+  settle()
+  expect not tab.overflows_horizontally(css("html"))
+  sky = tab.bounding_box(css("#sky"))
+  expect sky.width == 360.0 and not sky.overlaps(tab.bounding_box(css(".toolbar")))
+}
+
+test "two fingers zoom the sky, and leave the camera where it is" {
+  tab = open_page()
+  tab.finger_down(css("#sky"), 400.0, 300.0)
+  tab.finger_down(css("#sky"), 460.0, 300.0, finger: 2)
+  tab.finger_move(css("#sky"), 560.0, 300.0, finger: 2)
+  tab.finger_up(finger: 2)
+  tab.finger_move(css("#sky"), 380.0, 320.0)
+  tab.finger_up()
+  expect tab.is_enabled("Zoom out") and readout(tab)[1] == "Camera: south-east, 55° up"
+}
+
+test "random clicks and keys never break the page" {
+  set_time_limit(3m)
+  open_game(each(game_after(roving_aims(5)), answered_game(1.0))).run_random_steps(60)
+}

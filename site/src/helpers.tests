@@ -50,6 +50,13 @@ pub fn click_at(tab: BrowserTab, point: Point) {
   tab.pointer_up()
 }
 
+pub fn drag(tab: BrowserTab, from: Point, to: Point) {
+  point_at(tab, from)
+  tab.pointer_down()
+  point_at(tab, to)
+  tab.pointer_up()
+}
+
 pub fn expose(tab: BrowserTab, hour: Int) { tab.click("Expose {hours.span(hour)}") }
 
 pub fn readout(tab: BrowserTab) -> List<Text> { tab.texts(css(".readout > *")) }

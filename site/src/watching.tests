@@ -2,7 +2,7 @@
 import test_tabs { css, wait }
 import vectors { vec2 }
 import ./helpers {
-  click_at, dome, expose, first_night, open_page, paint_near, point_at, readout, settle,
+  click_at, drag, dome, expose, first_night, open_page, paint_near, point_at, readout, settle,
 }
 import ./rules/camera { Aim }
 import ./rules/sphere
@@ -80,4 +80,14 @@ test "each streak is drawn among the stars, with a track that goes backward alon
   }
 
   expect streaks.count(streak => paint_near(tab, lens.point(streak.track.at(-45.0))).a > 25) <= 1
+}
+
+test "the ring can be dragged while another tool is in hand, but a drag elsewhere leaves it" {
+  tab = open_page()
+  lens = dome(tab, 0.0)
+  tab.click("Gather")
+  drag(tab, lens.center + vec2(100.0, -100.0), lens.center)
+  expect readout(tab)[1] == "Camera: south-east, 55° up"
+  drag(tab, lens.point(first_aim.center(:december, 0.0)), lens.center)
+  expect readout(tab)[1] == "Camera: overhead"
 }

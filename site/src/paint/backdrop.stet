@@ -62,12 +62,14 @@ fn paint_milky_way(pen: Pen, lens: Lens) {
 }
 
 fn paint_faint_stars(pen: Pen, scene: Backdrop, stars: [Star]) {
+  // Where the sky is drawn small, the stars are crowded, and so they're dimmed.
+  strength = min(scene.lens.radius / 300.0, 1.0)
   pen.fill_style = "#cfdaff"
   for star in stars {
     point = scene.lens.point(star.place)
     if not (0.0 <= point.x <= scene.size.x and 0.0 <= point.y <= scene.size.y) { continue }
     side = 1.0 + (6.5 - star.magnitude) * 0.25
-    pen.global_alpha = 0.22 + (6.5 - star.magnitude) * 0.22
+    pen.global_alpha = strength * (7.5 - star.magnitude) * 0.22
     pen.fill_rect(point.x - side / 2.0, point.y - side / 2.0, side, side)
   }
 }

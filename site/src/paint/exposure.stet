@@ -48,7 +48,7 @@ fn paint_thread(pen: Pen, scene: Exposure, meteor: Meteor, shower: Shower) {
   circle = GreatCircle.through(shower.source, meteor.path.start) else return
   pen.begin_path()
   add_stretch(pen, scene.lens, circle, separation(shower.source, meteor.path.start))
-  pen.global_alpha = if scene.spotlight is none { 0.035 } else { 0.08 }
+  pen.global_alpha = if scene.spotlight is none { 0.05 } else { 0.08 }
   pen.stroke_style = colors.of_speed(shower.speed)
   pen.line_width = 1
   pen.stroke()
@@ -78,6 +78,6 @@ fn paint_source(pen: Pen, lens: Lens, named: NamedShower) {
   pen.stroke_style = color
   pen.line_width = 2
   pen.stroke()
-  pen.font = "italic 17px Georgia, serif"
+  pen.font = "italic {if lens.radius < 230.0 { 13 } else { 17 }}px Georgia, serif"
   label(pen, named.name, center + vec2(0.0, 26.0), "white")
 }

@@ -1,8 +1,9 @@
 // What the pointer and the arrow keys do on the sky.
 import vectors { vec2 }
 import extra/gestures { Motion }
+import ../rules/sphere { Direction, separation }
 import ./session
-import ../rules/camera { Aim, Streak }
+import ../rules/camera { Aim }
 import ../sky/lens { Point }
 import ./sorting
 import ./viewing
@@ -12,6 +13,7 @@ import ./watch
 const picking_range = 18.0
 
 var pointers = gestures.Pointers.new()
+var holds_camera = false
 
 // Where the tool is hovering. A finger doesn't hover.
 pub var cursor: Point? = none
@@ -24,8 +26,25 @@ pub live offered: List<Int> = match (sorting.tool, @cursor) {
 }
 
 pub fn press(event: PointerEvent) {
-  if event.button == 0 { @pointers.press(event) }
+  if event.button != 0 { return }
+  @pointers.press(event)
+
+  // A second finger lets go of the camera for good, so the last finger of a pinch doesn't move it.
+  is_grab = sorting.tool == :aim or is_on_camera(vec2(event.x, event.y))
+  @holds_camera = is_grab and @pointers.count() == 1
 }
+
+// The ring can be dragged with any tool, unless the sky is zoomed in and a drag is needed to move
+// it.
+fn is_on_camera(point: Point) -> Bool {
+  if watch.phase != :watching or viewing.outlook != :present or viewing.zoomed.scale > 1.0 {
+    return false
+  }
+
+  separation(viewing.lens.place(point), camera_center()) <= camera.field_radius
+}
+
+fn camera_center() -> Direction { watch.aim.center(session.sky.month, viewing.pose.time) }
 
 pub fn cancel(event: PointerEvent) { @pointers.cancel(event) }
 pub fn leave() { @cursor = none }
@@ -35,11 +54,7 @@ pub fn move(event: PointerEvent) {
   point = vec2(event.x, event.y)
   @cursor = if event.touch { none } else { point }
   motion = @pointers.move(event) else return
-  if motion.pointer_count == 1 and sorting.tool == :aim {
-    aim_at(point)
-  } else {
-    viewing.follow(motion)
-  }
+  if @holds_camera { aim_at(point) } else { viewing.follow(motion) }
 }
 
 pub fn lift(event: PointerEvent) {
@@ -71,11 +86,7 @@ table arrow(key: Str) -> Point? {
 
 // At the edge of the canvas, the cursor stops and the view moves in its place.
 fn nudge(step: Point) {
-  if sorting.tool == :aim {
-    center = watch.aim.center(session.sky.month, viewing.pose.time)
-    return aim_at(viewing.lens.point(center) + step)
-  }
-
+  if sorting.tool == :aim { return aim_at(viewing.lens.point(camera_center()) + step) }
   wanted = (@cursor else (viewing.size / 2.0)) + step
   inside = wanted.max(Point.zero()).min(viewing.size)
   @cursor = inside

@@ -61,11 +61,15 @@ pub fn zoom_by(factor: F64) {
   follow(Motion { x: @size.x / 2.0, y: @size.y / 2.0, scale: factor })
 }
 
+live is_narrow = @size.x < 560.0
+
 task start_each_phase_afresh {
-  restart on watch.phase, session.game.number
+  restart on watch.phase, session.game.number, @is_narrow
 
   @outlook = usual_outlook()
-  @zoomed = Zoom()
+
+  // A phone would show the whole chart too small, and its far edges are nearly empty.
+  @zoomed = Zoom(scale: if @is_narrow and @outlook == :chart { 1.4 } else { 1.0 })
 }
 
 task glide {

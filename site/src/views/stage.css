@@ -43,3 +43,9 @@ canvas {
   top: 0.9rem;
   right: 0.75rem;
 }
+
+@media (width < 56rem) {
+  .readout { top: 0.4rem; left: 0.8rem; font-size: 0.8rem; }
+  .readout strong { font-size: 1.4rem; }
+  .chart-switch { top: 0.5rem; }
+}

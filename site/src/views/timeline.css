@@ -38,3 +38,15 @@ button {
   height: 2.9rem;
   font-size: 1rem;
 }
+
+/* Where the hours are narrow, they drop all but the hour and the catch. */
+.hours { container-type: inline-size; }
+
+@container (width < 35rem) {
+  li { justify-items: center; padding-inline: 0; }
+  small, .minutes { display: none; }
+}
+
+@media (width < 56rem) {
+  .timeline { flex-direction: column-reverse; align-items: stretch; gap: 0.6rem; padding: 0.6rem 0.8rem; border: 0; }
+}

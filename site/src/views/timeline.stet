@@ -25,7 +25,7 @@ view HourCell(hour: Hour) {
     session.sky.meteors.count(meteor => meteor.hour == hour and meteor.time <= watch.now)
 
   <li class.next={watch.now.floor() == F64(hour)} style.--progress="{100.0 * @progress}%">
-    <time>{hours.short_name(hour)}<span class="wide-only">":00"</span></time>
+    <time>{hours.short_name(hour)}<span class="minutes">":00"</span></time>
     <span class="tally">
       if @progress > 0.0 { <b>{@caught}</b> <small>" of {@fallen}"</small> } else { "·" }
     </span>

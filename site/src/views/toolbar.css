@@ -12,3 +12,10 @@
 .tools button { justify-content: start; }
 .history { display: grid; grid-template-columns: 1fr 1fr; gap: 3px; }
 .history button { width: auto; }
+
+@media (width < 56rem) {
+  .toolbar { grid-area: toolbar; place-self: auto; grid-template-columns: 1fr auto; margin: 0.6rem 0.8rem 0; }
+  .tools { grid-auto-flow: column; }
+  .tools button { justify-content: center; padding-inline: 0.4rem; }
+  .history button { width: 2.4rem; }
+}
