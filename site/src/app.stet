@@ -19,10 +19,14 @@ import ./views/toolbar { Toolbar }
 view Page() {
   var listener = shortcuts.Listener()
 
-  <main
-    class="observatory dark"
-    on.keydown={if @listener.press(event, commands.available) is some(deed) { commands.run(deed) }}
-  >
+  fn run_shortcut(event: KeyEvent) {
+    deed = @listener.press(event, commands.available) else return
+
+    // A key that's held down would spend the whole night.
+    if not (event.repeat and deed == :go_on) { commands.run(deed) }
+  }
+
+  <main class="observatory dark" on.keydown={run_shortcut(event)}>
     <Masthead/>
     <Stage/>
     if watch.phase != :developed { <Toolbar/> }

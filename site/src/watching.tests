@@ -91,3 +91,32 @@ test "the ring can be dragged while another tool is in hand, but a drag elsewher
   drag(tab, lens.point(first_aim.center(:december, 0.0)), lens.center)
   expect readout(tab)[1] == "Camera: overhead"
 }
+
+test "a double click or a held key spends only one hour" {
+  tab = open_page()
+  tab.double_click("Expose 22:00–23:00")
+  expect readout(tab)[0] == "23:00"
+  tab.key_down("e")
+  tab.key_repeat("e")
+  tab.key_up("e")
+  expect readout(tab)[0] == "00:00"
+}
+
+test "a press that just misses Skip ahead doesn't spend another hour" {
+  tab = open_page(is_still: false)
+  expose(tab, 0)
+  while tab.is_visible("Skip ahead") { wait(100ms) }
+  expose(tab, 1)
+  expect tab.is_visible("Expose 23:00–00:00")
+  wait(500ms)
+  expose(tab, 1)
+  expect tab.is_visible("Skip ahead")
+}
+
+test "the night goes on when the browser won't save it" {
+  tab = open_page()
+  tab.set_storage_full(true)
+  expose(tab, 0)
+  expose(tab, 1)
+  expect readout(tab)[0] == "00:00"
+}

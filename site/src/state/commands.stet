@@ -56,6 +56,7 @@ pub fn run(deed: Deed) {
 // Takes the night's next step, whatever that is.
 pub fn go_on() {
   if watch.is_exposing { return watch.skip_ahead() }
+  if watch.expose.running { return }
   match watch.phase {
     :watching => {
       viewing.look(:present)

@@ -56,11 +56,12 @@ view SkyTurner() {
   />
 }
 
-// This is one button throughout, so that it keeps the focus.
+// This is one button throughout, so that it keeps the focus. A step can't be taken back, so a
+// double click counts once.
 view NextStep() {
   live next_hour = Hour.of(session.game.aims.size)
 
-  <button class.primary={not watch.is_exposing} on.click={commands.go_on()}>
+  <button class.primary={not watch.is_exposing} on.click={if event.click_count < 2 { commands.go_on() }}>
     if watch.is_exposing {
       <Icon name={icons.fast_forward}/> "Skip ahead"
     } else if @next_hour is some(hour) {
