@@ -49,8 +49,18 @@ pub fn Summary.firm_source(self) -> Direction? {
 // Two sources are always farther apart than this.
 const same_source = 10.0
 
+// Nearly parallel tracks don't say where their source is, but they do say what line it's on.
+fn Summary.rules_out(self, place: Direction) -> Bool {
+  estimate = @fit.estimate else return false
+  match @fit.verdict {
+    :firm => separation(estimate.source, place) >= same_source
+    :parallel => estimate.doubt.axis.miss(place) >= same_source
+    :too_few | :scattered => false
+  }
+}
+
 // The group that should get the tracks which cross at a place. It's easy to forget to change
-// groups, and that shouldn't mix a second shower into a group that's already firm.
+// groups, and that shouldn't mix a second shower into a group that already leads elsewhere.
 pub fn group_for(place: Direction, summaries: [Summary], active: Group) -> Group {
   for summary in summaries {
     if summary.firm_source() is some(source) and separation(source, place) < same_source {
@@ -58,7 +68,7 @@ pub fn group_for(place: Direction, summaries: [Summary], active: Group) -> Group
     }
   }
 
-  is_taken = summaries.any(summary => summary.group == active and summary.fit.verdict == :firm)
+  is_taken = summaries.any(summary => summary.group == active and summary.rules_out(place))
   if not is_taken { return active }
   summaries.first_where(summary => summary.members.is_empty())?.group else active
 }

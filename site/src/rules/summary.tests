@@ -40,3 +40,12 @@ test "tracks go to the firm group that's there, or else to one that's free" {
   expect group_for(far, summaries, :a) == :c
   expect group_for(far, summaries[..2], :a) == :a
 }
+
+test "a group of nearly parallel tracks takes only what crosses their line" {
+  streaks = [0.0, 4.0, 8.0].map(angle => streak_at(angle, 0, 40))
+  var book = Notebook()
+  book.put([0, 1, 2], :a)
+  summaries = Group.all[..3].map(group => summarize(group, book, streaks))
+  expect group_for(sphere.place(7.5, 13.0), summaries, :a) == :a
+  expect group_for(sphere.place(9.0, 33.0), summaries, :a) == :b
+}
