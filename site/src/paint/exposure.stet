@@ -59,7 +59,7 @@ fn paint_meteor(pen: Pen, scene: Exposure, meteor: Meteor) {
   (tail, head) = (scene.lens.point(meteor.path.start), scene.lens.point(meteor.path.end))
   width = (0.9 + 1.9 * meteor.brightness) * (scene.lens.radius / 300.0).sqrt()
   pen.global_alpha = match scene.spotlight {
-    none => 0.4 + 0.6 * meteor.brightness
+    none => 0.3 + 0.7 * meteor.brightness
     some(origin) => if origin == meteor.origin { 0.95 } else { 0.07 }
   }
 

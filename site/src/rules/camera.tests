@@ -49,3 +49,20 @@ test "a track doesn't lead back to a place that's ahead of the streak, or off to
   expect not leads_back_to(northward, sphere.place(0.0, -40.0), 3.0)
   expect not leads_back_to(northward, sphere.place(12.0, 60.0), 3.0)
 }
+
+test "a roving camera catches the most of a shower in its busiest hour, nine times in ten" {
+  set_time_limit(2m)
+  aims = List.filled_by(8, hour => Aim { azimuth: F64(hour * 135 % 360), altitude: 65.0 })
+  var plain = 0
+  for number in 1..=20 {
+    sky = Night(number, :storm)
+    caught = catches(sky, aims)
+    for index, shower in sky.showers {
+      own = caught.filter(meteor => meteor.origin == :shower(index))
+      counts = hours.all.map(hour => own.count(meteor => meteor.hour == hour))
+      if counts.count(count => count >= counts[shower.busiest]) == 1 { plain += 1 }
+    }
+  }
+
+  expect plain >= 90
+}

@@ -79,7 +79,10 @@ fn possible_pairs(showers: [Shower], book: Notebook) -> List<Pair> {
 fn nearest_pairs(possible: [Pair]) -> List<Pair> {
   // No mark is paid for two showers, and no shower is paid for twice.
   claim every later in 0..result.size {
-    every earlier in 0..later { not result[earlier].competes_with(result[later]) }
+    every earlier in 0..later {
+      result[earlier].shower != result[later].shower
+        and result[earlier].group != result[later].group
+    }
   }
 
   var chosen = List<Pair>()

@@ -50,7 +50,8 @@ pub action expose() {
 
   @playhead = none
 
-  // This action runs a moment longer, so that a late press of Skip ahead doesn't spend another hour.
+  // This action runs a moment longer, so that a late press of Skip ahead doesn't spend another
+  // hour.
   await sleep(400ms)
 }
 

@@ -27,6 +27,9 @@ pub view Help(on.close) {
           <dd>"At dawn, puts your answer for the chosen group's source on the sky."</dd>
         </dl>
         <p>
+          "The camera may look away at a shower's peak, so also check how many fell in each hour, which is counted under the sky."
+        </p>
+        <p>
           "Each shower is worth {score.source_worth} points for its source, {score.hour_worth} for its busiest hour "
           "and {score.sorting_worth} for its streaks. Your score is their average."
         </p>

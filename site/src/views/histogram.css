@@ -27,3 +27,4 @@ button.hour { width: auto; box-shadow: inset 0 0 0 1px var(--border); }
 button.hour:hover { background: var(--card); }
 .hour.chosen { background: #33291d; box-shadow: inset 0 0 0 1px var(--primary); }
 .hour.chosen small { color: var(--primary); }
+.blank .bar { background: #4a5784; }

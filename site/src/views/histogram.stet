@@ -9,7 +9,7 @@ import ../state/watch
 pub view Histogram(summary: Summary) {
   live busiest = session.book.answer(summary.group).busiest
 
-  <figure style.--hue={colors.hue(F64(summary.speed else 0))}>
+  <figure class.blank={summary.speed is none} style.--hue={colors.hue(F64(summary.speed else 0))}>
     <figcaption>
       "Caught each hour"
       if summary.speed is some(speed) { ", at about {speed} km/s" }

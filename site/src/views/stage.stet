@@ -28,6 +28,11 @@ fn follow_size(element: HTMLElement) {
   observer.observe(element)
 }
 
+fn description() -> Text {
+  if watch.phase == :developed { return "Every meteor of the night, in one picture" }
+  "The sky, with {watch.streaks.size.with_noun("streak", "streaks")}"
+}
+
 pub view Stage() {
   task paint_backdrop {
     restart on scenes.scenery
@@ -62,7 +67,7 @@ pub view Stage() {
       role="application"
       tabindex="0"
       class="tool-{sorting.tool?.name else "none"}"
-      aria-label="The sky, with {watch.streaks.size.with_noun("streak", "streaks")}"
+      aria-label={description()}
       on.keydown={pointing.press_key(event)}
       on.blur={pointing.leave()}
       on.pointerdown={pointing.press(event)}

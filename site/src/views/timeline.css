@@ -44,7 +44,8 @@ button {
 
 @container (width < 35rem) {
   li { justify-items: center; padding-inline: 0; }
-  small, .minutes { display: none; }
+  .minutes { display: none; }
+  .tally { display: grid; justify-items: center; align-content: start; min-height: 2.3rem; line-height: 1.2; }
 }
 
 @media (width < 56rem) {

@@ -24,7 +24,17 @@ view HourCell(hour: Hour) {
   live fallen =
     session.sky.meteors.count(meteor => meteor.hour == hour and meteor.time <= watch.now)
 
-  <li class.next={watch.now.floor() == F64(hour)} style.--progress="{100.0 * @progress}%">
+  <li
+    data-tip={
+      if @progress > 0.0 {
+        "You caught {@caught} of the {@fallen} that fell over the whole sky"
+      } else {
+        none
+      }
+    }
+    class.next={watch.now.floor() == F64(hour)}
+    style.--progress="{100.0 * @progress}%"
+  >
     <time>{hours.short_name(hour)}<span class="minutes">":00"</span></time>
     <span class="tally">
       if @progress > 0.0 { <b>{@caught}</b> <small>" of {@fallen}"</small> } else { "·" }
@@ -61,7 +71,10 @@ view SkyTurner() {
 view NextStep() {
   live next_hour = Hour.of(session.game.aims.size)
 
-  <button class.primary={not watch.is_exposing} on.click={if event.click_count < 2 { commands.go_on() }}>
+  <button
+    class.primary={not watch.is_exposing}
+    on.click={if event.click_count < 2 { commands.go_on() }}
+  >
     if watch.is_exposing {
       <Icon name={icons.fast_forward}/> "Skip ahead"
     } else if @next_hour is some(hour) {
