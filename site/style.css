@@ -5,12 +5,18 @@
 :root {
   --font-size: 14px;
   --font-heading: "Iowan Old Style", Palatino, Georgia, serif;
+}
+
+/* It's always night here, whatever the device prefers. */
+html { background: #0b1020; }
+
+.observatory {
   --background: #0b1020;
   --card: #121a30;
   --popover: #121a30;
   --border: #232d4a;
   --muted-foreground: #9aa7cf;
-  color-scheme: dark;
+  background: var(--background);
 }
 
 /* The sky takes all the room that the desk leaves. */

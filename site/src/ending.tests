@@ -1,13 +1,13 @@
 // Developing the night: the score, the report and the picture.
 import test_tabs { BrowserTab, css, wait }
 import ./helpers {
-  answered_game, chart, choose_group, click_at, expose, first_night, game_after, open_game,
-  open_page, paint_near, roving_aims, settle, dome,
+  answered_game, chart, click_at, dome, expose, first_night, game_after, open_game, open_page,
+  paint_near, roving_aims, settle,
 }
 import ./rules/camera
+import ./rules/horizon
 import ./rules/hours
 import ./rules/night { Meteor, Origin }
-import ./rules/horizon { Bearing }
 
 with test_tabs
 

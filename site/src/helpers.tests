@@ -2,11 +2,11 @@
 import json
 import test_tabs { BrowserTab, TestColor, css, open_blank_tab, wait }
 import vectors { vec2 }
-import ./rules/notebook { Group }
-import ./rules/game { Game }
 import ./rules/camera { Aim }
+import ./rules/game { Game }
 import ./rules/hours
 import ./rules/night { Month, Night }
+import ./rules/notebook { Group }
 import ./rules/sphere { GreatCircle }
 import ./sky/lens { Lens, Point }
 

@@ -1,8 +1,7 @@
 // The chart of speeds, and narrowing the sky to some of them.
 import test_tabs { css }
 import ./helpers {
-  chart, click_at, first_night, game_after, group_sizes, open_game, paint_near, roving_aims,
-  saved_game, settle,
+  chart, click_at, first_night, game_after, group_sizes, open_game, paint_near, roving_aims, settle,
 }
 import ./rules/camera
 

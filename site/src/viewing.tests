@@ -2,7 +2,7 @@
 import test_tabs { BrowserTab, css, wait }
 import vectors { vec2 }
 import ./helpers {
-  chart, click_at, dome, expose, first_night, open_page, paint_near, point_at, readout, settle,
+  chart, click_at, dome, expose, first_night, open_page, paint_near, readout, settle,
 }
 import ./rules/camera { Aim }
 import ./rules/sphere

@@ -2,7 +2,7 @@
 import test_tabs { css, wait }
 import vectors { vec2 }
 import ./helpers {
-  click_at, drag, dome, expose, first_night, open_page, paint_near, point_at, readout, settle,
+  click_at, dome, drag, expose, first_night, open_page, paint_near, point_at, readout, settle,
 }
 import ./rules/camera { Aim }
 import ./rules/sphere

@@ -3,10 +3,10 @@ import browser
 import random
 import vectors { vec2 }
 import ../rules/horizon { Bearing }
-import ../rules/sphere { Direction, cosine, sine }
+import ../rules/sphere { cosine, sine }
 import ../sky/atlas { Star }
 import ../sky/lens { Lens, Point }
-import ./pen { Pen, add_circle, add_line, dot, glow, write }
+import ./pen { Pen, add_line, dot, glow, write }
 
 // The last three go from 0 to 1. `ground` and `figures` say how plainly those are drawn.
 pub data Backdrop { lens: Lens, size: Point, ground: F64, figures: F64, twilight: F64 }

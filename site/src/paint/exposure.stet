@@ -1,8 +1,8 @@
 // Paints the developed picture: every meteor that fell, stacked so that the stars stand still.
 import browser
 import vectors { vec2 }
-import ../rules/sphere { GreatCircle, separation }
 import ../rules/night { Meteor, Origin, Shower }
+import ../rules/sphere { GreatCircle, separation }
 import ../sky/lens { Lens }
 import ./colors
 import ./meteors { paint_glowing, paint_needle }

@@ -3,7 +3,7 @@ import browser
 import ../rules/night { Meteor }
 import ../sky/lens { Lens, Point }
 import ./colors
-import ./pen { Pen, dot }
+import ./pen { Pen }
 
 // A streak is a needle that swells toward its head, so it shows which way the meteor flew.
 pub fn paint_needle(pen: Pen, tail: Point, head: Point, width: F64) {

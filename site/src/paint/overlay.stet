@@ -1,15 +1,15 @@
 // Paints the player's work over the stars: the camera's frame, the streaks and their tracks.
 import browser
 import vectors { vec2 }
-import ./sources { Guess, Pin }
-import ../rules/notebook { Group, ring_radius }
 import ../rules/camera { Streak, field_radius }
 import ../rules/night { Meteor }
-import ../rules/sphere { Direction, GreatCircle, cosine, sine }
+import ../rules/notebook { Group, ring_radius }
+import ../rules/sphere { Direction, GreatCircle }
 import ../sky/lens { Lens, Point }
 import ./colors
 import ./meteors
 import ./pen { Pen, add_line, add_ring, add_stretch, label }
+import ./sources { Guess, Pin }
 
 // How a streak is shown. `active` is for the group that's being worked on, `filed` for the other
 // groups, `muted` for speeds that aren't being looked at, and `offered` for what the tool would act

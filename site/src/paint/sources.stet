@@ -1,9 +1,9 @@
 // Paints where the sources are thought to be.
 import browser
 import vectors { vec2 }
-import ../rules/sphere { Direction }
 import ../rules/fit { Estimate }
 import ../rules/notebook { Group }
+import ../rules/sphere { Direction }
 import ../sky/lens { Lens }
 import ./colors
 import ./pen { Pen, add_line, dot, label }

@@ -1,9 +1,9 @@
 // What can be said of a group from its streaks alone.
-import ./sphere { Direction, separation }
 import ./camera { Streak }
 import ./fit { Fit }
 import ./hours
 import ./notebook { Group, Notebook }
+import ./sphere { Direction, separation }
 
 // A streak is suspect if its speed is more than this from its group's, in km/s.
 const speed_tolerance = 5

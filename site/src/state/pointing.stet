@@ -1,10 +1,10 @@
 // What the pointer and the arrow keys do on the sky.
 import vectors { vec2 }
 import extra/gestures { Motion }
-import ../rules/sphere { Direction, separation }
-import ./session
 import ../rules/camera { Aim }
+import ../rules/sphere { Direction, separation }
 import ../sky/lens { Point }
+import ./session
 import ./sorting
 import ./viewing
 import ./watch
@@ -107,7 +107,9 @@ fn use_tool(point: Point) {
   }
 }
 
+// A drag may outlast the night, if the last hour is exposed by its key.
 fn aim_at(point: Point) {
+  if watch.phase != :watching { return }
   watch.point_camera(Aim.nearest_to(viewing.lens.horizon.bearing(viewing.lens.place(point))))
   viewing.look(:present)
 }

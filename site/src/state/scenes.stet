@@ -1,18 +1,18 @@
 // Gathers what the painters need from the rest of the state.
-import ../sky/atlas
-import ../paint/exposure { Exposure }
-import ./ending
-import ../paint/sources { Guess, Pin }
-import ../rules/summary { Summary }
-import ./pointing
-import ./sorting
 import ../paint/backdrop { Backdrop }
+import ../paint/exposure { Exposure }
 import ../paint/meteors { flash_time }
 import ../paint/overlay { Cursor, Frame, Look, Overlay, Trace }
+import ../paint/sources { Guess, Pin }
 import ../rules/camera { Streak }
 import ../rules/hours
 import ../rules/night { Meteor }
+import ../rules/summary { Summary }
+import ../sky/atlas
+import ./ending
+import ./pointing
 import ./session
+import ./sorting
 import ./viewing
 import ./watch
 

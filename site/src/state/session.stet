@@ -1,11 +1,11 @@
 // The game that's being played, which is kept in the browser, and what follows from it.
 import storage
 import extra/undo { History }
-import ../rules/score
-import ../rules/notebook { Notebook }
 import ../rules/camera { Aim }
 import ../rules/game { Game }
 import ../rules/night { Difficulty, Night, NightNumber }
+import ../rules/notebook { Notebook }
+import ../rules/score
 
 // The first night has a December sky, for the sake of Orion.
 live saved = storage.slot("game", Game(3, :quiet), on.outside_change: @history.clear())

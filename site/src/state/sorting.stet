@@ -1,9 +1,9 @@
 // Sorting streaks into groups, and the tool that's in hand.
 import widgets/toasts
 import ../rules/hours { Hour }
-import ../rules/summary { Summary, group_for, summarize }
 import ../rules/notebook { Band, Group }
 import ../rules/sphere { Direction }
+import ../rules/summary { Summary, group_for, summarize }
 import ./session
 import ./viewing
 import ./watch

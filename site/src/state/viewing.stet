@@ -72,12 +72,16 @@ task start_each_phase_afresh {
   @zoomed = Zoom(scale: if @is_narrow and @outlook == :chart { 1.4 } else { 1.0 })
 }
 
-task glide {
-  run while @pose != @wanted
-
-  if watch.prefers_stillness() { @pose = @wanted }
-  var last_frame = await Window.next_frame()
+task follow_outlook {
   loop {
+    await until @pose != @wanted
+    if watch.prefers_stillness() { @pose = @wanted } else { await glide() }
+  }
+}
+
+fn glide() {
+  var last_frame = await Window.next_frame()
+  while @pose != @wanted {
     frame = await Window.next_frame()
     share = 1.0 - ((last_frame - frame) / 130.0).exp()
     last_frame = frame

@@ -1,16 +1,16 @@
 // The player's groups, and what's known of the one that's being worked on.
 import icons { Icon }
 import widgets/tabs
-import ./fit_report { FitReport }
-import ./histogram { Histogram }
-import ../rules/notebook { Answer }
 import ../paint/colors
 import ../rules/hours
+import ../rules/notebook { Answer }
 import ../rules/sphere
 import ../rules/summary { Summary }
 import ../state/session
 import ../state/sorting
 import ../state/watch
+import ./fit_report { FitReport }
+import ./histogram { Histogram }
 
 pub view Groups() {
   live loose = session.book.members(none, watch.streaks.size).size

@@ -1,11 +1,11 @@
 // The score, and how each shower compares with the player's answer.
-import ./save_button { SaveButton }
 import ../paint/colors
 import ../rules/hours
 import ../rules/night { Origin }
-import ../rules/score { Finding, Outcome }
+import ../rules/score { Outcome }
 import ../state/ending
 import ../state/session
+import ./save_button { SaveButton }
 
 pub view Results() {
   <section class="results">

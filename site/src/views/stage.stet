@@ -4,15 +4,15 @@ import browser
 import icons { Icon }
 import vectors { vec2 }
 import extra/zoomable/buttons
-import ../state/sorting
-import ../paint/exposure
-import ../state/session
 import ../paint/backdrop
+import ../paint/exposure
 import ../paint/overlay
 import ../paint/pen { Pen, fresh_pen }
 import ../rules/hours
 import ../state/pointing
 import ../state/scenes
+import ../state/session
+import ../state/sorting
 import ../state/viewing
 import ../state/watch
 

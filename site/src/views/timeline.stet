@@ -1,7 +1,7 @@
 // The night's hours, and the button that moves it on.
 import icons { Icon }
-import ../state/commands
 import ../rules/hours { Hour }
+import ../state/commands
 import ../state/session
 import ../state/viewing
 import ../state/watch
