@@ -1,5 +1,6 @@
 // Developing the night: the score, the report and the picture.
 import test_tabs { BrowserTab, css, wait }
+import vectors { vec2 }
 import ./helpers {
   answered_game, chart, click_at, dome, expose, first_night, game_after, open_game, open_page,
   paint_near, roving_aims, settle,
@@ -129,4 +130,21 @@ test "the picture is saved as a large PNG" {
   [file] = tab.downloads() else panic("there should be one download")
   expect file.name == "meteors-night-3.png" and file.body[1..].starts_with("PNG")
   expect (file.body.be32(16), file.body.be32(20)) == (2400, 1720) and file.body.size > 500_000
+}
+
+test "each true source is ringed in the picture, and its card counts its meteors hour by hour" {
+  tab = open_game(answered_game(10.0))
+  tab.click("Develop the night")
+  tab.click("Strays")
+  settle()
+  for index, shower in first_night().showers {
+    center = chart(tab).point(shower.source)
+    expect [vec2(7.0, 0.0), vec2(-7.0, 0.0), vec2(0.0, 7.0)].all(
+      step => paint_near(tab, center + step).a > 230
+    )
+    own = first_night().meteors.filter(meteor => meteor.origin == :shower(index))
+    counts = hours.all.map(hour => "{own.count(meteor => meteor.time.floor() == F64(hour))}")
+    spark = css("article:nth-of-type({index + 1}) .spark")
+    expect tab.attribute(spark, "aria-label") == "Meteors each hour: {counts.join(", ")}"
+  }
 }

@@ -1,6 +1,7 @@
 // What the page says of a group.
 import json
 import test_tabs { BrowserTab, css }
+import ./rules/fit
 import ./helpers {
   chart, choose_group, click_at, dome, first_night, game_after, group_sizes, open_game, paint_near,
   rightly_sorted, roving_aims, settle,
@@ -73,4 +74,29 @@ test "a stray spoils a fit until it's dropped" {
   expect verdict(tab) == "These tracks don't all meet"
   tab.click("Drop 1 misfit")
   expect verdict(tab) == "A firm fit" and group_sizes(tab) == sizes
+}
+
+test "an uncertain source is told and drawn with the whole length of its doubt" {
+  aims = [Aim { azimuth: 150.0, altitude: 55.0 }]
+  tab = open_game(rightly_sorted(game_after(aims)))
+  choose_group(tab, "C")
+  settle()
+  own = camera.catches(first_night(), aims).filter(meteor => meteor.origin == :shower(2))
+  doubt = fit.fit(own.map(meteor => camera.measure(meteor).track)).estimate?.doubt
+    else panic("there's no fit")
+  expect doubt.long_radius > 6.0
+  expect tab.texts(css(".place"))[0].ends_with("give or take {doubt.long_radius.to_fixed(1)}°")
+
+  // The tracks are green, so only the ellipse's dashes are this red.
+  edge = List.filled_by(24, i => paint_near(tab, dome(tab, 1.0).point(doubt.edge(F64(i) * 15.0))))
+  expect edge.count(color => color.r > 200 and color.a > 150) >= 10
+}
+
+test "each hour's bar is as tall as its count" {
+  tab = open_game(rightly_sorted(game_after(roving_aims(8))))
+  counts = tab.texts(css(".count")).filter_map(count => count.to_float())
+  heights = tab.bounding_boxes(css(".bar")).map(bar => bar.height - 1.0)
+  for hour in 0..8 {
+    expect (heights[hour] / heights[4]).is_near(counts[hour] / counts[4], 0.02)
+  }
 }

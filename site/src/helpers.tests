@@ -7,7 +7,7 @@ import ./rules/game { Game }
 import ./rules/hours
 import ./rules/night { Month, Night }
 import ./rules/notebook { Group }
-import ./rules/sphere { GreatCircle }
+import ./rules/sphere { Direction, GreatCircle }
 import ./sky/lens { Lens, Point }
 
 // The night that a new player gets.
@@ -114,4 +114,13 @@ pub fn answered_game(error: F64) -> Game {
 
   game.write(book)
   game
+}
+
+// Whether the camera's ring is drawn 20 degrees round a place, all the way.
+pub fn has_ring(tab: BrowserTab, lens: Lens, center: Direction) -> Bool {
+  settle()
+  [45.0, 135.0, 225.0, 315.0].all(angle => {
+    color = paint_near(tab, lens.point(GreatCircle.leaving(center, angle).at(20.0)))
+    color.a > 150 and color.r > color.b + 60
+  })
 }

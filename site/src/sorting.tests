@@ -109,3 +109,14 @@ test "gathering at a second source starts a new group, and doesn't spoil the fir
   click_at(tab, chart(tab).point(first_night().showers[1].source))
   expect group_sizes(tab)[0] == first and group_sizes(tab)[1] != "0" and tab.is_visible("Clear B")
 }
+
+test "hovering lights up the tracks that a click would gather" {
+  tab = open_game(game_after(roving_aims(8)))
+  caught = camera.catches(first_night(), roving_aims(8))
+  own = caught.filter(meteor => meteor.origin == :shower(1)).map(camera.measure)
+  points = own.map(streak => chart(tab).point(streak.track.at(14.0)))
+  expect points.count(point => paint_near(tab, point).a > 230) < points.size / 2
+  point_at(tab, chart(tab).point(first_night().showers[1].source))
+  settle()
+  expect points.all(point => paint_near(tab, point).a > 230) and group_sizes(tab) == ["0", "0", "0"]
+}

@@ -2,7 +2,8 @@
 import test_tabs { BrowserTab, css, wait }
 import vectors { vec2 }
 import ./helpers {
-  chart, click_at, dome, expose, first_night, open_page, paint_near, readout, settle,
+  chart, click_at, dome, expose, first_night, game_after, has_ring, open_game, roving_aims,
+  open_page, paint_near, readout, settle,
 }
 import ./rules/camera { Aim }
 import ./rules/sphere
@@ -60,4 +61,13 @@ test "zooming in enlarges the stars and the streaks together, and the camera sti
   expect is_seen_through(tab, Lens { ..whole, radius: 2.0 * whole.radius })
   click_at(tab, whole.center - vec2(2.0 * 0.4142 * whole.radius, 0.0))
   expect readout(tab)[1] == "Camera: east, 45° up"
+}
+
+test "the ring shows the camera's field, and where it pointed in an hour that's over" {
+  aims = roving_aims(3)
+  tab = open_game(game_after(aims))
+  expect has_ring(tab, dome(tab, 3.0), aims[2].center(:december, 3.0))
+  tab.type("Turn the sky", "18")
+  expect has_ring(tab, dome(tab, 1.5), aims[1].center(:december, 1.5))
+  expect not has_ring(tab, dome(tab, 1.5), aims[2].center(:december, 1.5))
 }

@@ -120,3 +120,26 @@ test "the night goes on when the browser won't save it" {
   expose(tab, 1)
   expect readout(tab)[0] == "00:00"
 }
+
+test "a streak shows only once its meteor has fallen" {
+  tab = open_page(is_still: false)
+  times = camera.catches(first_night(), [first_aim]).map(meteor => meteor.time)
+  expose(tab, 0)
+  wait(2s)
+  expect times.count(time => time < 0.4)
+    <= tab.count(css(".speeds circle"))
+    <= times.count(time => time < 0.55)
+    < times.size
+}
+
+test "slow tracks are red, and fast ones blue" {
+  tab = open_page()
+  expose(tab, 0)
+  settle()
+  streaks =
+    camera.catches(first_night(), [first_aim]).map(camera.measure).sorted_by(streak => streak.speed)
+  [slow, .., fast] = streaks.map(
+    streak => paint_near(tab, dome(tab, 1.0).point(streak.track.at(50.0)))
+  ) else panic("there are several streaks")
+  expect slow.r > max(slow.g, slow.b) and fast.b > max(fast.r, fast.g)
+}
