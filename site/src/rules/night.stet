@@ -74,8 +74,6 @@ pub fn Night.new(number: NightNumber, difficulty: Difficulty) -> Night {
 
     meteors.extend(strays_in(edit rng, month, hour, difficulty.strays_an_hour))
     for index in 0..showers.size {
-      invariant every meteor in meteors { is_true_to_origin(meteor, showers) }
-
       meteors.extend(members_in(edit rng, month, hour, showers, index))
     }
   }

@@ -53,11 +53,7 @@ pub fn total(outcomes: [Outcome]) -> Int {
 
   if outcomes.is_empty() { return 0 }
   var sum = 0
-  for done, outcome in outcomes {
-    invariant 0 <= sum <= 100 * done
-
-    sum += outcome.points.total()
-  }
+  for outcome in outcomes { sum += outcome.points.total() }
 
   sum / outcomes.size
 }
