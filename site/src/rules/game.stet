@@ -34,6 +34,7 @@ pub fn Game.groups(self) -> List<Group> { Group.all[..@difficulty.shower_count] 
 pub fn Game.expose(edit self, aim: Aim) {
   // An hour is exposed once, and can't be aimed again after its meteors have been seen.
   claim @aims == if old @aims.size < hour_count { old @aims + [aim] } else { old @aims }
+  claim identical(self, Game { ..old self, aims: @aims })
 
   if @phase() == :watching { @aims.push(aim) }
 }
