@@ -122,7 +122,8 @@ test "the picture is saved as a large PNG" {
   tab.click("Save the picture")
 
   // The browser encodes it in real time, which a wait skips and a screenshot doesn't.
-  while tab.downloads().is_empty() {
+  for _ in 0..200 {
+    if not tab.downloads().is_empty() { break }
     tab.screenshot("saving")
     settle()
   }
