@@ -4,15 +4,13 @@ import test_tabs { BrowserTab, css }
 import ./rules/fit
 import ./helpers {
   chart, choose_group, click_at, dome, first_night, game_after, group_sizes, open_game, paint_near,
-  rightly_sorted, roving_aims, settle,
+  rightly_sorted, roving_aims, settle, verdict,
 }
 import ./rules/camera { Aim }
 import ./rules/hours
 import ./rules/sphere { Direction }
 
 with test_tabs
-
-fn verdict(tab: BrowserTab) -> Text { tab.texts(css(".fit strong")).join("") }
 
 // Reads back a line such as "5h 55m, +7.4°, give or take 1.2°".
 fn fitted_source(tab: BrowserTab) -> Direction {

@@ -92,6 +92,9 @@ pub fn choose_group(tab: BrowserTab, letter: Str) { tab.click(css(".letter", tex
 // How many streaks each group has, as its tab says.
 pub fn group_sizes(tab: BrowserTab) -> List<Text> { tab.texts(css("[role=tab] .size")) }
 
+// The fitting tool's headline for the chosen group.
+pub fn verdict(tab: BrowserTab) -> Text { tab.texts(css(".fit strong")).join("") }
+
 // The game with each shower's streaks rightly sorted, the first's into A and so on.
 pub fn rightly_sorted(take game: Game) -> Game {
   var book = copy game.notebook

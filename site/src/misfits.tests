@@ -1,0 +1,101 @@
+// What the page says when a wrong streak is picked into a good group.
+import test_tabs { BrowserTab, css }
+import ./helpers {
+  chart, choose_group, click_at, dome, first_night, game_after, open_game, saved_game, settle,
+  verdict,
+}
+import ./rules/camera { Aim }
+import ./rules/hours
+import ./rules/notebook { Group }
+import ./rules/sphere
+import ./sky/lens { Lens }
+
+with test_tabs
+
+// The first night's showers, as a player who never moves the camera gathers them.
+table Shower | slowest: Int | fastest: Int | hours: F64 | declination: F64 | size: Int | fit: Str {
+  green      | 39           | 47           | 12.2       | 48.5             | 15        | "12h 11m, +48.8°, give or take 2.7°"
+  blue       | 51           | 59           | 5.667      | 52.6             | 18        | "5h 35m, +53.0°, give or take 2.0°"
+  red        | 18           | 26           | 22.65      | 61.3             | 12        | "22h 26m, +58.7°, give or take 3.6°"
+}
+
+fn still_aims(hour_count: Size) -> List<Aim> {
+  List.filled(hour_count, Aim { azimuth: 150.0, altitude: 55.0 })
+}
+
+fn gather(tab: BrowserTab, lens: Lens, shower: Shower) {
+  tab.click("Gather")
+  tab.type("Slowest", "{shower.slowest}")
+  tab.type("Fastest", "{shower.fastest}")
+  settle()
+  click_at(tab, lens.point(sphere.place(shower.hours, shower.declination)))
+  tab.click("All speeds")
+  settle()
+}
+
+fn pick(tab: BrowserTab, lens: Lens, speed: Int, clock: Str) {
+  streaks = camera.catches(first_night(), still_aims(8)).map(camera.measure)
+  streak = streaks.first_where(
+    streak => streak.speed == speed and hours.clock(streak.time) == clock
+  ) else panic("no such streak was caught")
+  tab.click("Pick")
+  click_at(tab, lens.point(streak.track.origin))
+}
+
+fn members(tab: BrowserTab, group: Group) -> List<Int> {
+  saved_game(tab).notebook.members(group, 57)
+}
+
+fn offers(tab: BrowserTab) -> List<Text> {
+  tab.texts(css(".actions button")).filter(text => text.starts_with("Drop"))
+}
+
+// Gathers all three showers, and picks one more streak into one of them. The tool should then give
+// this verdict, and offer to drop just that streak.
+fn expect_sole_misfit(shower: Shower, speed: Int, clock: Str, expected: Str) {
+  tab = open_game(game_after(still_aims(8)))
+  expect tab.is_visible("57 of 57 loose")
+  for each_shower in Shower.all { gather(tab, chart(tab), each_shower) }
+  group = Group.all[Int(shower)]
+  choose_group(tab, group.letter)
+  good = members(tab, group)
+  expect good.size == shower.size and tab.texts(css(".place")) == [shower.fit]
+
+  pick(tab, chart(tab), speed, clock)
+  expect members(tab, group).size == shower.size + 1
+  expect verdict(tab) == expected
+  expect offers(tab) == ["Drop 1 misfit"]
+  tab.click("Drop 1 misfit")
+  expect members(tab, group) == good
+  expect verdict(tab) == "A firm fit" and tab.texts(css(".place")) == [shower.fit]
+}
+
+test "a stray that passes far from the source isn't taken for nearly parallel tracks" {
+  expect_sole_misfit(:green, 45, "22:04", "These tracks don't all meet")
+}
+
+test "a stray is dropped without any of the shower's own meteors" {
+  expect_sole_misfit(:blue, 57, "02:15", "These tracks don't all meet")
+}
+
+test "a stray is singled out of a group that's only just firm" {
+  expect_sole_misfit(:red, 25, "01:24", "These tracks don't all meet")
+}
+
+test "a streak that's wrong in both speed and direction is one misfit" {
+  expect_sole_misfit(:green, 56, "23:44", "These tracks don't all meet")
+}
+
+test "a streak that's wrong only in speed is a misfit, and leaves the fit firm" {
+  expect_sole_misfit(:green, 57, "03:55", "A firm fit")
+}
+
+test "a stray across nearly parallel tracks leaves the warning, and is no misfit" {
+  tab = open_game(game_after(still_aims(1)))
+  gather(tab, dome(tab, 1.0), :green)
+  expect members(tab, :a).size == 7
+  expect verdict(tab) == "Nearly parallel tracks: the source is uncertain"
+  pick(tab, dome(tab, 1.0), 45, "22:04")
+  expect members(tab, :a).size == 8 and offers(tab).is_empty()
+  expect verdict(tab) == "Nearly parallel tracks: the source is uncertain"
+}
