@@ -78,3 +78,26 @@ fn cautious_ellipse(poles: [Direction], source: Direction, error: F64) -> Ellips
 
   widest
 }
+
+fn without(tracks: [GreatCircle], left_out: Int) -> List<GreatCircle> {
+  tracks[..left_out] + tracks[left_out + 1..]
+}
+
+// A track is wrong if the others have a firm fit, at a source that it doesn't lead back to.
+spec fn is_wrong(track: GreatCircle, others: Fit) -> Bool {
+  others.verdict == :firm
+    and others.estimate is some(estimate)
+    and not leads_back_to(track, estimate.source, 5.0)
+}
+
+// A wrong track that spoils a fit is never passed off as nearly parallel tracks. Just one track
+// misses the place that's shown, and the fit is firm without it.
+pub proof fn wrong_track_is_singled_out(tracks: [GreatCircle], wrong: Int) {
+  require 0 <= wrong < tracks.size
+  require fit(tracks).verdict != :firm and is_wrong(tracks[wrong], fit(without(tracks, wrong)))
+  claim fit(tracks).verdict == :scattered
+  claim fit(tracks).estimate is some(shown) and any blamed in 0..tracks.size {
+    (every at in 0..tracks.size { shown.explains(tracks[at]) == (at != blamed) })
+      and if fit(without(tracks, blamed)) returns others { is_wrong(tracks[blamed], others) }
+  }
+}

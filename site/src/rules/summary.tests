@@ -1,4 +1,6 @@
+import ./camera { Aim }
 import ./hours { Hour }
+import ./night { Difficulty, Night, NightNumber }
 import ./sphere { GreatCircle }
 
 const source = sphere.place(7.5, 33.0)
@@ -48,4 +50,42 @@ test "a group of nearly parallel tracks takes only what crosses their line" {
   summaries = Group.all[..3].map(group => summarize(group, book, streaks))
   expect group_for(sphere.place(7.5, 13.0), summaries, :a) == :a
   expect group_for(sphere.place(9.0, 33.0), summaries, :a) == :b
+}
+
+// The summary of a group that holds all of these streaks.
+fn summary_of(streaks: [Streak]) -> Summary {
+  var book = Notebook()
+  book.put(List.filled_by(streaks.size, at => at), :a)
+  summarize(:a, book, streaks)
+}
+
+test "any one wrong streak that spoils a shower's firm fit is its only misfit" (
+  number: NightNumber,
+  difficulty: Difficulty,
+  turn: u8,
+  position: u8,
+) {
+  sky = Night(number, difficulty)
+  aims = List.filled_by(8, hour => Aim { azimuth: F64((150 + hour * turn) % 360), altitude: 55.0 })
+
+  // With one speed for all, a streak can only be a misfit for its direction.
+  caught = camera.catches(sky, aims)
+    .map(meteor => (meteor.origin, Streak { ..camera.measure(meteor), speed: 40 }))
+  for index in 0..sky.showers.size {
+    good = caught.filter(((origin, _)) => origin == :shower(index)).map(((_, streak)) => streak)
+    firm = summary_of(good).firm_source() else continue
+    at = position % (good.size + 1)
+    for (_, wrong) in caught {
+      if camera.leads_back_to(wrong.track, firm, 5.0) { continue }
+      mixed = good[..at] + [wrong] + good[at..]
+      summary = summary_of(mixed)
+      if summary.fit.verdict == :firm { continue }
+      expect summary.fit.verdict == :scattered and summary.misfits.size == 1
+
+      // Another track may take the blame only if it has at least as good a claim to be the odd one.
+      blamed = summary.misfits[0]
+      place = summary_of(mixed[..blamed] + mixed[blamed + 1..]).firm_source()
+      expect place is some(rest) and mixed[blamed].track.miss(rest) >= wrong.track.miss(firm)
+    }
+  }
 }
