@@ -31,6 +31,11 @@ A proof here is about calls that return. It doesn't show that the code never pan
 - Proved: two or more tracks that are all nearly parallel always get the warning. A fit is called firm only if it has at least three tracks, each leads back to within 5° of the source, and the tool's own estimate of its error is 4° or less.
 - Only tested: that "nearly parallel" means crossing at under 20°, the test of whether a track leads back to a place, the fitted place and its error, that one crossing track doesn't lift the warning, and that good tracks do get a firm fit. On 30 nights, every firm fit of a rightly sorted shower was within 4° of the truth.
 
+**One wrong track in a good group is singled out.** A track is the *odd one* if its group's fit isn't firm, the fit would be firm without it, and it doesn't lead back to within 5° of that firm fit's source. The tool then says "These tracks don't all meet", and that track is the only misfit for its direction. If several tracks could be the odd one, it's the one whose great circle passes farthest from the others' source, or in a tie the earliest. Meanwhile the tool shows the others' fit, and Gather keeps a second shower out of the group, as it does for a firm one.
+- Proved: whenever a group has such a track, the verdict is that the tracks don't all meet, and never that they're nearly parallel. Exactly one track fails to lead back to the place that's shown, and it's one that could be the odd one.
+- Only tested: the choice among several, which place is shown, where Gather puts its tracks, and that the page gives this verdict and offers that track to drop.
+- Its limits: with two or more wrong tracks, the tool may blame good ones, or call the tracks nearly parallel. It can't tell a stray from a shower's own meteor if the stray leads to within 5° of the source, or misses by no more than another track that could be the odd one. A streak is also a misfit if it's over 5 km/s from the group's median speed, and a stray counts toward that median.
+
 **A game is fair.**
 - Proved: an exposed hour's aim can't be changed, a game can't be developed before its eighth hour, and its notebook can't be changed afterward. When marks are paired with showers, none of either is used twice. A score is from 0 to 100.
 - Only tested: which meteors the camera catches, the points themselves, and all that the page shows and does. Nothing stops you from starting a night again once you've seen its answers.

@@ -1,8 +1,8 @@
 // What the page says when a wrong streak is picked into a good group.
 import test_tabs { BrowserTab, css }
 import ./helpers {
-  chart, choose_group, click_at, dome, first_night, game_after, open_game, saved_game, settle,
-  verdict,
+  chart, choose_group, click_at, dome, first_night, game_after, group_sizes, open_game, saved_game,
+  settle, verdict,
 }
 import ./rules/camera { Aim }
 import ./rules/hours
@@ -98,4 +98,12 @@ test "a stray across nearly parallel tracks leaves the warning, and is no misfit
   pick(tab, dome(tab, 1.0), 45, "22:04")
   expect members(tab, :a).size == 8 and offers(tab).is_empty()
   expect verdict(tab) == "Nearly parallel tracks: the source is uncertain"
+}
+
+test "a stray in a group doesn't let Gather mix a second shower into it" {
+  tab = open_game(game_after(still_aims(8)))
+  gather(tab, chart(tab), :green)
+  pick(tab, chart(tab), 45, "22:04")
+  gather(tab, chart(tab), :red)
+  expect group_sizes(tab) == ["16", "12", "0"]
 }

@@ -15,7 +15,9 @@ pub const widest_miss = 5.0
 pub type Verdict = too_few | parallel | scattered | firm
 
 pub data Estimate { source: Direction, doubt: Ellipse }
-pub data Fit { verdict: Verdict, estimate: Estimate? }
+
+// With `has_odd_track`, one track alone spoils the fit, and the estimate is the others' firm one.
+pub data Fit { verdict: Verdict, estimate: Estimate?, has_odd_track: Bool = false }
 
 // Two great circles cross at the angle that's between their poles.
 fn are_nearly_parallel(a: GreatCircle, b: GreatCircle) -> Bool {
@@ -38,6 +40,103 @@ pub fn fit(tracks: [GreatCircle]) -> Fit {
       and every track in tracks { leads_back_to(track, estimate.source, widest_miss) }
   }
 
+  together = fit_together(tracks)
+  if together.verdict == :firm { return together }
+
+  // One wrong track drags the place toward itself and swells the doubt, so that good tracks seem to
+  // miss, or to be parallel. It only shows against the fit of the others.
+  odd = oddest_track(tracks) else return together
+  Fit { verdict: :scattered, estimate: odd.others, has_odd_track: true }
+}
+
+// A track that doesn't lead back to the others' firm fit, and how far it passes from there.
+data OddTrack { others: Estimate, miss: F64 }
+
+// If several tracks could be the odd one, it's the one that misses by most.
+fn oddest_track(tracks: [GreatCircle]) -> OddTrack? {
+  claim if result is none {
+    every at in 0..tracks.size {
+      odd_track(tracks, at) returns _ and odd_track(tracks, at) is none
+    }
+  }
+
+  claim if result is some(oddest) {
+    any at in 0..tracks.size {
+      odd_track(tracks, at) returns _ and identical(odd_track(tracks, at), some(oddest))
+    }
+  }
+
+  var oddest: OddTrack? = none
+  for at in 0..tracks.size {
+    invariant if oddest is none {
+      every tried in 0..at {
+        odd_track(tracks, tried) returns _ and odd_track(tracks, tried) is none
+      }
+    }
+
+    invariant if oddest is some(known) {
+      any tried in 0..at {
+        odd_track(tracks, tried) returns _ and identical(odd_track(tracks, tried), some(known))
+      }
+    }
+
+    odd = odd_track(tracks, at) else continue
+    if oddest is some(known) and known.miss >= odd.miss { continue }
+    oddest = odd
+  }
+
+  oddest
+}
+
+fn odd_track(tracks: [GreatCircle], at: Int) -> OddTrack? {
+  require 0 <= at < tracks.size
+  claim if fit_together(without(tracks, at)) returns rest {
+    (result is not none) == is_wrong(tracks[at], rest)
+  }
+
+  claim if result is some(odd) {
+    every other in 0..tracks.size { odd.others.explains(tracks[other]) == (other != at) }
+  }
+
+  claim if result is not none {
+    any a in tracks {
+      any b in tracks { not are_nearly_parallel(a, b) }
+    }
+  }
+
+  others = without(tracks, at)
+
+  // A doubt is slow to work out, so the place alone is tried first.
+  source = try best_source(others)
+  if leads_back_to(tracks[at], source, widest_miss) { return none }
+  if not others.all(track => leads_back_to(track, source, widest_miss)) { return none }
+
+  prove every other in 0..tracks.size {
+    if other != at {
+      identical(tracks[other], others[if other < at { other } else { other - 1 }])
+    }
+  }
+
+  found = fit_together(others)
+  if found.verdict != :firm { return none }
+  OddTrack { others: try found.estimate, miss: tracks[at].miss(source) }
+}
+
+// The fit that takes every track at its word.
+fn fit_together(tracks: [GreatCircle]) -> Fit {
+  claim if result.verdict == :firm {
+    result.estimate is some(estimate)
+      and best_source(tracks) is some(source)
+      and identical(source, estimate.source)
+      and every track in tracks { leads_back_to(track, source, widest_miss) }
+  }
+
+  claim if result.verdict == :firm {
+    any a in tracks {
+      any b in tracks { not are_nearly_parallel(a, b) }
+    }
+  }
+
   if tracks.size < 2 { return Fit { verdict: :too_few, estimate: none } }
   estimate = estimate_source(tracks) else return Fit { verdict: :parallel, estimate: none }
   Fit { verdict: judge(tracks, estimate), estimate }
@@ -56,12 +155,16 @@ pub fn Estimate.explains(self, track: GreatCircle) -> Bool {
   leads_back_to(track, @source, widest_miss)
 }
 
-fn estimate_source(tracks: [GreatCircle]) -> Estimate? {
-  poles = tracks.map(track => track.pole())
-  place = try crossing.best_place(poles)
+fn best_source(tracks: [GreatCircle]) -> Direction? {
+  place = try crossing.best_place(tracks.map(track => track.pole()))
 
   // Great circles cross twice, and the source is the crossing that's behind the streaks.
-  source = if tracks.sum(track => track.heading.dot(place)) >= 0.0 { place } else { -place }
+  if tracks.sum(track => track.heading.dot(place)) >= 0.0 { place } else { -place }
+}
+
+fn estimate_source(tracks: [GreatCircle]) -> Estimate? {
+  source = try best_source(tracks)
+  poles = tracks.map(track => track.pole())
   scatter = (tracks.sum(track => track.miss(source).powi(2)) / F64(tracks.size)).sqrt()
   Estimate { source, doubt: cautious_ellipse(poles, source, max(scatter, camera.direction_error)) }
 }
@@ -80,6 +183,11 @@ fn cautious_ellipse(poles: [Direction], source: Direction, error: F64) -> Ellips
 }
 
 fn without(tracks: [GreatCircle], left_out: Int) -> List<GreatCircle> {
+  claim result.size == tracks.size - 1
+  claim every at in 0..result.size {
+    identical(result[at], tracks[if at < left_out { at } else { at + 1 }])
+  }
+
   tracks[..left_out] + tracks[left_out + 1..]
 }
 
@@ -100,4 +208,8 @@ pub proof fn wrong_track_is_singled_out(tracks: [GreatCircle], wrong: Int) {
     (every at in 0..tracks.size { shown.explains(tracks[at]) == (at != blamed) })
       and if fit(without(tracks, blamed)) returns others { is_wrong(tracks[blamed], others) }
   }
+
+  prove fit_together(without(tracks, wrong)).verdict == :firm
+  prove is_wrong(tracks[wrong], fit_together(without(tracks, wrong)))
+  prove oddest_track(tracks) is not none
 }

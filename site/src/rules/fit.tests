@@ -68,6 +68,34 @@ test "a track that misses the source, or flies toward it, spoils the fit" {
   expect fit(good + [wide]).verdict == :scattered and fit(good + [backward]).verdict == :scattered
 }
 
+// A track that runs north and south, this far east of the source.
+fn track_beside(east: F64) -> GreatCircle {
+  track_from(GreatCircle.leaving(source, 90.0).at(east), 0.0)
+}
+
+test "a track is odd once it misses the others' source by 5 degrees, and their fit is shown" {
+  angles = [0.0, 180.0, 90.0, 270.0]
+  good = angles.map(angle => track_from(source, angle))
+  expect not fit(good + [track_beside(4.9)]).has_odd_track
+  expect fit(good + [track_beside(5.1)])
+    == Fit { verdict: :scattered, estimate: estimate_at(angles), has_odd_track: true }
+}
+
+test "of two tracks that could each be the odd one, it's the one that misses by more" {
+  good = List.filled_by(12, i => track_from(source, F64(i) * 30.0))
+  (nearer, farther) = (track_beside(-4.9), track_beside(5.2))
+  for (kept, dropped) in [(nearer, farther), (farther, nearer)] {
+    rest = fit(good + [kept])
+    expect rest.verdict == :firm
+      and rest.estimate is some(estimate)
+      and not estimate.explains(dropped)
+  }
+
+  expected = fit(good + [nearer]).estimate
+  expect fit(good + [nearer, farther]).estimate == expected
+  expect fit(good + [farther, nearer]).estimate == expected
+}
+
 test "any tracks at all can be fitted" (tracks: List<(u8, i8, u16)>) {
   found = fit(tracks.map(((hours, height, angle)) => {
     GreatCircle.leaving(sphere.place(F64(hours), F64(height) * 0.7), F64(angle))

@@ -54,8 +54,9 @@ fn Summary.rules_out(self, place: Direction) -> Bool {
   estimate = @fit.estimate else return false
   match @fit.verdict {
     :firm => separation(estimate.source, place) >= same_source
+    :scattered => @fit.has_odd_track and separation(estimate.source, place) >= same_source
     :parallel => estimate.doubt.axis.miss(place) >= same_source
-    :too_few | :scattered => false
+    :too_few => false
   }
 }
 

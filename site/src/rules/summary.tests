@@ -52,6 +52,19 @@ test "a group of nearly parallel tracks takes only what crosses their line" {
   expect group_for(sphere.place(9.0, 33.0), summaries, :a) == :b
 }
 
+test "a group with one odd track still leads to its source, but one with two leads nowhere" {
+  good = List.filled_by(8, i => streak_at(F64(i) * 45.0, 0, 40))
+  streaks = good + [streak_at(20.0, 0, 40, twist: 180.0), streak_at(110.0, 0, 40, twist: 180.0)]
+  (near, far) = (sphere.place(7.5, 42.0), sphere.place(7.5, 44.0))
+  var book = Notebook()
+  book.put([0, 1, 2, 3, 4, 5, 6, 7, 8], :a)
+  with_one = Group.all[..3].map(group => summarize(group, book, streaks))
+  expect group_for(near, with_one, :a) == :a and group_for(far, with_one, :a) == :b
+  book.put([9], :a)
+  with_two = Group.all[..3].map(group => summarize(group, book, streaks))
+  expect with_two[0].fit.verdict == :scattered and group_for(far, with_two, :a) == :a
+}
+
 // The summary of a group that holds all of these streaks.
 fn summary_of(streaks: [Streak]) -> Summary {
   var book = Notebook()
