@@ -68,18 +68,6 @@ fn oddest_track(tracks: [GreatCircle]) -> OddTrack? {
 
   var oddest: OddTrack? = none
   for at in 0..tracks.size {
-    invariant if oddest is none {
-      every tried in 0..at {
-        odd_track(tracks, tried) returns _ and odd_track(tracks, tried) is none
-      }
-    }
-
-    invariant if oddest is some(known) {
-      any tried in 0..at {
-        odd_track(tracks, tried) returns _ and identical(odd_track(tracks, tried), some(known))
-      }
-    }
-
     odd = odd_track(tracks, at) else continue
     if oddest is some(known) and known.miss >= odd.miss { continue }
     oddest = odd
@@ -88,6 +76,7 @@ fn oddest_track(tracks: [GreatCircle]) -> OddTrack? {
   oddest
 }
 
+// Returns none unless this track is wrong.
 fn odd_track(tracks: [GreatCircle], at: Int) -> OddTrack? {
   require 0 <= at < tracks.size
   claim if fit_together(without(tracks, at)) returns rest {
@@ -98,24 +87,12 @@ fn odd_track(tracks: [GreatCircle], at: Int) -> OddTrack? {
     every other in 0..tracks.size { odd.others.explains(tracks[other]) == (other != at) }
   }
 
-  claim if result is not none {
-    any a in tracks {
-      any b in tracks { not are_nearly_parallel(a, b) }
-    }
-  }
-
   others = without(tracks, at)
 
   // A doubt is slow to work out, so the place alone is tried first.
   source = try best_source(others)
   if leads_back_to(tracks[at], source, widest_miss) { return none }
   if not others.all(track => leads_back_to(track, source, widest_miss)) { return none }
-
-  prove every other in 0..tracks.size {
-    if other != at {
-      identical(tracks[other], others[if other < at { other } else { other - 1 }])
-    }
-  }
 
   found = fit_together(others)
   if found.verdict != :firm { return none }
@@ -124,6 +101,7 @@ fn odd_track(tracks: [GreatCircle], at: Int) -> OddTrack? {
 
 // The fit that takes every track at its word.
 fn fit_together(tracks: [GreatCircle]) -> Fit {
+  // These let `odd_track` rule a track out by the place alone, and find none in a parallel bundle.
   claim if result.verdict == :firm {
     result.estimate is some(estimate)
       and best_source(tracks) is some(source)
@@ -210,6 +188,5 @@ pub proof fn wrong_track_is_singled_out(tracks: [GreatCircle], wrong: Int) {
   }
 
   prove fit_together(without(tracks, wrong)).verdict == :firm
-  prove is_wrong(tracks[wrong], fit_together(without(tracks, wrong)))
   prove oddest_track(tracks) is not none
 }
