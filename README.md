@@ -27,9 +27,9 @@ A proof here is about calls that return. It doesn't show that the code never pan
 - Proved: whatever the hour, both ends of a shower's meteor are on one great circle with that shower's source. Every point that's worked out along a track is on that track's great circle. Both allow 10⁻¹² for rounding.
 - Only tested: that meteors fly away from their source and not toward it, that the camera's small errors stay within their bounds, and that streaks, tracks and sources are drawn in the right places as the sky turns.
 
-**The fitting tool warns when nearly parallel tracks leave the source uncertain.**
-- Proved: two or more tracks that are all nearly parallel always get the warning. A fit is called firm only if it has at least three tracks, each leads back to within 5° of the source, and the tool's own estimate of its error is 4° or less.
-- Only tested: that "nearly parallel" means crossing at under 20°, the test of whether a track leads back to a place, the fitted place and its error, that one crossing track doesn't lift the warning, and that good tracks do get a firm fit. On 30 nights, every firm fit of a rightly sorted shower was within 4° of the truth.
+**The fitting tool warns when nearly parallel tracks leave the source uncertain.** It says "Nearly parallel tracks" in two cases: when every two tracks cross at under 20°, and when they cross more steeply but leave a long, thin doubt, unless there's an odd track (see below). A doubt is long and thin if it reaches over 4° each way, and is over 2.5 times as long as it's wide. So two good tracks get the warning until they cross at about 44°. With three or more, the doubt is worked out without the one that matters most, so one crossing track doesn't lift the warning from a bundle. Only a bundle of more than 20 can be enough to pin the source without that track.
+- Proved: two or more tracks that are all nearly parallel to each other always get the warning. A fit is called firm only if it has at least three tracks, each leads back to within 5° of the source, and the tool's own estimate of its error is 4° or less.
+- Only tested: that two tracks count as nearly parallel when they cross at under 20°, the warning for a long, thin doubt, the test of whether a track leads back to a place, the fitted place and its error, that one crossing track doesn't lift the warning, and that good tracks do get a firm fit. On 30 nights, every firm fit of a rightly sorted shower was within 4° of the truth.
 
 **One wrong track in a good group is singled out.** A track is the *odd one* if its group's fit isn't firm, the fit would be firm without it, and it doesn't lead back to within 5° of that firm fit's source. The tool then says "These tracks don't all meet", and that track is the only misfit for its direction. If several tracks could be the odd one, it's the one whose great circle passes farthest from the others' source, or in a tie the earliest. Meanwhile the tool shows the others' fit, and Gather keeps a second shower out of the group, as it does for a firm one.
 - Proved: whenever a group has such a track, the verdict is that the tracks don't all meet, and never that they're nearly parallel. Exactly one track fails to lead back to the place that's shown, and it's one that could be the odd one.

@@ -54,6 +54,28 @@ test "one crossing track doesn't lift the warning, but a second does" {
   expect fit_at(fan + [0.0, 170.0]).verdict == :firm
 }
 
+type Fan = List<u8> where 2 <= it.size <= 20
+
+test "no one track lifts the warning from a fan, whether or not it leads to their source" (
+  fan: Fan,
+  angle: u16,
+  east: i8,
+) {
+  crosser = track_from(GreatCircle.leaving(source, 90.0).at(F64(east)), F64(angle))
+  tracks = fan.map(step => track_from(source, F64(step % 20)))
+  expect fit(tracks + [crosser]).verdict == :parallel
+}
+
+test "good tracks that cross at over 20 degrees get the warning while their doubt is long and thin" {
+  verdicts = [25.0, 35.0, 43.0, 44.0].map(angle => fit_at([0.0, angle]).verdict)
+  expect verdicts == [:parallel, :parallel, :parallel, :too_few]
+  expect fit_at([0.0, 12.0, 25.0, 35.0]).verdict == :parallel
+
+  // More tracks at the same angle shorten the doubt, to 4.05 degrees for eight and 3.6 for ten.
+  expect [8, 10].map(count => fit_at(List.filled_by(count, i => F64(i % 2) * 35.0)).verdict)
+    == [:parallel, :firm]
+}
+
 test "the doubt of two pairs at right angles is that of the one track that would be left" {
   doubt = estimate_at([0.0, 180.0, 90.0, 270.0]).doubt
   expect doubt.long_radius.is_near(2.45 * 1.3, 1e-6)
