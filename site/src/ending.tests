@@ -2,8 +2,8 @@
 import test_tabs { BrowserTab, css, wait }
 import vectors { vec2 }
 import ./helpers {
-  answered_game, chart, click_at, dome, expose, first_night, game_after, open_game, open_page,
-  paint_near, roving_aims, settle,
+  answered_game, chart, click_at, dome, expose, first_night, game_after, offers, open_game,
+  open_page, paint_near, roving_aims, settle, verdict,
 }
 import ./rules/camera
 import ./rules/horizon
@@ -28,16 +28,23 @@ test "a whole night can be played by hand, and scores well" {
     settle()
   }
 
+  var dropped = List<Text>()
   for shower in first_night().showers {
     click_at(tab, chart(tab).point(shower.source))
-    if tab.count(css("button", text: "misfit")) == 1 { tab.click(css("button", text: "misfit")) }
+    for offer in offers(tab) {
+      tab.click(offer)
+      dropped.push(offer)
+    }
+
+    expect verdict(tab) == "A firm fit" and offers(tab).is_empty()
     tab.click("Mark at the fit")
     counts = tab.texts(css(".count")).filter_map(count => count.to_int())
     tab.click("Busiest at {hours.clock(F64(counts.find(counts.max() else 0) else 0))}")
   }
 
+  expect dropped == ["Drop 3 misfits"]
   tab.click("Develop the night")
-  expect (score_of(tab).join("").to_int() else 0) >= 90
+  expect score_of(tab) == ["99"]
 }
 
 test "the report gives each shower's truth, and the points for each part of the answer" {

@@ -95,6 +95,11 @@ pub fn group_sizes(tab: BrowserTab) -> List<Text> { tab.texts(css("[role=tab] .s
 // The fitting tool's headline for the chosen group.
 pub fn verdict(tab: BrowserTab) -> Text { tab.texts(css(".fit strong")).join("") }
 
+// The label of the button that drops the chosen group's misfits, if there is one.
+pub fn offers(tab: BrowserTab) -> List<Text> {
+  tab.texts(css(".actions button")).filter(text => text.starts_with("Drop"))
+}
+
 // The game with each shower's streaks rightly sorted, the first's into A and so on.
 pub fn rightly_sorted(take game: Game) -> Game {
   var book = copy game.notebook

@@ -1,8 +1,8 @@
 // What the page says when a wrong streak is picked into a good group.
 import test_tabs { BrowserTab, css }
 import ./helpers {
-  chart, choose_group, click_at, dome, first_night, game_after, group_sizes, open_game, saved_game,
-  settle, verdict,
+  chart, choose_group, click_at, dome, first_night, game_after, group_sizes, offers, open_game,
+  saved_game, settle, verdict,
 }
 import ./rules/camera { Aim }
 import ./rules/hours
@@ -44,10 +44,6 @@ fn pick(tab: BrowserTab, lens: Lens, speed: Int, clock: Str) {
 
 fn members(tab: BrowserTab, group: Group) -> List<Int> {
   saved_game(tab).notebook.members(group, 57)
-}
-
-fn offers(tab: BrowserTab) -> List<Text> {
-  tab.texts(css(".actions button")).filter(text => text.starts_with("Drop"))
 }
 
 // Gathers all three showers, and picks one more streak into one of them. The tool should then give
