@@ -36,14 +36,22 @@ pub const lowest_altitude = 10.0
 const nearest_to_source = 7.0
 pub const farthest_from_source = 100.0
 
-// A source has no time, because it stays in one place among the stars. Speeds are in km/s.
-pub data Shower { source: Direction, speed: F64, busiest: Hour }
+// In km/s.
+pub type Speed = F64 where 15.0 <= it <= 71.0
+
+// A source has no time, because it stays in one place among the stars.
+pub data Shower { source: Direction, speed: Speed, busiest: Hour }
 
 // A shower is named by its position in the night's list.
 pub type Origin = stray | shower(Size)
 
+// A path is from 2 to 20 degrees long, and these are those angles' cosines. The prover can't follow
+// the sines that place its ends, so this is checked as each meteor is made.
+pub type Path = Arc where 0.9397 <= it.start.dot(it.end) <= 0.9994
+
 // Brightness goes from 0 to 1.
-pub data Meteor { origin: Origin, hour: Hour, time: F64, path: Arc, speed: F64, brightness: F64 }
+pub data Meteor { origin: Origin, hour: Hour, time: F64, path: Path, speed: Speed, brightness: F64 }
+  where F64(hour) < time < F64(hour + 1)
 
 pub type Night {
   pub readonly number: NightNumber,
@@ -52,19 +60,26 @@ pub type Night {
   pub readonly meteors: List<Meteor>,
 }
   claim every meteor in @meteors { is_true_to_origin(meteor, @showers) }
+  claim every later in 0..@meteors.size {
+    every earlier in 0..later { @meteors[earlier].time <= @meteors[later].time }
+  }
 
-// A meteor is a stray, or else it's from one of the night's showers, and flies along a great circle
-// through that shower's source, whatever the time.
+// A meteor is a stray, or else it's from one of the night's showers. Then it has that shower's
+// speed, and flies away from its source along a great circle, whatever the time.
 fn is_true_to_origin(meteor: Meteor, showers: [Shower]) -> Bool {
   match meteor.origin {
     :stray => true
     :shower(index) => index < showers.size
+      and meteor.speed == showers[index].speed
       and are_in_line(meteor.path.start, meteor.path.end, showers[index].source)
+      and meteor.path.leads_away_from(showers[index].source)
   }
 }
 
-// The same number and difficulty always give the same night. Its meteors are in order of time.
+// The same number and difficulty always give the same night.
 pub fn Night.new(number: NightNumber, difficulty: Difficulty) -> Night {
+  claim result.showers.size == difficulty.shower_count
+
   var rng = random.stream(number, Int(difficulty))
   month = Month.all[number % Month.all.size]
   showers = choose_showers(edit rng, month, difficulty.shower_count)
@@ -155,7 +170,7 @@ fn is_up_all_night(place: Direction, month: Month) -> Bool {
 }
 
 // When and where the middle of a meteor's path is.
-data Spot { hour: Hour, time: F64, place: Direction }
+data Spot { hour: Hour, time: F64, place: Direction } where F64(hour) < time < F64(hour + 1)
 
 // Spreads spots evenly over the sky, as a sunflower does its seeds. Wherever the camera points it
 // then gets a fair share, which pure chance would often deny it.
@@ -187,6 +202,9 @@ fn member_at(edit rng: Rng, spot: Spot, showers: [Shower], index: Size) -> Meteo
   // A meteor near its source is coming almost straight at us, so it looks short.
   length = 1.5 + side_on_length(edit rng, shower.speed) * sine(distance)
   path = circle.arc(distance - length / 2.0, distance + length / 2.0)
+
+  // The prover can't follow sines this large, so it's told by a check.
+  if not path.leads_away_from(shower.source) { panic("a meteor flies away from its source") }
   spot.meteor(edit rng, :shower(index), path, shower.speed)
 }
 
@@ -197,7 +215,7 @@ fn stray_at(edit rng: Rng, spot: Spot) -> Meteor {
   spot.meteor(edit rng, :stray, path, speed)
 }
 
-fn Spot.meteor(self, edit rng: Rng, origin: Origin, path: Arc, speed: F64) -> Meteor {
+fn Spot.meteor(self, edit rng: Rng, origin: Origin, path: Path, speed: Speed) -> Meteor {
   Meteor { origin, hour: @hour, time: @time, path, speed, brightness: rng.float().powi(3) }
 }
 

@@ -63,3 +63,17 @@ test "sources are up all night, and well apart" {
     expect showers[..index].all(other => separation(other.source, shower.source) > 15.0)
   }
 }
+
+// slow/every_night.stet tries every night.
+test "a night's sources are at least 12 degrees apart" (number: NightNumber, sky: Difficulty) {
+  showers = Night(number, sky).showers
+  for index, shower in showers {
+    expect showers[..index].all(other => separation(other.source, shower.source) >= 12.0)
+  }
+}
+
+test "a path is from 2 to 20 degrees long" {
+  circle = GreatCircle.leaving(sphere.place(3.0, 20.0), 70.0)
+  expect [0.0, 1.9, 2.0, 19.9, 20.1].map(length => Path.of(circle.arc(0.0, length)) is not none)
+    == [false, false, true, true, false]
+}

@@ -107,6 +107,11 @@ pub data Arc { start: Direction, end: Direction }
 pub fn Arc.length(self) -> F64 { separation(@start, @end) }
 pub fn Arc.middle(self) -> Direction { toward(@start + @end) else @start }
 
+// Whether an arc that's in line with a place starts beyond it, and goes on the same way round.
+pub fn Arc.leads_away_from(self, place: Direction) -> Bool {
+  place.cross(@start).dot(@start.cross(@end)) > 0.0
+}
+
 // The part of the circle between two distances from its origin.
 pub fn GreatCircle.arc(self, from: F64, to: F64) -> Arc {
   claim are_in_line(result.start, result.end, @origin)

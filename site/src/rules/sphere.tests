@@ -51,3 +51,11 @@ test "an arc has the length and the middle that were asked for" {
   expect arc.length().is_near(10.0, 1e-9)
   expect separation(arc.middle(), place(0.0, 35.0)) < 1e-9
 }
+
+test "an arc leads away from a place only if it starts beyond it, and has a length" (angle: u16) {
+  circle = GreatCircle.leaving(place(3.0, 20.0), F64(angle))
+  leads_away = [(1.0, 5.0), (95.0, 110.0), (-5.0, -9.0), (9.0, 5.0), (-2.0, 2.0), (5.0, 5.0)].map(
+    ((from, to)) => circle.arc(from, to).leads_away_from(circle.origin)
+  )
+  expect leads_away == [true, true, true, false, false, false]
+}
