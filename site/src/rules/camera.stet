@@ -49,12 +49,49 @@ fn is_in_frame(meteor: Meteor, aim: Aim, month: Month) -> Bool {
   separation(meteor.path.middle(), aim.center(month, meteor.time)) <= field_radius
 }
 
-// The meteors that were caught, given the aim for each hour so far. They're in order of time, so a
-// later hour never renumbers them.
+// Whether a meteor was caught, given the aim for each hour so far.
+fn is_caught(meteor: Meteor, aims: [Aim], month: Month) -> Bool {
+  meteor.hour < aims.size and is_in_frame(meteor, aims[meteor.hour], month)
+}
+
 pub fn catches(sky: Night, aims: [Aim]) -> List<Meteor> {
-  sky.meteors.filter(meteor => {
-    meteor.hour < aims.size and is_in_frame(meteor, aims[meteor.hour], sky.month)
-  })
+  claim identical(result, caught_among(sky.meteors, aims, sky.month))
+
+  sky.meteors.filter(meteor => is_caught(meteor, aims, sky.month))
+}
+
+spec fn caught_among(meteors: [Meteor], aims: [Aim], month: Month) -> [Meteor] {
+  meteor = meteors.last() else return []
+  earlier = caught_among(meteors[..meteors.size - 1], aims, month)
+  if meteor.hour < aims.size and is_in_frame(meteor, aims[meteor.hour], month) {
+    earlier + [meteor]
+  } else {
+    earlier
+  }
+}
+
+// The notebook names a streak by its position, so exposing an hour must only add to the end.
+pub proof fn streaks_keep_their_numbers(sky: Night, aims: [Aim], more_aims: [Aim]) {
+  require aims.size <= more_aims.size and identical(more_aims[..aims.size], aims)
+  claim if catches(sky, aims) returns before and catches(sky, more_aims) returns after {
+    before.size <= after.size and identical(after[..before.size], before)
+  }
+
+  later_catches_go_last(sky.meteors, aims, more_aims, sky.month)
+}
+
+proof fn later_catches_go_last(meteors: [Meteor], aims: [Aim], more_aims: [Aim], month: Month) {
+  require aims.size <= more_aims.size and identical(more_aims[..aims.size], aims)
+  require every at in 1..meteors.size { meteors[at - 1].hour <= meteors[at].hour }
+
+  spec before = caught_among(meteors, aims, month)
+  spec after = caught_among(meteors, more_aims, month)
+  claim before.size <= after.size and identical(after[..before.size], before)
+  claim if meteors.last() is some(last) and last.hour < aims.size { before.size == after.size }
+
+  if meteors.size > 0 {
+    later_catches_go_last(meteors[..meteors.size - 1], aims, more_aims, month)
+  }
 }
 
 // What the camera records of a meteor, which leaves out where it came from. The track starts in the
