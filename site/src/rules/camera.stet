@@ -1,10 +1,10 @@
 // The camera: where it may point, which meteors it catches, and what it measures of them.
 import json { Json }
-import random
+import random { Rng }
 import ./horizon { Bearing }
 import ./hours { Hour }
-import ./night { Meteor, Month, Night }
-import ./sphere { Arc, Direction, GreatCircle, separation }
+import ./night { Meteor, Month, Night, Path }
+import ./sphere { Arc, Direction, GreatCircle, are_in_line, separation }
 
 pub const field_radius = 20.0
 
@@ -107,18 +107,65 @@ pub data Streak {
 
 // The errors are seeded by the meteor's time, so measuring it again gives the same streak.
 pub fn measure(meteor: Meteor) -> Streak {
+  claim result.hour == meteor.hour and result.time == meteor.time
+  claim identical((result.length, result.brightness), (meteor.path.length(), meteor.brightness))
+  claim (F64(result.speed) - meteor.speed).abs() <= 4.26
+  claim follows(result.track, meteor.path)
+
   var rng = random.new(meteor.time.bits())
-  twist = direction_error * rng.normal().clamp(-worst_error, worst_error)
-  speed = meteor.speed + speed_error * rng.normal().clamp(-worst_error, worst_error)
-  track = GreatCircle.through(meteor.path.middle(), meteor.path.start)
-    else panic("every meteor has a length")
+  twist = direction_error * draw_error(edit rng)
+  speed = meteor.speed + speed_error * draw_error(edit rng)
   Streak {
     hour: meteor.hour,
     time: meteor.time,
-    track: track.twisted(twist),
+    track: track_of(meteor.path, twist),
     length: meteor.path.length(),
     speed: speed.round().to_int_clamped(),
     brightness: meteor.brightness,
+  }
+}
+
+// A multiple of the usual error.
+type Error = F64 where it.abs() <= worst_error
+
+fn draw_error(edit rng: Rng) -> Error { rng.normal().clamp(-worst_error, worst_error) }
+
+fn track_of(path: Path, twist: F64) -> GreatCircle {
+  claim if twist.abs() <= 3.25 { follows(result, path) }
+
+  middle = path.middle()
+  exact = GreatCircle.through(middle, path.start) else panic("every meteor has a length")
+  track = exact.twisted(twist)
+  prove are_in_line(path.start, path.end, path.start)
+  prove every place: Direction {
+    if twist.abs() <= 3.25 and are_in_line(path.start, path.end, place) {
+      track.offset(place) <= 0.057
+        and if identical(place, path.start) { track.heading.dot(place) > 0.0 }
+    }
+  } by {
+    sphere.middle_is_in_line(path, place)
+    sphere.through_is_in_line(middle, path.start, place)
+    sphere.twist_is_slight(exact, twist, place)
+  }
+
+  track
+}
+
+// The track leaves the path's middle toward its start, and passes within 3.27 degrees of every
+// place on the path's own great circle. A shower's source is such a place.
+spec fn follows(track: GreatCircle, path: Path) -> Bool {
+  identical(track.origin, path.middle())
+    and track.heading.dot(path.start) > 0.0
+    and every place: Direction {
+      if are_in_line(path.start, path.end, place) { track.offset(place) <= 0.057 }
+    }
+}
+
+// At any hour, the track of a shower's meteor passes within 3.27 degrees of that shower's source.
+pub proof fn track_passes_its_source(sky: Night, at: Size, shower: Size) {
+  require at < sky.meteors.size and sky.meteors[at].origin == :shower(shower)
+  claim if measure(sky.meteors[at]) returns streak {
+    streak.track.offset(sky.showers[shower].source) <= 0.057
   }
 }
 

@@ -1,6 +1,8 @@
 // Geometry on the sphere of stars. Angles are in degrees.
 import vectors { Vec3, vec3 }
 
+part proofs/sphere
+
 pub type Vector = Vec3<F64>
 
 // A place among the stars, as a vector of length 1 whose z points at the north celestial pole.
@@ -57,6 +59,7 @@ pub fn are_in_line(a: Vector, b: Vector, c: Vector) -> Bool { a.cross(b).dot(c).
 // A great circle, with a place to start from and a way to go round it. The heading is the place a
 // quarter of the way round.
 pub data GreatCircle { origin: Direction, heading: Direction }
+  where origin.dot(heading).abs() <= 1e-8
 
 // The circle that leaves `origin` at a compass angle, which goes from north through east.
 pub fn GreatCircle.leaving(origin: Direction, angle: F64) -> GreatCircle {
@@ -81,6 +84,11 @@ fn GreatCircle.blend(self, of_origin: Ratio, of_heading: Ratio) -> Vector {
   claim are_in_line(@origin, @heading, result)
 
   @origin * of_origin + @heading * of_heading
+}
+
+// The sine of the angle by which the circle misses a place.
+pub spec fn GreatCircle.offset(self, target: Direction) -> F64 {
+  @origin.cross(@heading).dot(target).abs()
 }
 
 // The place that's 90 degrees from all of the circle.
@@ -119,10 +127,4 @@ pub fn GreatCircle.arc(self, from: F64, to: F64) -> Arc {
   (a, b, c, d) = (cosine(from), sine(from), cosine(to), sine(to))
   proof blends_line_up(self, a, b, c, d)
   Arc { start: @blend(a, b), end: @blend(c, d) }
-}
-
-// The prover can follow rounding through a blend, but not through a sine, so this is said of
-// blends.
-proof fn blends_line_up(circle: GreatCircle, a: Ratio, b: Ratio, c: Ratio, d: Ratio) {
-  claim are_in_line(circle.blend(a, b), circle.blend(c, d), circle.origin)
 }
