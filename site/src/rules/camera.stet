@@ -174,7 +174,34 @@ pub fn Streak.path(self) -> Arc { @track.arc(@length / 2.0, -@length / 2.0) }
 // A track is followed a little farther back than a source can be.
 pub const track_length = night.farthest_from_source + 5.0
 
-// Whether the track, followed backward from the streak, passes this close to a place.
+// The tangent of the angle by which a track goes on past its heading.
+const overshoot = (track_length - 90.0).to_radians().tan()
+
+// Whether the track, followed backward from the streak, passes this close to a place. It works on
+// sines and not on angles, which the prover couldn't follow.
 pub fn leads_back_to(track: GreatCircle, place: Direction, within: F64) -> Bool {
-  track.miss(place) <= within and 0.0 < track.distance_to(place) <= track_length
+  (at_streak, behind) = (place.dot(track.origin), place.dot(track.heading))
+  is_along = behind > 0.0 and at_streak >= -overshoot * behind
+  is_along and place.dot(track.pole()).abs() <= sphere.sine(within)
+}
+
+// A track leads back to the places that are within 5 degrees of it, and up to 105 degrees behind
+// its streak, and to no others. `closeness` is the squared cosine of the miss, which is 0.992404 at
+// 5 degrees, and 0.26795 is the tangent of the 15 degrees that are beyond the heading.
+pub proof fn leading_back_is_as_it_says(track: GreatCircle, place: Direction) {
+  spec (at_streak, behind) = (place.dot(track.origin), place.dot(track.heading))
+  spec closeness = at_streak * at_streak + behind * behind
+  claim if leads_back_to(track, place, 5.0) returns true {
+    closeness >= 0.99238 and behind > 0.0 and at_streak >= -0.268 * behind - 1e-9
+  }
+
+  claim if leads_back_to(track, place, 5.0) returns false {
+    closeness <= 0.99243 or behind <= 0.0 or at_streak <= -0.2679 * behind + 1e-9
+  }
+
+  prove 0.087155 <= sphere.sine(5.0) <= 0.087156
+  sphere.unit_dot_is_small(place, place)
+  if track.pole() returns pole {
+    sphere.frame_expands(track.origin, track.heading, pole, place, place)
+  }
 }

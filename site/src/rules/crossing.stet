@@ -3,6 +3,8 @@
 import vectors { vec3 }
 import ./sphere { Direction, GreatCircle, Vector }
 
+part proofs/crossing
+
 // The place that the circles miss by least, in the sense of least squares. The opposite place does
 // as well. Returns none if they're all the same circle.
 pub fn best_place(poles: [Direction]) -> Direction? {
@@ -38,24 +40,61 @@ const standard_errors = 2.45
 
 // The ellipse round `center`, if each circle is usually out by `error` degrees.
 pub fn ellipse(poles: [Direction], center: Direction, error: F64) -> Ellipse {
-  north = GreatCircle.leaving(center, 0.0).heading
-  east = GreatCircle.leaving(center, 90.0).heading
+  claim if poles.size <= 500 and 0.0 <= error <= 1.3 and has_steep_pair(poles, center) {
+    result.long_radius <= 4.0
+  }
 
-  // A circle says where the source is across it, and nothing about where it is along it. These sum
-  // what's known in each direction.
-  known_north = poles.sum(pole => pole.dot(north).powi(2))
-  known_east = poles.sum(pole => pole.dot(east).powi(2))
-  shared = poles.sum(pole => pole.dot(north) * pole.dot(east))
-  (mean, lean) = ((known_north + known_east) / 2.0, (known_north - known_east) / 2.0)
-  best_known_angle = shared.atan2(lean).to_degrees() / 2.0
+  north = GreatCircle.leaving(center, 0.0).heading
+  east: Direction = north.cross(center)
+  known = knowledge(poles, north, east)
+  proof steep_pair_pins(poles, center, north, east)
+  best_known_angle = known.shared.atan2(known.lean).to_degrees() / 2.0
   Ellipse {
     axis: GreatCircle.leaving(center, best_known_angle + 90.0),
-    long_radius: radius(mean - lean.hypot(shared), error),
-    short_radius: radius(mean + lean.hypot(shared), error),
+    long_radius: radius(known.mean - known.spread(), error),
+    short_radius: radius(known.mean + known.spread(), error),
   }
 }
 
+// Two of the circles cross steeply near the center.
+pub spec fn has_steep_pair(poles: [Direction], center: Direction) -> Bool {
+  any later in 0..poles.size {
+    any earlier in 0..later { cross_steeply(poles[earlier], poles[later], center) }
+  }
+}
+
+// The circles with these poles cross at 70 degrees or more, and pass within 5 of the center.
+pub spec fn cross_steeply(a: Direction, b: Direction, center: Direction) -> Bool {
+  a.dot(b).abs() <= 0.3421 and a.dot(center).abs() <= 0.0872 and b.dot(center).abs() <= 0.0872
+}
+
+// A circle says where the source is across it, and nothing about where it is along it. This sums
+// what's known: on average over all directions, how much more to the north than to the east, and
+// how much more to the north-east than to the north-west.
+data Knowledge { mean: F64 = 0.0, lean: F64 = 0.0, shared: F64 = 0.0 }
+
+fn knowledge(poles: [Direction], north: Direction, east: Direction) -> Knowledge {
+  claim identical(result, summed(poles, north, east))
+
+  var known = Knowledge {}
+  for pole in poles { known = known.plus(pole.dot(north), pole.dot(east)) }
+  known
+}
+
+fn Knowledge.plus(self, north: F64, east: F64) -> Knowledge {
+  Knowledge {
+    mean: @mean + (north * north + east * east) / 2.0,
+    lean: @lean + (north * north - east * east) / 2.0,
+    shared: @shared + north * east,
+  }
+}
+
+// How far the best and the worst directions are from the mean.
+fn Knowledge.spread(self) -> F64 { (@lean * @lean + @shared * @shared).sqrt() }
+
 fn radius(known: F64, error: F64) -> F64 {
+  claim if 0.637 <= known <= 2000.0 and 0.0 <= error <= 1.3 { result <= 4.0 }
+
   min(standard_errors * error / max(known, 1e-12).sqrt(), longest_radius)
 }
 

@@ -24,6 +24,33 @@ fn are_nearly_parallel(a: GreatCircle, b: GreatCircle) -> Bool {
   a.pole().dot(b.pole()).abs() > parallel_cosine
 }
 
+// Tracks that cross at under 19.98 degrees are nearly parallel, and those that cross at over 20.02
+// aren't. Here they cross at `place`, and each goes on from there toward its `way`.
+pub proof fn parallel_is_as_it_says(
+  a: GreatCircle,
+  b: GreatCircle,
+  place: Direction,
+  a_way: Direction,
+  b_way: Direction,
+) {
+  require goes_through(a, place, a_way) and goes_through(b, place, b_way)
+  claim if are_nearly_parallel(a, b) returns true { a_way.dot(b_way).abs() >= 0.9396 }
+  claim if are_nearly_parallel(a, b) returns false { a_way.dot(b_way).abs() <= 0.9398 }
+
+  if a.pole() returns a_pole and b.pole() returns b_pole {
+    sphere.unit_dot_is_small(a_pole, b_pole)
+    sphere.unit_dot_is_small(a_way, b_way)
+    sphere.poles_give_the_angle(a_pole, b_pole, place, a_way, b_way)
+  }
+}
+
+// Both places are on the track, and are a quarter of the way round it from each other.
+spec fn goes_through(track: GreatCircle, place: Direction, way: Direction) -> Bool {
+  max(track.offset(place), track.offset(way)) <= 1e-8
+    and place.dot(way).abs() <= 1e-8
+    and Direction.of(place.cross(way)) is not none
+}
+
 pub fn fit(tracks: [GreatCircle]) -> Fit {
   // Tracks that are all nearly parallel get the warning, however many there are.
   claim if tracks.size >= 2 and every a in tracks {
