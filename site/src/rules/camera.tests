@@ -50,6 +50,19 @@ test "a track doesn't lead back to a place that's ahead of the streak, or off to
   expect not leads_back_to(northward, sphere.place(12.0, 60.0), 3.0)
 }
 
+test "leading back agrees with the angles along a track and aside from it" (
+  angle: u16,
+  along: u16,
+  aside: i8,
+  within: u8,
+) {
+  track = GreatCircle.leaving(sphere.place(4.0, 25.0), F64(angle))
+  (distance, miss, limit) =
+    (F64(along % 360) + 0.5, F64(aside) / 10.0, F64(within % 100) / 10.0 + 0.05)
+  place = GreatCircle { origin: track.at(distance), heading: track.pole() }.at(miss)
+  expect leads_back_to(track, place, limit) == (distance <= 105.0 and miss.abs() <= limit)
+}
+
 test "a roving camera catches the most of a shower in its busiest hour, nine times in ten" {
   set_time_limit(2m)
   aims = List.filled_by(8, hour => Aim { azimuth: F64(hour * 135 % 360), altitude: 65.0 })

@@ -1,8 +1,10 @@
 // The fitting tool. It's given tracks among the stars and no times, so the sky's turning can't
 // move its answer.
 import ./camera { leads_back_to }
-import ./crossing { Ellipse }
+import ./crossing { Ellipse, cross_steeply }
 import ./sphere { Direction, GreatCircle }
+
+part proofs/fit
 
 // Tracks that cross at less than 20 degrees are nearly parallel. This is that angle's cosine.
 const parallel_cosine = 0.9397
@@ -67,6 +69,12 @@ pub fn fit(tracks: [GreatCircle]) -> Fit {
       and every track in tracks { leads_back_to(track, estimate.source, widest_miss) }
   }
 
+  // Unless one track is odd, the estimate that's shown decides the verdict, each way.
+  claim if not result.has_odd_track and result.estimate is some(estimate) {
+    (result.verdict == :parallel) == deserves_warning(tracks, estimate.doubt)
+      and (result.verdict == :firm) == deserves_trust(tracks, estimate)
+  }
+
   together = fit_together(tracks)
   if together.verdict == :firm { return together }
 
@@ -74,6 +82,20 @@ pub fn fit(tracks: [GreatCircle]) -> Fit {
   // miss, or to be parallel. It only shows against the fit of the others.
   odd = oddest_track(tracks) else return together
   Fit { verdict: :scattered, estimate: odd.others, has_odd_track: true }
+}
+
+// Every two tracks are nearly parallel, or else the doubt is long and thin.
+spec fn deserves_warning(tracks: [GreatCircle], doubt: Ellipse) -> Bool {
+  (every a in tracks {
+    every b in tracks { are_nearly_parallel(a, b) }
+  }) or (doubt.long_radius > 4.0 and doubt.long_radius > 2.5 * doubt.short_radius)
+}
+
+spec fn deserves_trust(tracks: [GreatCircle], estimate: Estimate) -> Bool {
+  tracks.size >= 3
+    and estimate.doubt.long_radius <= 4.0
+    and not deserves_warning(tracks, estimate.doubt)
+    and every track in tracks { leads_back_to(track, estimate.source, 5.0) }
 }
 
 // A track that doesn't lead back to the others' firm fit, and how far it passes from there.
@@ -170,13 +192,26 @@ fn best_source(tracks: [GreatCircle]) -> Direction? {
 fn estimate_source(tracks: [GreatCircle]) -> Estimate? {
   source = try best_source(tracks)
   poles = tracks.map(track => track.pole())
-  scatter = (tracks.sum(track => track.miss(source).powi(2)) / F64(tracks.size)).sqrt()
-  Estimate { source, doubt: cautious_ellipse(poles, source, max(scatter, camera.direction_error)) }
+  error = max(scatter(tracks.map(track => track.miss(source))), camera.direction_error)
+  Estimate { source, doubt: cautious_ellipse(poles, source, error) }
+}
+
+// The root of the mean square.
+fn scatter(misses: [F64]) -> F64 {
+  claim if 1 <= misses.size <= 500 and every miss in misses { miss.abs() <= 1.25 } { result <= 1.3 }
+
+  sum = misses.sum(miss => miss.powi(2))
+  proof squares_are_small(misses)
+  (sum / F64(misses.size)).sqrt()
 }
 
 // One stray across a bundle of parallel tracks would seem to pin their source, in the wrong place.
 // So the doubt is what it would be without the one track that matters most.
 fn cautious_ellipse(poles: [Direction], source: Direction, error: F64) -> Ellipse {
+  claim if poles.size <= 500 and 0.0 <= error <= 1.3 and has_spare_pair(poles, source) {
+    result.long_radius <= 4.0
+  }
+
   var widest = crossing.ellipse(poles, source, error)
   if poles.size < 3 { return widest }
   for left_out in 0..poles.size {
@@ -185,6 +220,13 @@ fn cautious_ellipse(poles: [Direction], source: Direction, error: F64) -> Ellips
   }
 
   widest
+}
+
+// Whichever one circle is left out, two others cross steeply near the place.
+spec fn has_spare_pair(poles: [Direction], place: Direction) -> Bool {
+  crossing.has_steep_pair(poles, place) and every left_out in 0..poles.size {
+    crossing.has_steep_pair(poles[..left_out] + poles[left_out + 1..], place)
+  }
 }
 
 fn without(tracks: [GreatCircle], left_out: Int) -> List<GreatCircle> {
@@ -216,4 +258,31 @@ pub proof fn wrong_track_is_singled_out(tracks: [GreatCircle], wrong: Int) {
 
   prove fit_together(without(tracks, wrong)).verdict == :firm
   prove oddest_track(tracks) is not none
+}
+
+// Good tracks are never refused. If each leads back to within 1.25 degrees of the fitted place, and
+// two separate pairs of them cross at 70 degrees or more, the fit is firm.
+pub proof fn good_tracks_are_firm(tracks: [GreatCircle], place: Direction, a: Pair, b: Pair) {
+  require tracks.size <= 500 and identical(best_source(tracks), some(place))
+  require every track in tracks {
+    leads_back_to(track, place, 5.0) and track.miss(place).abs() <= 1.25
+  }
+
+  require is_steep(tracks, a) and is_steep(tracks, b)
+  require a.0 != b.0 and a.0 != b.1 and a.1 != b.0 and a.1 != b.1
+  claim if fit(tracks) returns found { found.verdict == :firm }
+
+  spec poles = tracks.map(track => track.pole())
+  steep_tracks_cross(tracks[a.0], tracks[a.1], place)
+  steep_tracks_cross(tracks[b.0], tracks[b.1], place)
+  one_pair_is_spare(poles, place, a, b)
+  prove if estimate_source(tracks) returns some(estimate) { estimate.doubt.long_radius <= 4.0 }
+  prove if fit_together(tracks) returns together { together.verdict == :firm }
+}
+
+// Two positions in a list.
+pub type Pair = (Size, Size)
+
+spec fn is_steep(tracks: [GreatCircle], pair: Pair) -> Bool {
+  pair.0 < pair.1 < tracks.size and tracks[pair.0].pole().dot(tracks[pair.1].pole()).abs() <= 0.3421
 }

@@ -155,3 +155,30 @@ test "on real nights, a firm fit is as near the truth as it says, and moving the
 
   expect firm_roving >= 70 and firm_fixed < firm_roving
 }
+
+// This also shows that the conditions of `good_tracks_are_firm` can be met.
+test "two pairs that cross at 70 degrees are firm, with any other good tracks" (
+  first: u16,
+  second: u16,
+  others: List<u16>,
+) {
+  angles = [F64(first), F64(first) + 70.0, F64(second), F64(second) + 70.0]
+  tracks = (angles + others.map(angle => F64(angle))).map(angle => track_from(source, angle))
+  place = best_source(tracks) else panic("there's no fit")
+  expect tracks.all(track => leads_back_to(track, place, 1.25))
+  expect fit(tracks).verdict == :firm
+}
+
+test "tracks that scatter by more than the camera's error have a wider doubt" {
+  // These pass 2 degrees from the source, as the sides of a square, so it's still their best place.
+  tracks = [0.0, 90.0, 180.0, 270.0].map(angle => {
+    passing = GreatCircle.leaving(source, angle)
+    side = GreatCircle { origin: passing.at(2.0), heading: passing.pole() }
+    GreatCircle { origin: side.at(-40.0), heading: side.at(50.0) }
+  })
+
+  found = fit(tracks)
+  estimate = found.estimate else panic("there's no fit")
+  expect separation(estimate.source, source) < 1e-6
+  expect estimate.doubt.long_radius.is_near(2.45 * 2.0, 0.01) and found.verdict == :too_few
+}
