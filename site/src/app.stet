@@ -71,8 +71,8 @@ view Masthead() {
 
 view Desk() {
   <aside class="desk">
-    if watch.phase == :developed {
-      <Results/>
+    if watch.phase == :developed and session.truth is some(truth) {
+      <Results truth={truth}/>
     } else if session.game.aims.is_empty() {
       <Introduction/>
     } else {

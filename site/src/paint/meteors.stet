@@ -1,6 +1,6 @@
 // Paints meteors as they look to the eye.
 import browser
-import ../rules/night { Meteor }
+import ../rules/evidence { Flash }
 import ../sky/lens { Lens, Point }
 import ./colors
 import ./pen { Pen }
@@ -31,7 +31,7 @@ pub fn paint_glowing(pen: Pen, tail: Point, head: Point, width: F64, speed: F64)
 pub const flash_time = 0.14
 
 // A meteor in mid-flight. It crosses its path in the first half of its time, and then fades.
-pub fn paint_flash(pen: Pen, lens: Lens, meteor: Meteor, now: F64) {
+pub fn paint_flash(pen: Pen, lens: Lens, meteor: Flash, now: F64) {
   age = (now - meteor.time) / flash_time
   (tail, end) = (lens.point(meteor.path.start), lens.point(meteor.path.end))
   head = tail.mix(end, min(2.0 * age, 1.0))

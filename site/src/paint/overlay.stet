@@ -2,7 +2,7 @@
 import browser
 import vectors { vec2 }
 import ../rules/camera { Streak, field_radius }
-import ../rules/night { Meteor }
+import ../rules/evidence { Flash }
 import ../rules/notebook { Group, ring_radius }
 import ../rules/sphere { Direction, GreatCircle }
 import ../sky/lens { Lens, Point }
@@ -38,7 +38,7 @@ pub data Overlay {
   frame: Frame?,
   cursor: Cursor?,
   now: F64,
-  flashes: List<Meteor>,
+  flashes: List<Flash>,
 }
 
 pub fn paint(pen: Pen, scene: Overlay) {

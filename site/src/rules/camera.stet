@@ -60,7 +60,7 @@ pub fn catches(sky: Night, aims: [Aim]) -> List<Meteor> {
   sky.meteors.filter(meteor => is_caught(meteor, aims, sky.month))
 }
 
-spec fn caught_among(meteors: [Meteor], aims: [Aim], month: Month) -> [Meteor] {
+pub spec fn caught_among(meteors: [Meteor], aims: [Aim], month: Month) -> [Meteor] {
   meteor = meteors.last() else return []
   earlier = caught_among(meteors[..meteors.size - 1], aims, month)
   if meteor.hour < aims.size and is_in_frame(meteor, aims[meteor.hour], month) {

@@ -2,7 +2,7 @@
 import widgets/dialog
 import ../paint/exposure { NamedShower }
 import ../rules/hours
-import ../rules/night { Origin }
+import ../rules/night { Origin, Shower }
 import ../sky/atlas
 import ./session
 import ./viewing
@@ -16,10 +16,11 @@ pub var developed_until = hours.dawn
 // The meteors that are picked out in the picture.
 pub var spotlight: Origin? = none
 
-live names = atlas.shower_names(session.sky.showers.map(shower => shower.source))
+live true_showers: List<Shower> = session.truth?.sky.showers else []
+live names = atlas.shower_names(@true_showers.map(shower => shower.source))
 
 pub live showers = List.filled_by(@names.size, index => {
-  NamedShower { name: @names[index], shower: session.sky.showers[index] }
+  NamedShower { name: @names[index], shower: @true_showers[index] }
 })
 
 pub fn toggle_spotlight(origin: Origin) {

@@ -44,7 +44,7 @@ fn is_on_camera(point: Point) -> Bool {
   separation(viewing.lens.place(point), camera_center()) <= camera.field_radius
 }
 
-fn camera_center() -> Direction { watch.aim.center(session.sky.month, viewing.pose.time) }
+fn camera_center() -> Direction { watch.aim.center(session.month, viewing.pose.time) }
 
 pub fn cancel(event: PointerEvent) { @pointers.cancel(event) }
 pub fn leave() { @cursor = none }

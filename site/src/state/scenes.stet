@@ -5,8 +5,8 @@ import ../paint/meteors { flash_time }
 import ../paint/overlay { Cursor, Frame, Look, Overlay, Trace }
 import ../paint/sources { Guess, Pin }
 import ../rules/camera { Streak }
+import ../rules/evidence { Flash }
 import ../rules/hours
-import ../rules/night { Meteor }
 import ../rules/summary { Summary }
 import ../sky/atlas
 import ./ending
@@ -120,11 +120,11 @@ fn frame() -> Frame? {
     else => return none
   }
 
-  Frame { center: aim.center(session.sky.month, viewing.pose.time), is_open: watch.is_exposing }
+  Frame { center: aim.center(session.month, viewing.pose.time), is_open: watch.is_exposing }
 }
 
 // The meteors that are in the air, anywhere in the sky.
-fn flashes() -> List<Meteor> {
+fn flashes() -> List<Flash> {
   playhead = watch.playhead else return []
-  session.sky.meteors.filter(meteor => playhead - flash_time < meteor.time <= watch.now)
+  session.evidence.flashes.filter(flash => playhead - flash_time < flash.time <= watch.now)
 }

@@ -2,10 +2,10 @@
 import storage
 import extra/undo { History }
 import ../rules/camera { Aim }
+import ../rules/evidence { Evidence, Truth }
 import ../rules/game { Game }
 import ../rules/night { Difficulty, Night, NightNumber }
 import ../rules/notebook { Notebook }
-import ../rules/score
 
 // The first night has a December sky, for the sake of Orion.
 live saved = storage.slot("game", Game(3, :quiet), on.outside_change: @history.clear())
@@ -18,15 +18,16 @@ pub live game = @saved.value
 // Making a night takes a moment, so it follows just these, and not the whole game.
 live number = @game.number
 live difficulty = @game.difficulty
-pub live sky = Night(@number, @difficulty)
-pub live title = "Night {@number} · {@sky.month.title} · {@difficulty.title}"
 
+// The night has the answers, so it stays private. Other files get its evidence, and at last its
+// truth, and package.stet doesn't let them make a night of their own.
+live sky = Night(@number, @difficulty)
 live aims = @game.aims
-pub live caught = camera.catches(@sky, @aims)
-pub live streaks = @caught.map(camera.measure)
+pub live evidence = Evidence(@sky, @aims)
+pub live truth = Truth.of(@sky, @game)
 
-pub live outcomes = score.judge(@sky.showers, @caught, @book)
-pub live total = score.total(@outcomes)
+pub live month = @evidence.month
+pub live title = "Night {@number} · {@month.title} · {@difficulty.title}"
 
 live best = storage.slot("best", Map<Difficulty, Int>())
 pub live best_scores = @best.value
@@ -35,8 +36,7 @@ pub fn expose(aim: Aim) { @saved.change(it => it.expose(aim)) }
 
 pub fn develop() {
   @saved.change(it => it.develop())
-  if not @game.is_developed { return }
-  (level, points) = (@difficulty, @total)
+  (level, points) = (@difficulty, @truth?.score else return)
   @best.change(it => it[level] = max(points, it.get(level) else 0))
 }
 

@@ -30,7 +30,7 @@ pub data Pose { time: F64, openness: F64 }
 live wanted = Pose { time: @time, openness: if @outlook == :chart { 1.0 } else { 0.0 } }
 pub var pose = @wanted
 
-pub live lens = magnified(Lens.fitted(session.sky.month.horizon(@pose.time), @size, @pose.openness))
+pub live lens = magnified(Lens.fitted(session.month.horizon(@pose.time), @size, @pose.openness))
 
 fn magnified(whole: Lens) -> Lens {
   middle = vec2(@zoomed.x, @zoomed.y).times(@size)

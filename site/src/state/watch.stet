@@ -20,8 +20,8 @@ pub live exposed = F64(session.game.aims.size)
 pub live now = min(@playhead else @exposed, @exposed)
 pub live phase: Phase = if @is_exposing { :watching } else { session.game.phase() }
 
-live seen_count = session.streaks.count(streak => streak.time <= @now)
-pub live streaks = session.streaks[..@seen_count].list()
+live seen_count = session.evidence.streaks.count(streak => streak.time <= @now)
+pub live streaks = session.evidence.streaks[..@seen_count].list()
 
 pub fn point_camera(to: Aim) {
   if not @is_exposing { @aim = to }

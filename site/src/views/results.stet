@@ -1,37 +1,38 @@
 // The score, and how each shower compares with the player's answer.
 import ../paint/colors
+import ../rules/evidence { Truth }
 import ../rules/hours
-import ../rules/night { Origin }
+import ../rules/night { Night, Origin }
 import ../rules/score { Outcome }
 import ../state/ending
 import ../state/session
 import ./save_button { SaveButton }
 
-pub view Results() {
+pub view Results(truth: Truth) {
   <section class="results">
     <div class="score" role="status">
-      <p class="figure"><b>{session.total}</b><small>" / 100"</small></p>
+      <p class="figure"><b>{truth.score}</b><small>" / 100"</small></p>
       <div>
-        <h2>{score.rank(session.total)}</h2>
+        <h2>{score.rank(truth.score)}</h2>
         <p class="fell">
-          "{session.sky.meteors.size.with_commas()} meteors fell, and you caught {session.caught.size}."
+          "{truth.sky.meteors.size.with_commas()} meteors fell, and you caught {truth.caught.size}."
         </p>
       </div>
     </div>
     <p class="hint">"Choose a shower to pick it out in the picture."</p>
-    for index, outcome in session.outcomes key index {
-      <ShowerCard index={index} outcome={outcome}/>
+    for index, outcome in truth.outcomes key index {
+      <ShowerCard sky={truth.sky} index={index} outcome={outcome}/>
     }
-    <StrayCard/>
-    <SaveButton/>
+    <StrayCard truth={truth}/>
+    <SaveButton truth={truth}/>
   </section>
 }
 
-view ShowerCard(index: Size, outcome: Outcome) {
+view ShowerCard(sky: Night, index: Size, outcome: Outcome) {
   live shower = outcome.shower
 
   <article style.--hue={colors.hue(@shower.speed)}>
-    <Heading origin={:shower(index)} name={ending.showers[index].name}>
+    <Heading sky={sky} origin={:shower(index)} name={ending.showers[index].name}>
       "{@shower.speed.to_fixed(0)} km/s · busiest {hours.span(@shower.busiest)}"
     </Heading>
     if outcome.finding is some(finding) {
@@ -59,21 +60,21 @@ view ShowerCard(index: Size, outcome: Outcome) {
   </article>
 }
 
-view StrayCard() {
-  live loose = session.book.members(none, session.caught.size)
-  live caught = session.caught.count(meteor => meteor.origin == :stray)
-  live left_loose = @loose.count(at => session.caught[at].origin == :stray)
+view StrayCard(truth: Truth) {
+  live loose = session.book.members(none, truth.caught.size)
+  live caught = truth.caught.count(meteor => meteor.origin == :stray)
+  live left_loose = @loose.count(at => truth.caught[at].origin == :stray)
 
   <article class="strays">
-    <Heading origin={:stray} name="Strays">
+    <Heading sky={truth.sky} origin={:stray} name="Strays">
       "You caught {@caught}, and left {@left_loose} loose"
     </Heading>
   </article>
 }
 
 // The bars are how many really fell in each hour, over the whole sky.
-view Heading(origin: Origin, name: Str, children: view()) {
-  live counts = session.sky.hourly_counts(origin)
+view Heading(sky: Night, origin: Origin, name: Str, children: view()) {
+  live counts = sky.hourly_counts(origin)
 
   <header>
     <div>

@@ -57,7 +57,7 @@ pub view Stage() {
 
     await next_draw()
     pen = pen_for(document.element("canvas#sky")) else return
-    exposure.paint(pen, scenes.picture, session.sky.meteors)
+    if session.truth is some(truth) { exposure.paint(pen, scenes.picture, truth.sky.meteors) }
   }
 
   <div class="stage" on.mount={follow_size(element)}>

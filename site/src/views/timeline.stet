@@ -22,7 +22,7 @@ view HourCell(hour: Hour) {
   live progress = (watch.now - F64(hour)).clamp(0.0, 1.0)
   live caught = watch.streaks.count(streak => streak.hour == hour)
   live fallen =
-    session.sky.meteors.count(meteor => meteor.hour == hour and meteor.time <= watch.now)
+    session.evidence.flashes.count(flash => flash.hour == hour and flash.time <= watch.now)
 
   <li
     data-tip={
