@@ -53,6 +53,17 @@ test "a mark finds only the nearer shower, a shower only the nearer mark, and a 
 
 expect [0.0, 1.5, 2.5, 11.5, 15.0].map(source_points) == [50, 50, 45, 0, 0]
 
+test "an hour that's two or more out gets nothing, on either side" {
+  points = hours.all.map(hour => {
+    var book = Notebook()
+    book.mark_source(:a, showers[0].source)
+    book.mark_busiest(:a, hour)
+    judge(showers, caught(), book)[0].points.hour
+  })
+
+  expect points == [0, 10, 25, 10, 0, 0, 0, 0]
+}
+
 test "the whole truth scores 100" {
   sky = Night(each(1..6), :storm)
   meteors = camera.catches(sky, List.filled(8, Aim { azimuth: 0.0, altitude: 90.0 }))
