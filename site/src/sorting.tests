@@ -3,9 +3,10 @@ import test_tabs { css, open_tab }
 import vectors { vec2 }
 import ./helpers {
   chart, choose_group, click_at, dome, first_night, game_after, group_sizes, open_game, paint_near,
-  point_at, roving_aims, saved_game, settle,
+  point_at, rightly_sorted, roving_aims, saved_game, settle,
 }
 import ./rules/camera
+import ./rules/sphere { separation }
 
 with test_tabs
 
@@ -119,4 +120,23 @@ test "hovering lights up the tracks that a click would gather" {
   point_at(tab, chart(tab).point(first_night().showers[1].source))
   settle()
   expect points.all(point => paint_near(tab, point).a > 230) and group_sizes(tab) == ["0", "0", "0"]
+}
+
+// Each group can mark one source, so a spare group would be a spare guess.
+test "neither a key nor Gather reaches a group that the night has no shower for" {
+  tab = open_game(rightly_sorted(game_after(roving_aims(8))))
+  tab.focus(css("#sky"))
+  tab.press("3")
+  tab.press("4")
+  expect tab.is_visible("Clear C")
+  caught = camera.catches(first_night(), roving_aims(8))
+  loose = saved_game(tab).notebook.members(none, caught.size)
+  far = loose.map(at => camera.measure(caught[at]).track.at(10.0)).first_where(place => {
+    first_night().showers.all(shower => separation(shower.source, place) > 20.0)
+  })
+
+  click_at(tab, chart(tab).point(far else panic("every stray is near a source")))
+  book = saved_game(tab).notebook
+  expect book.members(none, caught.size).size < loose.size
+  expect book.members(:d, caught.size).is_empty() and book.members(:e, caught.size).is_empty()
 }

@@ -56,15 +56,48 @@ pub fn Notebook.put(edit self, streaks: [Int], group: Group?) {
 }
 
 pub fn Notebook.mark_source(edit self, group: Group, source: Direction) {
+  claim identical(@labels, old @labels)
+  claim every other: Group {
+    identical(
+      @answer(other),
+      if other == group {
+        Answer { ..(old self).answer(other), source }
+      } else {
+        (old self).answer(other)
+      },
+    )
+  }
+
   @answers[group] = Answer { ..@answer(group), source }
 }
 
 pub fn Notebook.mark_busiest(edit self, group: Group, busiest: Hour) {
+  claim identical(@labels, old @labels)
+  claim every other: Group {
+    identical(
+      @answer(other),
+      if other == group {
+        Answer { ..(old self).answer(other), busiest }
+      } else {
+        (old self).answer(other)
+      },
+    )
+  }
+
   @answers[group] = Answer { ..@answer(group), busiest }
 }
 
 // Sets a group's streaks loose, and rubs out its answer.
 pub fn Notebook.clear(edit self, group: Group) {
+  claim every streak: Int {
+    @group_of(streak)
+      == if (old self).group_of(streak) == group { none } else { (old self).group_of(streak) }
+  }
+
+  claim every other: Group {
+    identical(@answer(other), if other == group { Answer {} } else { (old self).answer(other) })
+  }
+
   @labels.retain((_, label) => label != group)
   _ = @answers.swap_remove(group)
 }
@@ -84,6 +117,13 @@ pub fn Notebook.gatherable(self, streaks: [Streak], place: Direction, band: Band
   // It never takes a streak from a group, or one that the band of speeds is hiding.
   claim every at in result {
     @group_of(at) is none and band.low <= streaks[at].speed <= band.high
+  }
+
+  // Of the rest, it takes all whose tracks lead back through the ring, and no others.
+  claim every at, streak in streaks {
+    if @group_of(at) is none and band.low <= streak.speed <= band.high {
+      result.has(at) == leads_back_to(streak.track, place, 4.5)
+    }
   }
 
   @members(none, streaks.size).filter(at => {

@@ -19,10 +19,20 @@ pub data Summary {
 }
 
 pub fn summarize(group: Group, book: Notebook, streaks: [Streak]) -> Summary {
+  claim result.group == group and result.members == book.members(group, streaks.size)
+
+  // The fit is of the group's own tracks, and takes no account of when they were caught.
+  claim identical(result.fit, fit.fit(result.members.map(at => streaks[at].track)))
+
+  // Dropping the misfits takes every member that's wrong, and nothing else.
+  claim every at in 0..streaks.size {
+    result.misfits.has(at) == (book.group_of(at) == group and is_suspect(streaks[at], result))
+  }
+
   members = book.members(group, streaks.size)
   own = members.map(at => streaks[at])
   speed = own.map(streak => streak.speed).sorted().get(own.size / 2)
-  found = fit.fit(own.map(streak => streak.track))
+  found = fit.fit(members.map(at => streaks[at].track))
   Summary {
     group,
     members,
@@ -31,6 +41,12 @@ pub fn summarize(group: Group, book: Notebook, streaks: [Streak]) -> Summary {
     fit: found,
     misfits: members.filter(at => is_misfit(streaks[at], speed else 0, found)),
   }
+}
+
+spec fn is_suspect(streak: Streak, summary: Summary) -> Bool {
+  misses_source = summary.fit.estimate is some(estimate) and not estimate.explains(streak.track)
+  (streak.speed - (summary.speed else 0)).abs() > 5
+    or (summary.fit.verdict == :scattered and misses_source)
 }
 
 fn is_misfit(streak: Streak, speed: Int, found: Fit) -> Bool {
@@ -63,6 +79,9 @@ fn Summary.rules_out(self, place: Direction) -> Bool {
 // The group that should get the tracks which cross at a place. It's easy to forget to change
 // groups, and that shouldn't mix a second shower into a group that already leads elsewhere.
 pub fn group_for(place: Direction, summaries: [Summary], active: Group) -> Group {
+  // It's never a group that the game doesn't have.
+  claim result == active or any summary in summaries { summary.group == result }
+
   for summary in summaries {
     if summary.firm_source() is some(source) and separation(source, place) < same_source {
       return summary.group
