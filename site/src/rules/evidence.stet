@@ -26,11 +26,7 @@ pub fn Evidence.new(sky: Night, aims: [Aim]) -> Evidence {
 
   var streaks = List<Streak>()
   caught = camera.catches(sky, aims)
-  for at, meteor in caught {
-    invariant are_measured(streaks, caught[..at])
-
-    streaks.push(camera.measure(meteor))
-  }
+  for meteor in caught { streaks.push(camera.measure(meteor)) }
 
   Evidence { month: sky.month, streaks, flashes }
 }
@@ -66,13 +62,6 @@ pub proof fn nothing_is_given_away(a: Night, b: Night, aims: [Aim], fallen: Size
   later_hours_add_nothing(a.meteors, fallen, aims, a.month)
   later_hours_add_nothing(b.meteors, fallen, aims, a.month)
   origins_make_no_difference(a.meteors[..fallen], b.meteors[..fallen], aims, a.month)
-  spec (in_a, in_b) =
-    (camera.caught_among(a.meteors, aims, a.month), camera.caught_among(b.meteors, aims, a.month))
-  prove every at in 0..in_a.size {
-    identical(camera.measure(in_a[at]), camera.measure(in_b[at]))
-  } by {
-    origin_is_not_measured(in_a[at], in_b[at])
-  }
 }
 
 spec fn look_alike(a: [Meteor], b: [Meteor]) -> Bool {

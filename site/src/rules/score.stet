@@ -138,10 +138,6 @@ fn possible_pairs(showers: [Shower], book: Notebook) -> List<Pair> {
 
   var pairs = List<Pair>()
   for at, group in Group.all {
-    invariant every done: Group {
-      if Int(done) < at { are_listed(done, showers, book, pairs) }
-    }
-
     mark = book.answer(group).source else continue
     for index, shower in showers {
       invariant every done: Group {

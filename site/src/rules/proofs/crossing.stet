@@ -32,7 +32,6 @@ proof fn steep_pair_pins(poles: [Direction], center: Direction, north: Direction
     0.637 <= known.mean - known.spread() <= 2000.0
   }
 
-  dot_commutes(center, north)
   prove every later in 0..poles.size {
     every earlier in 0..later {
       if poles.size <= 500 and cross_steeply(poles[earlier], poles[later], center) {
@@ -44,11 +43,6 @@ proof fn steep_pair_pins(poles: [Direction], center: Direction, north: Direction
       this_pair_pins(poles, earlier, later, center, north, east)
     }
   }
-}
-
-proof fn dot_commutes(a: Direction, b: Direction) {
-  require a.dot(b).abs() <= 1e-8
-  claim b.dot(a).abs() <= 1e-8
 }
 
 proof fn this_pair_pins(
@@ -197,8 +191,6 @@ proof fn root_is_bounded(along: F64, across: F64, unit: F64, square: F64, length
   require 0.0 <= square <= length * length + 1e-13
   require (along * along + across * across - unit * square).abs() <= 1e-12
   claim along <= length + 5e-6
-
-  prove along * along <= length * length * 1.000001 + 2e-12
 }
 
 proof fn pair_has_a_share(

@@ -29,8 +29,3 @@ proof fn origins_make_no_difference(a: [Meteor], b: [Meteor], aims: [Aim], month
     origins_make_no_difference(a[..a.size - 1], b[..b.size - 1], aims, month)
   }
 }
-
-proof fn origin_is_not_measured(a: Meteor, b: Meteor) {
-  require differ_only_in_origin(a, b)
-  claim identical(camera.measure(a), camera.measure(b))
-}

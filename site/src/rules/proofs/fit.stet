@@ -12,10 +12,7 @@ proof fn steep_tracks_cross(a: GreatCircle, b: GreatCircle, place: Direction) {
   require a.pole().dot(b.pole()).abs() <= 0.3421
   claim cross_steeply(a.pole(), b.pole(), place) and not are_nearly_parallel(a, b)
 
-  prove sphere.sine(5.0) <= 0.087156
-
   order_is_no_matter(place, a.pole())
-  order_is_no_matter(place, b.pole())
 }
 
 proof fn order_is_no_matter(a: Direction, b: Direction) {
@@ -27,23 +24,4 @@ proof fn one_pair_is_spare(poles: [Direction], place: Direction, a: Pair, b: Pai
   require b.0 < b.1 < poles.size and cross_steeply(poles[b.0], poles[b.1], place)
   require a.0 != b.0 and a.0 != b.1 and a.1 != b.0 and a.1 != b.1
   claim has_spare_pair(poles, place)
-
-  prove every left_out in 0..poles.size {
-    crossing.has_steep_pair(poles[..left_out] + poles[left_out + 1..], place)
-  } by {
-    pair_is_kept(poles, place, if left_out == a.0 or left_out == a.1 { b } else { a }, left_out)
-  }
-}
-
-proof fn pair_is_kept(poles: [Direction], place: Direction, pair: Pair, left_out: Size) {
-  require pair.0 < pair.1 < poles.size and cross_steeply(poles[pair.0], poles[pair.1], place)
-  require left_out < poles.size and left_out != pair.0 and left_out != pair.1
-
-  spec rest = poles[..left_out] + poles[left_out + 1..]
-  claim crossing.has_steep_pair(rest, place)
-
-  spec earlier = if pair.0 < left_out { pair.0 } else { pair.0 - 1 }
-  spec later = if pair.1 < left_out { pair.1 } else { pair.1 - 1 }
-  prove identical(rest[earlier], poles[pair.0]) and identical(rest[later], poles[pair.1])
-  prove cross_steeply(rest[earlier], rest[later], place)
 }

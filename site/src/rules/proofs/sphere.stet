@@ -46,7 +46,6 @@ pub proof fn through_is_in_line(from: Direction, to: Direction, place: Direction
 
   spec apart = from.cross(to).length()
   cross_and_dot(from, to)
-  prove 0.01 <= apart <= 1.1
   pole_is_square(from, to, place, apart)
   if toward(from.cross(to)) returns some(pole) {
     spec length = pole.cross(from).length()
@@ -65,7 +64,6 @@ proof fn square_cross_is_whole(a: Direction, b: Direction) {
   claim 0.9 <= a.cross(b).length() <= 1.1
 
   cross_and_dot(a, b)
-  prove 0.99 <= a.cross(b).length_squared() <= 1.01
 }
 
 proof fn pole_is_square(from: Direction, to: Direction, place: Direction, apart: F64) {
@@ -101,8 +99,6 @@ proof fn shrunk_keeps_its_way(v: Vector, unit: Direction, length: F64) {
   require v.x.abs() <= 3.0 and v.y.abs() <= 3.0 and v.z.abs() <= 3.0
   require 0.01 <= length <= 1.1 and identical(unit, v / length)
   claim unit.dot(v) >= 0.009
-
-  prove (unit.dot(v) - length * unit.dot(unit)).abs() <= 1e-12
 }
 
 // A twist of up to 3.25 degrees, whose sine is 0.0567, moves no part of a circle b_y more than
@@ -157,7 +153,6 @@ proof fn triple_product_is_small(a: Direction, b: Direction, c: Direction) {
   claim a.cross(b).dot(c).abs() <= 1.0001
 
   cross_and_dot(a, b)
-  prove a.cross(b).length_squared() <= 1.00001
   dot_is_small(a.cross(b), c)
 }
 
@@ -251,7 +246,6 @@ pub proof fn poles_give_the_angle(
   unit_dot_is_small(a, b)
   unit_dot_is_small(b, m)
   unit_dot_is_small(m, n)
-  unit_dot_is_small(u, v)
   sizes_are_close(a.dot(b), b.dot(m), m.dot(n), u.dot(v))
 }
 
