@@ -44,10 +44,16 @@ pub fn ellipse(poles: [Direction], center: Direction, error: F64) -> Ellipse {
     result.long_radius <= 4.0
   }
 
+  // The doubt along a bundle is never made to look small.
+  claim if poles.size <= 20 and 1.3 <= error <= 180.0 and is_bundle(poles, center) {
+    result.long_radius > 4.0
+  }
+
   north = GreatCircle.leaving(center, 0.0).heading
   east: Direction = north.cross(center)
   known = knowledge(poles, north, east)
   proof steep_pair_pins(poles, center, north, east)
+  proof bundle_is_loose(poles, center, north, east)
   best_known_angle = known.shared.atan2(known.lean).to_degrees() / 2.0
   Ellipse {
     axis: GreatCircle.leaving(center, best_known_angle + 90.0),
@@ -66,6 +72,17 @@ pub spec fn has_steep_pair(poles: [Direction], center: Direction) -> Bool {
 // The circles with these poles cross at 70 degrees or more, and pass within 5 of the center.
 pub spec fn cross_steeply(a: Direction, b: Direction, center: Direction) -> Bool {
   a.dot(b).abs() <= 0.3421 and a.dot(center).abs() <= 0.0872 and b.dot(center).abs() <= 0.0872
+}
+
+// All of the circles run within 10 degrees of one line through the center.
+pub spec fn is_bundle(poles: [Direction], center: Direction) -> Bool {
+  any heading: Direction {
+    heading.dot(center).abs() <= 1e-8 and run_toward(poles, heading)
+  }
+}
+
+pub spec fn run_toward(poles: [Direction], heading: Direction) -> Bool {
+  every pole in poles { pole.dot(heading).abs() <= 0.174 }
 }
 
 // A circle says where the source is across it, and nothing about where it is along it. This sums
@@ -94,6 +111,7 @@ fn Knowledge.spread(self) -> F64 { (@lean * @lean + @shared * @shared).sqrt() }
 
 fn radius(known: F64, error: F64) -> F64 {
   claim if 0.637 <= known <= 2000.0 and 0.0 <= error <= 1.3 { result <= 4.0 }
+  claim if -2000.0 <= known <= 0.62 and 1.3 <= error <= 180.0 { result > 4.0 }
 
   min(standard_errors * error / max(known, 1e-12).sqrt(), longest_radius)
 }

@@ -1,7 +1,7 @@
 // The fitting tool. It's given tracks among the stars and no times, so the sky's turning can't
 // move its answer.
 import ./camera { leads_back_to }
-import ./crossing { Ellipse, cross_steeply }
+import ./crossing { Ellipse, cross_steeply, is_bundle }
 import ./sphere { Direction, GreatCircle }
 
 part proofs/fit
@@ -196,8 +196,10 @@ fn estimate_source(tracks: [GreatCircle]) -> Estimate? {
   Estimate { source, doubt: cautious_ellipse(poles, source, error) }
 }
 
+type Angle = F64 where 0.0 <= it <= 180.0
+
 // The root of the mean square.
-fn scatter(misses: [F64]) -> F64 {
+fn scatter(misses: [F64]) -> Angle {
   claim if 1 <= misses.size <= 500 and every miss in misses { miss.abs() <= 1.25 } { result <= 1.3 }
 
   sum = misses.sum(miss => miss.powi(2))
@@ -212,9 +214,19 @@ fn cautious_ellipse(poles: [Direction], source: Direction, error: F64) -> Ellips
     result.long_radius <= 4.0
   }
 
+  claim if 3 <= poles.size <= 21 and 1.3 <= error <= 180.0 and result.long_radius <= 4.0 {
+    every left_out in 0..poles.size {
+      not is_bundle(poles[..left_out] + poles[left_out + 1..], source)
+    }
+  }
+
   var widest = crossing.ellipse(poles, source, error)
   if poles.size < 3 { return widest }
   for left_out in 0..poles.size {
+    invariant if poles.size <= 21 and 1.3 <= error <= 180.0 and widest.long_radius <= 4.0 {
+      every done in 0..left_out { not is_bundle(poles[..done] + poles[done + 1..], source) }
+    }
+
     doubt = crossing.ellipse(poles[..left_out] + poles[left_out + 1..], source, error)
     if doubt.long_radius > widest.long_radius { widest = doubt }
   }
@@ -278,6 +290,23 @@ pub proof fn good_tracks_are_firm(tracks: [GreatCircle], place: Direction, a: Pa
   one_pair_is_spare(poles, place, a, b)
   prove if estimate_source(tracks) returns some(estimate) { estimate.doubt.long_radius <= 4.0 }
   prove if fit_together(tracks) returns together { together.verdict == :firm }
+}
+
+// One track across a bundle of 20 or fewer never makes its fit firm. Whichever track is set aside,
+// every line through a firm source is crossed by another, at over 10 degrees.
+pub proof fn no_one_track_pins_a_bundle(tracks: [GreatCircle], aside: Size, line: GreatCircle) {
+  require aside < tracks.size <= 21 and fit(tracks).verdict == :firm
+  require fit(tracks).estimate is some(estimate) and identical(line.origin, estimate.source)
+  claim any at in 0..tracks.size {
+    at != aside and tracks[at].pole().dot(line.heading).abs() > 0.174
+  }
+
+  spec poles = tracks.map(track => track.pole())
+  prove line.heading.dot(line.origin).abs() <= 1e-8
+  prove not is_bundle(poles[..aside] + poles[aside + 1..], line.origin)
+  prove not crossing.run_toward(poles[..aside] + poles[aside + 1..], line.heading)
+  one_other_crosses(poles, aside, line.heading)
+  prove every at in 0..tracks.size { identical(poles[at], tracks[at].pole()) }
 }
 
 // Two positions in a list.

@@ -244,3 +244,128 @@ proof fn pair_spread(lean: F64, shared: F64, gap: F64, overlap: F64) {
   require (lean * lean + shared * shared - gap * gap - overlap * overlap).abs() <= 1e-12
   claim lean * lean + shared * shared <= 0.35 * 0.35
 }
+
+// The other way about: each circle of a bundle adds so little along it that 20 can't pin a place.
+proof fn bundle_is_loose(poles: [Direction], center: Direction, north: Direction, east: Direction) {
+  require center.dot(north).abs() <= 1e-8 and identical(east, north.cross(center))
+
+  spec known = summed(poles, north, east)
+  claim if poles.size <= 20 { (known.mean - known.spread()).abs() <= 2000.0 }
+  claim if poles.size <= 20 and is_bundle(poles, center) { known.mean - known.spread() <= 0.62 }
+
+  if poles.size <= 20 {
+    sums_are_bounded(poles, north, east)
+    prove known.is_under(23.0)
+    least_is_bounded(known)
+    prove north.dot(center).abs() <= 1e-8
+    prove every heading: Direction {
+      if heading.dot(center).abs() <= 1e-8 and run_toward(poles, heading) {
+        known.mean - known.spread() <= 0.62
+      }
+    } by {
+      this_bundle_is_loose(poles, heading, center, north, east)
+    }
+  }
+}
+
+proof fn least_is_bounded(known: Knowledge) {
+  require known.is_under(23.0)
+  claim (known.mean - known.spread()).abs() <= 2000.0
+}
+
+proof fn this_bundle_is_loose(
+  poles: [Direction],
+  heading: Direction,
+  center: Direction,
+  north: Direction,
+  east: Direction,
+) {
+  require north.dot(center).abs() <= 1e-8 and identical(east, north.cross(center))
+  require poles.size <= 20 and heading.dot(center).abs() <= 1e-8 and run_toward(poles, heading)
+
+  spec known = summed(poles, north, east)
+
+  require known.is_under(23.0)
+
+  claim known.mean - known.spread() <= 0.62
+
+  sphere.frame_expands(north, center, east, heading, heading)
+  sphere.unit_dot_is_small(heading, north)
+  sphere.unit_dot_is_small(heading, east)
+  spec flat = vec3(heading.dot(north), heading.dot(center), heading.dot(east))
+  prove is_level(flat)
+  spec way = way_along(flat)
+  prove every pole in poles { share(pole.dot(north), pole.dot(east), way) <= 0.0306 } by {
+    sphere.frame_expands(north, center, east, pole, heading)
+    sphere.unit_dot_is_small(pole, north)
+    sphere.unit_dot_is_small(pole, center)
+    sphere.unit_dot_is_small(pole, east)
+    share_is_small(vec3(pole.dot(north), pole.dot(center), pole.dot(east)), flat, pole.dot(heading))
+  }
+
+  small_shares_add_up(poles, north, east, way)
+  no_way_is_worse(known, way)
+}
+
+// A heading at the center, given by its parts toward the north, the center and the east.
+spec fn is_level(flat: Vector) -> Bool {
+  flat.x.abs() <= 1.001
+    and flat.y.abs() <= 1e-8
+    and flat.z.abs() <= 1.001
+    and (flat.dot(flat) - 1.0).abs() <= 2e-5
+}
+
+// It's shrunk a little, so that rounding can't make it longer than 1.
+spec fn way_along(flat: Vector) -> Way {
+  require is_level(flat)
+
+  spec size = flat.x * flat.x + flat.z * flat.z
+  spec (c, s) = (0.9999 * (flat.z * flat.z - flat.x * flat.x), -1.9998 * flat.x * flat.z)
+  prove 0.9999 <= size <= 1.00003
+  prove (c * c + s * s - 0.9999 * 0.9999 * size * size).abs() <= 1e-12
+  prove c * c + s * s <= 1.0
+  Way { c, s }
+}
+
+proof fn share_is_small(pole: Vector, flat: Vector, across: F64) {
+  require pole.x.abs() <= 1.001, pole.y.abs() <= 1.001, pole.z.abs() <= 1.001, is_level(flat)
+  require (pole.dot(flat) - across).abs() <= 1e-5 and across.abs() <= 0.174
+  claim share(pole.x, pole.z, way_along(flat)) <= 0.0306
+
+  spec overlap = pole.x * flat.x + pole.z * flat.z
+  spec slack = 1.0 - 0.9999 * (flat.x * flat.x + flat.z * flat.z)
+  spec mean = (pole.x * pole.x + pole.z * pole.z) / 2.0
+  prove overlap.abs() <= 0.17402 and slack.abs() <= 1.3e-4
+  prove (share(pole.x, pole.z, way_along(flat)) - 0.9999 * overlap * overlap - slack * mean).abs()
+    <= 1e-12
+}
+
+proof fn small_shares_add_up(poles: [Direction], north: Direction, east: Direction, way: Way) {
+  require poles.size <= 20
+  require every pole in poles { share(pole.dot(north), pole.dot(east), way) <= 0.0306 }
+  claim summed(poles, north, east).toward(way) <= F64(poles.size) * 0.0307
+
+  if poles.last() is some(pole) {
+    spec rest = poles[..poles.size - 1]
+    small_shares_add_up(rest, north, east, way)
+    sums_are_bounded(rest, north, east)
+    sphere.unit_dot_is_small(pole, north)
+    sphere.unit_dot_is_small(pole, east)
+    one_more_small_share(summed(rest, north, east), pole.dot(north), pole.dot(east), way, rest.size)
+  }
+}
+
+proof fn one_more_small_share(known: Knowledge, north: Part, east: Part, way: Way, count: Int) {
+  require 0 <= count <= 20 and known.is_under(F64(count) * 1.1)
+  require known.toward(way) <= F64(count) * 0.0307 and share(north, east, way) <= 0.0306
+  claim known.plus(north, east).toward(way) <= F64(count + 1) * 0.0307
+
+  share_is_added(known, north, east, way)
+}
+
+proof fn no_way_is_worse(known: Knowledge, way: Way) {
+  require known.is_under(23.0)
+  claim known.mean - known.spread() <= known.toward(way) + 0.001
+
+  cauchy_schwarz(known.lean / 16.0, known.shared / 16.0, way, known.spread() / 16.0)
+}

@@ -25,3 +25,13 @@ proof fn one_pair_is_spare(poles: [Direction], place: Direction, a: Pair, b: Pai
   require a.0 != b.0 and a.0 != b.1 and a.1 != b.0 and a.1 != b.1
   claim has_spare_pair(poles, place)
 }
+
+proof fn one_other_crosses(poles: [Direction], aside: Size, heading: Direction) {
+  require aside < poles.size
+    and not crossing.run_toward(poles[..aside] + poles[aside + 1..], heading)
+  claim any at in 0..poles.size { at != aside and poles[at].dot(heading).abs() > 0.174 }
+
+  prove every pole in poles { pole.dot(heading).abs() <= 1.00001 } by {
+    sphere.unit_dot_is_small(pole, heading)
+  }
+}
