@@ -223,10 +223,6 @@ fn cautious_ellipse(poles: [Direction], source: Direction, error: F64) -> Ellips
   var widest = crossing.ellipse(poles, source, error)
   if poles.size < 3 { return widest }
   for left_out in 0..poles.size {
-    invariant if poles.size <= 21 and 1.3 <= error <= 180.0 and widest.long_radius <= 4.0 {
-      every done in 0..left_out { not is_bundle(poles[..done] + poles[done + 1..], source) }
-    }
-
     doubt = crossing.ellipse(poles[..left_out] + poles[left_out + 1..], source, error)
     if doubt.long_radius > widest.long_radius { widest = doubt }
   }

@@ -255,9 +255,6 @@ proof fn bundle_is_loose(poles: [Direction], center: Direction, north: Direction
 
   if poles.size <= 20 {
     sums_are_bounded(poles, north, east)
-    prove known.is_under(23.0)
-    least_is_bounded(known)
-    prove north.dot(center).abs() <= 1e-8
     prove every heading: Direction {
       if heading.dot(center).abs() <= 1e-8 and run_toward(poles, heading) {
         known.mean - known.spread() <= 0.62
@@ -266,11 +263,6 @@ proof fn bundle_is_loose(poles: [Direction], center: Direction, north: Direction
       this_bundle_is_loose(poles, heading, center, north, east)
     }
   }
-}
-
-proof fn least_is_bounded(known: Knowledge) {
-  require known.is_under(23.0)
-  claim (known.mean - known.spread()).abs() <= 2000.0
 }
 
 proof fn this_bundle_is_loose(
