@@ -83,6 +83,8 @@ pub fn Truth.of(sky: Night, game: Game) -> Truth? {
   // The notebook is judged against the very meteors that its streaks were measured from.
   claim if result is some(truth) {
     identical(truth.caught, camera.caught_among(sky.meteors, game.aims, sky.month))
+      and identical(truth.outcomes, score.judge(sky.showers, truth.caught, game.notebook))
+      and truth.score == score.total(truth.outcomes)
   }
 
   if not game.is_developed { return none }
