@@ -1,13 +1,15 @@
 // What the page says when a wrong streak is picked into a good group.
 import test_tabs { BrowserTab, css }
+import vectors { vec2 }
 import ./helpers {
   chart, choose_group, click_at, dome, first_night, game_after, group_sizes, offers, open_game,
-  saved_game, settle, verdict,
+  paint_near, point_at, saved_game, settle, verdict,
 }
 import ./rules/camera { Aim }
+import ./rules/fit
 import ./rules/hours
 import ./rules/notebook { Group }
-import ./rules/sphere
+import ./rules/sphere { Direction }
 import ./sky/lens { Lens }
 
 with test_tabs
@@ -102,4 +104,26 @@ test "a stray in a group doesn't let Gather mix a second shower into it" {
   pick(tab, chart(tab), 45, "22:04")
   gather(tab, chart(tab), :red)
   expect group_sizes(tab) == ["16", "12", "0"]
+}
+
+// A firm fit is drawn in white, and any other in orange.
+fn is_drawn_firm(tab: BrowserTab, source: Direction) -> Bool {
+  point_at(tab, vec2(5.0, 5.0))
+  settle()
+  paint_near(tab, chart(tab).point(source)).b > 230
+}
+
+fn icon_of_fit(tab: BrowserTab) -> Text? { tab.attribute(css(".fit svg path"), "d") }
+
+test "while a group has an odd track, the others' fit isn't shown as one to trust" {
+  tab = open_game(game_after(still_aims(8)))
+  gather(tab, chart(tab), :green)
+  streaks = camera.catches(first_night(), still_aims(8)).map(camera.measure)
+  source = fit.fit(members(tab, :a).map(at => streaks[at].track)).estimate?.source
+    else panic("there's no fit")
+  firm_icon = icon_of_fit(tab)
+  expect is_drawn_firm(tab, source) and firm_icon is not none
+  pick(tab, chart(tab), 45, "22:04")
+  expect not is_drawn_firm(tab, source) and icon_of_fit(tab) != firm_icon
+  expect tab.texts(css(".place")) == [Shower.green.fit]
 }

@@ -35,3 +35,12 @@ test "a Storm game that was saved long ago still means the same streaks" {
     "1,278 meteors fell, and you caught 105.",
   )
 }
+
+test "a score counts only toward the best for its own sky" {
+  tab = open_page(saved: busy_game)
+  tab.click("Develop the night")
+  tab.click("Develop anyway")
+  tab.click("Watch another night")
+  expect tab.texts(css(".badge")) == ["Best 25"]
+  expect tab.texts(css("label:nth-of-type(2) .badge")) == ["Best 25"]
+}

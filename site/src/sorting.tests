@@ -137,6 +137,7 @@ test "neither a key nor Gather reaches a group that the night has no shower for"
 
   click_at(tab, chart(tab).point(far else panic("every stray is near a source")))
   book = saved_game(tab).notebook
-  expect book.members(none, caught.size).size < loose.size
+  gathered = loose.filter(at => book.group_of(at) is not none)
+  expect not gathered.is_empty() and gathered.all(at => book.group_of(at) == :c)
   expect book.members(:d, caught.size).is_empty() and book.members(:e, caught.size).is_empty()
 }
