@@ -17,43 +17,63 @@ It's written in Stet, whose pages are experimental, and has been tried only in C
 
 ## The rules that it keeps
 
-A proof here is about calls that return. It doesn't show that the code never panics.
+A proof here is about calls that return. It doesn't show that the code never panics. The prover can follow a sine only for a small angle, and can't follow an arctangent, so the angle between two places (`separation`), a track's miss in degrees, and the horizon are only tested.
+
+There are just 299,997 nights, so some rules are *tried on every night*, by slow/every_night.stet. That takes two minutes of a processor's time, and the gate doesn't run it, so run it after a change to the night, the camera or the geometry. It runs as native code, and not as the page's JavaScript.
+
+    stet build slow/every_night.stet && tmp/every_night
 
 **Every meteor belongs to exactly one shower, or is a stray.**
-- Proved: in every night, each meteor is a stray or names one of that night's showers. In your notebook, a streak is listed in just one group, or as loose. Moving some streaks moves no others, and Gather offers none that's in a group or outside the chosen speeds.
-- Only tested: that a shower's meteors share its speed, and that its busiest hour really is its busiest.
+- Proved: a night has as many showers as its sky calls for, and each meteor is a stray or names one of them, and has that shower's speed. In your notebook, a streak is listed in just one group, or as loose. Moving some streaks moves no others, and marking or clearing a group changes no other. Gather offers just the loose streaks of the chosen speeds that lead back to within 4.5° of its place.
+- Tried on every night: a shower's busiest hour has at least twice the meteors of any other, and sources are at least 12° apart.
+- Only tested: that Gather's 4.5° is measured rightly. Leading back is proved for the fit's 5° alone.
 
 **Streaks are extended along great circles, so the sky's turning never moves a source among the stars.** Everything is kept in the stars' own coordinates. It's the horizon that turns, and the fitting tool is never told the time.
-- Proved: whatever the hour, both ends of a shower's meteor are on one great circle with that shower's source. Every point that's worked out along a track is on that track's great circle. Both allow 10⁻¹² for rounding.
-- Only tested: that meteors fly away from their source and not toward it, that the camera's small errors stay within their bounds, and that streaks, tracks and sources are drawn in the right places as the sky turns.
+- Proved: whatever the hour, both ends of a shower's meteor are on one great circle with that shower's source. Every point that's worked out along a track is on that track's great circle. Both allow 10⁻¹² for rounding. The track that the camera measures leaves the middle of its meteor, and heads back toward where the meteor started. Its great circle passes within 3.27° of every place on the meteor's own, and so of its shower's source. The measured speed is within 4.26 km/s. A group's fit depends on its own tracks alone.
+- Checked as each meteor is made, and tried on every night: it's from 2° to 20° long, it falls within its hour, and a shower's flies away from its source. A meteor that didn't would panic.
+- Tried on every night: the source is on the part of the track that's followed, up to 105° behind the streak.
+- Only tested: that streaks, tracks and sources are drawn in the right places as the sky turns.
 
 **The fitting tool warns when nearly parallel tracks leave the source uncertain.** It says "Nearly parallel tracks" in two cases: when every two tracks cross at under 20°, and when they cross more steeply but leave a long, thin doubt, unless there's an odd track (see below). A doubt is long and thin if it reaches over 4° each way, and is over 2.5 times as long as it's wide. So two good tracks get the warning until they cross at about 44°. With three or more, the doubt is worked out without the one that matters most, so one crossing track doesn't lift the warning from a bundle. Only a bundle of more than 20 can be enough to pin the source without that track.
-- Proved: two or more tracks that are all nearly parallel to each other always get the warning. A fit is called firm only if it has at least three tracks, each leads back to within 5° of the source, and the tool's own estimate of its error is 4° or less.
-- Only tested: that two tracks count as nearly parallel when they cross at under 20°, the warning for a long, thin doubt, the test of whether a track leads back to a place, the fitted place and its error, that one crossing track doesn't lift the warning, and that good tracks do get a firm fit. On 30 nights, every firm fit of a rightly sorted shower was within 4° of the truth.
+- Proved, of the warning: two or more tracks that are all nearly parallel to each other always get it. Unless a track is odd, a fit that shows a place gets it in just the two cases above. In a firm fit of up to 21 tracks, every line through the source is crossed at over 10° by at least two of them, so one crossing track never makes a bundle of 20 firm.
+- Proved, of a firm fit: it has at least three tracks, each leads back to within 5° of the source, and the tool's own estimate of its error is 4° or less. Any fit that meets those, and has no warning or odd track, is firm. So is any group of up to 500 tracks that each lead back to within 1.25° of the fitted place, if two separate pairs of them cross at 70° or more.
+- Proved, of the words: tracks count as nearly parallel when they cross at under 20°. A track leads back to the places within 5° of it that are up to 105° behind its streak, and to no others. Both allow a few hundredths of a degree.
+- Only tested: that a fitted place is found, and that it's the best one, on which the rules for a firm fit rely. Also the ellipse's direction and its exact radii, and that a bundle with one crossing track gets this warning and not another. On 30 nights, every firm fit of a rightly sorted shower was within 4° of the truth.
 
 **One wrong track in a good group is singled out.** A track is the *odd one* if its group's fit isn't firm, the fit would be firm without it, and it doesn't lead back to within 5° of that firm fit's source. The tool then says "These tracks don't all meet", and that track is the only misfit for its direction. If several tracks could be the odd one, it's the one whose great circle passes farthest from the others' source, or in a tie the earliest. Meanwhile the tool shows the others' fit, and Gather keeps a second shower out of the group, as it does for a firm one.
-- Proved: whenever a group has such a track, the verdict is that the tracks don't all meet, and never that they're nearly parallel. Exactly one track fails to lead back to the place that's shown, and it's one that could be the odd one.
-- Only tested: the choice among several, which place is shown, where Gather puts its tracks, and that the page gives this verdict and offers that track to drop.
+- Proved: whenever a group has such a track, the verdict is that the tracks don't all meet, and never that they're nearly parallel. Exactly one track fails to lead back to the place that's shown, and it's one that could be the odd one. A group's misfits are just its streaks that are over 5 km/s from its speed, and, when its tracks don't all meet, those that don't lead back to that place.
+- Only tested: the choice among several, which place is shown, that a group's speed is its median, where Gather puts its tracks, and that the page gives this verdict and offers that track to drop.
 - Its limits: with two or more wrong tracks, the tool may blame good ones, or call the tracks nearly parallel. It can't tell a stray from a shower's own meteor if the stray leads to within 5° of the source, or misses by no more than another track that could be the odd one. A streak is also a misfit if it's over 5 km/s from the group's median speed, and a stray counts toward that median.
 
+**The page gives away no answer until the night is developed.** Until then it shows the streaks that were caught, each hour's tally, and a flash for every meteor as it falls. A flash has its meteor's true path, and the color of its true speed, but lasts half a second.
+- Proved: the streaks and flashes that the page is given are the same for any two nights of one month whose exposed hours look the same, whatever their showers, their meteors' origins and their later hours. The truth is given out just when the game has been developed.
+- Checked by the compiler: only state/session.stet may make a night, and it keeps that private.
+- Only tested: that the session hands on nothing else, and that an hour's streaks and tally appear no sooner than their meteors fall. Page tests look for the showers' names, their sources and uncaught meteors before and after developing.
+- Its limits: the night is made in your browser from its number, so it's no secret from someone who reads the code. Nothing stops you from starting a night again once you've seen its answers.
+
+**A night's number always means the same night.** Friends share it, and a saved game names its streaks by their positions.
+- Proved: a night's meteors are in order of time, and exposing an hour never renumbers the streaks before it.
+- Tried on every night: each meteor's time, shower and measured speed are as they were.
+- Only tested: all else about nine nights under each sky, to six places, and that a saved Busy game and a saved Storm game open in the page with the same streaks.
+
 **A game is fair.**
-- Proved: an exposed hour's aim can't be changed, a game can't be developed before its eighth hour, and its notebook can't be changed afterward. When marks are paired with showers, none of either is used twice. A score is from 0 to 100.
-- Only tested: which meteors the camera catches, the points themselves, and all that the page shows and does. Nothing stops you from starting a night again once you've seen its answers.
+- Proved: an exposed hour's aim can't be changed, a game can't be developed before its eighth hour, and its notebook can't be changed afterward. The camera catches just the meteors of the exposed hours that are in that hour's frame, and the notebook is judged against those. When marks are paired with showers, none of either is used twice, and a mark within 15° of a shower is passed over only if one of the two has a match that's as near. Each shower's points are as given below, and the score is their average, rounded down, from 0 to 100.
+- Only tested: whether a meteor is in the frame, how far a mark is from a source, that you get just one group for each shower, and all that the page shows and does.
 
 Each shower is worth 100 points, and the score is their average. A mark within 1.5° of the source gets 50, less 5 for each degree beyond, and one that's over 15° away finds nothing. The right hour gets 25, and one next to it 10. The last 25 go by the streaks that were rightly grouped, out of those that were in the group or should have been.
 
 ## The code
 
-All of it is in site/src.
+All of the page is in site/src.
 
 | Folder | What's in it |
 |-|-|
-| rules/ | The geometry, the night, the camera, the fit, the notebook and the score, as plain functions. All the claims are here |
+| rules/ | The geometry, the night, the camera, the fit, the notebook, the score and what the page may know, as plain functions. All the claims are here, and their longer proofs are in rules/proofs/ |
 | sky/ | The star atlas, and the lens that maps the sky to the canvas |
 | paint/ | Functions that paint a scene on a 2D canvas |
 | state/ | The page's vars, and what changes them |
 | views/ | The markup and its styles |
 
-The page tests are beside app.stet. Any change to the random draws in rules/night.stet changes what each night's number means, and so spoils games that are saved.
+The page tests are beside app.stet. Any change to the random draws in rules/night.stet changes what each night's number means, and so spoils games that are saved. rules/numbering.tests fails if that happens.
 
 Of Stet's parts, it uses the look, icons, dialogs, toasts, tabs, tooltips, shortcuts, the range slider, undo and gestures. It takes the zoom rules and buttons from extra/zoomable, but leaves its `Zoomable` frame, since the sky has to be painted afresh to stay sharp, and a drag has to be able to carry the camera. It leaves extra/data_table, since the report is a few cards with nothing to sort.
