@@ -1,10 +1,12 @@
 // The game may have moved on in another tab. One that was frozen, or that's come back to with the
 // Back button, may not have heard of that.
 import json
-import test_tabs { BrowserTab, css }
+import test_tabs { BrowserTab, css, wait }
 import ./helpers {
-  answered_game, game_after, group_sizes, open_game, roving_aims, saved_game, settle,
+  answered_game, chart, click_at, expose, first_night, game_after, group_sizes, open_game,
+  rightly_sorted, roving_aims, saved_game, settle,
 }
+import ./rules/camera
 import ./rules/game { Game }
 
 with test_tabs
@@ -30,4 +32,107 @@ test "Develop anyway doesn't develop a night that was begun after the question w
   settle()
   tab.click("Develop anyway")
   expect saved_game(tab).phase() == :dawn and tab.count(css(".score")) == 0
+}
+
+// Every way in which a player can change the game.
+type Deed =
+  | expose
+  | gather
+  | pick
+  | mark
+  | mark_fit
+  | mark_hour
+  | clear
+  | undo
+  | redo
+  | develop
+  | begin
+
+// Puts the tab one step short of the deed.
+fn prepare(tab: BrowserTab, deed: Deed) {
+  game = match deed {
+    :expose => rightly_sorted(game_after(roving_aims(7)))
+    :gather => game_after(roving_aims(8))
+    else => answered_game(3.0)
+  }
+
+  tab.store(:local, "game", json.encode(game))
+  settle()
+  match deed {
+    :gather => tab.click("Gather")
+    :pick => tab.click("Pick")
+    :mark => tab.click("Mark")
+    :undo => tab.click("Clear A")
+    :redo => {
+      tab.click("Clear A")
+      tab.click("Undo")
+    }
+    :begin => tab.click("New night")
+    else => {}
+  }
+}
+
+fn perform(tab: BrowserTab, deed: Deed) {
+  streak = camera.catches(first_night(), roving_aims(8))[0].path.middle()
+  match deed {
+    :expose => expose(tab, 7)
+    :gather | :mark => click_at(tab, chart(tab).point(first_night().showers[0].source))
+    :pick => click_at(tab, chart(tab).point(streak))
+    :mark_fit => tab.click("Mark at the fit")
+    :mark_hour => tab.click("Busiest at 05:00")
+    :clear => tab.click("Clear A")
+    :undo => tab.click("Undo")
+    :redo => tab.click("Redo")
+    :develop => tab.click("Develop the night")
+    :begin => tab.click("Begin")
+  }
+
+  settle()
+}
+
+// What another tab may have made of a game: more work on it, or another night at the same hour.
+fn moved_on(game: Game, is_same_night: Bool) -> Game {
+  var other = if is_same_night { copy game } else { Game(9, :busy) }
+  for aim in game.aims[other.aims.size..] { other.expose(aim) }
+  var book = copy other.notebook
+  book.put([1, 2, 3], :a)
+  other.write(book)
+  other
+}
+
+test "whatever a player does, it's done to the game that they can see, or not at all" {
+  set_time_limit(3m)
+  is_same_night = each(true, false)
+  tab = open_game(game_after([]))
+  for deed in Deed.all {
+    prepare(tab, deed)
+    seen = saved_game(tab)
+    perform(tab, deed)
+    expect (deed, saved_game(tab) != seen) == (deed, true)
+
+    prepare(tab, deed)
+    other = moved_on(saved_game(tab), is_same_night)
+    best = tab.stored(:local, "best")
+    save_unheard(tab, other)
+    perform(tab, deed)
+    expect (deed, saved_game(tab) == other, tab.stored(:local, "best")) == (deed, true, best)
+
+    // The tab catches up, and has no step left that would take the other's work back.
+    expect group_sizes(tab)[0] == "{other.notebook.members(:a, 65).size}"
+    expect tab.is_disabled("Undo") and tab.is_disabled("Redo")
+    expect tab.has_text(css(".toasts"), "moved on in another tab")
+    wait(6s)  // The notice would cover some of the buttons.
+  }
+}
+
+test "a game that the browser won't save isn't taken for another tab's" {
+  tab = open_game(answered_game(0.0))
+  tab.set_storage_full(true)
+  tab.click("Clear A")
+  tab.click("Undo")
+  tab.click("Redo")
+  expect group_sizes(tab) == ["0", "18", "15"]
+  tab.click("New night")
+  tab.click("Begin")
+  expect tab.is_visible("Expose 22:00–23:00")
 }
