@@ -38,9 +38,9 @@ task put_picture_away {
 pub action develop() {
   skip if running
 
+  seen = copy session.game
   if not await is_ready() { return }
-  session.develop()
-  if watch.prefers_stillness() { return }
+  if not session.develop(seen) or watch.prefers_stillness() { return }
   @developed_until = 0.0
   start = await Window.next_frame()
   while @developed_until < hours.dawn {

@@ -1,6 +1,7 @@
 // The game that's being played, which is kept in the browser, and what follows from it.
 import storage
 import extra/undo { History }
+import widgets/toasts
 import ../rules/camera { Aim }
 import ../rules/evidence { Evidence, Truth }
 import ../rules/game { Game }
@@ -32,17 +33,34 @@ pub live title = "Night {@number} · {@month.title} · {@difficulty.title}"
 live best = storage.slot("best", Map<Difficulty, Int>())
 pub live best_scores = @best.value
 
-pub fn expose(aim: Aim) { @saved.change(it => it.expose(aim)) }
+// Every change to the game goes through here. Another tab may have moved it on from what the player
+// had `seen`, unheard or while a question was open. Then this only catches up, and returns false.
+fn change_game(seen: Game, make_change: pure fn(edit Game)) -> Bool {
+  is_changed = @saved.change(it => {
+    if it != seen { return false }
+    make_change(edit it)
+    true
+  })
 
-pub fn develop() {
-  @saved.change(it => it.develop())
-  (level, points) = (@difficulty, @truth?.score else return)
-  @best.change(it => it[level] = max(points, it.get(level) else 0))
+  if not is_changed {
+    toasts.show("The game has moved on in another tab, so that wasn't done.")
+  }
+
+  is_changed
 }
 
-pub fn start(number: NightNumber, difficulty: Difficulty) {
-  @saved.set(Game(number, difficulty))
+pub fn expose(aim: Aim) -> Bool { change_game(@game, it => it.expose(aim)) }
+
+pub fn develop(seen: Game) -> Bool {
+  if not change_game(seen, it => it.develop()) { return false }
+  (level, points) = (@difficulty, @truth?.score else return false)
+  @best.change(it => it[level] = max(points, it.get(level) else 0))
+  true
+}
+
+pub fn start(number: NightNumber, difficulty: Difficulty) -> Bool {
   @history.clear()
+  change_game(@game, it => it = Game(number, difficulty))
 }
 
 pub live book = @game.notebook
@@ -66,4 +84,4 @@ pub fn redo() {
   if @history.redo(edit later) { write(later) }
 }
 
-fn write(notebook: Notebook) { @saved.change(it => it.write(notebook)) }
+fn write(notebook: Notebook) { _ = change_game(@game, it => it.write(notebook)) }

@@ -35,8 +35,7 @@ pub action expose() {
   if @phase != :watching { return }
   var time = @now
   end = time + 1.0 + growing_time
-  session.expose(@aim)
-  if prefers_stillness() { return }
+  if not session.expose(@aim) or prefers_stillness() { return }
   @playhead = time
   var last_frame = await Window.next_frame()
   while time < end {

@@ -14,8 +14,7 @@ pub view NewNight(on.close) {
   var number: NightNumber? = NightNumber.of(1 + Random.below(99_999))
 
   fn begin() {
-    session.start(@number else return, @difficulty)
-    on.close()
+    if session.start(@number else return, @difficulty) { on.close() }
   }
 
   <dialog.Dialog aria-label="A new night" on.close={on.close()}>
