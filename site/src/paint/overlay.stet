@@ -8,7 +8,7 @@ import ../rules/sphere { Direction, GreatCircle }
 import ../sky/lens { Lens, Point }
 import ./colors
 import ./meteors
-import ./pen { Pen, add_line, add_ring, add_stretch, label }
+import ./pen { Pen, add_cross, add_line, add_ring, add_stretch, label }
 import ./sources { Guess, Pin }
 
 // How a streak is shown. `active` is for the group that's being worked on, `filed` for the other
@@ -25,7 +25,8 @@ pub table Look | width: F64 | track: F64 | streak: F64 {
 // `reach` is how many degrees of the streak's track to draw.
 pub data Trace { streak: Streak, look: Look, group: Group?, reach: F64 }
 
-// What's drawn at the pointer: the ring that gathers, and a few words.
+// What's drawn at the pointer: the ring that gathers or else a cross, and a few words. The arrow
+// keys have no other pointer.
 pub data Cursor { point: Point, has_ring: Bool, words: Text }
 
 pub data Frame { center: Direction, is_open: Bool }
@@ -96,16 +97,18 @@ fn paint_streak(pen: Pen, lens: Lens, trace: Trace) {
 
 fn paint_cursor(pen: Pen, lens: Lens, cursor: Cursor) {
   var clearance = 20.0
+  pen.begin_path()
   if cursor.has_ring {
     place = lens.place(cursor.point)
-    pen.begin_path()
     add_ring(pen, lens, place, ring_radius)
-    pen.stroke_style = "white"
-    pen.line_width = 1.5
-    pen.stroke()
     clearance = 14.0 + ring_radius * lens.pixels_a_degree(place)
+  } else {
+    add_cross(pen, cursor.point, 3.0, 8.0)
   }
 
+  pen.stroke_style = "white"
+  pen.line_width = 1.5
+  pen.stroke()
   pen.font = "600 13px system-ui, sans-serif"
   label(pen, cursor.words, cursor.point - vec2(0.0, clearance), "white")
 }

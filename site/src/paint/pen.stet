@@ -1,6 +1,7 @@
 // Small shapes that the other painters share.
 import browser
 import math { tau }
+import vectors { vec2 }
 import ../rules/sphere { Direction, GreatCircle }
 import ../sky/lens { Lens, Point }
 
@@ -28,6 +29,15 @@ pub fn fresh_pen(canvas: HTMLCanvasElement, size: Point, pixel_ratio: F64) -> Pe
 pub fn add_circle(pen: Pen, center: Point, radius: F64) {
   pen.move_to(center.x + radius, center.y)
   pen.arc(center.x, center.y, radius, 0, tau)
+}
+
+// Adds four arms, which leave the center itself clear.
+pub fn add_cross(pen: Pen, center: Point, gap: F64, reach: F64) {
+  for arm in [vec2(1.0, 0.0), vec2(0.0, 1.0), vec2(-1.0, 0.0), vec2(0.0, -1.0)] {
+    (inner, outer) = (center + arm * gap, center + arm * reach)
+    pen.move_to(inner.x, inner.y)
+    pen.line_to(outer.x, outer.y)
+  }
 }
 
 pub fn dot(pen: Pen, center: Point, radius: F64) {

@@ -6,7 +6,7 @@ import ../rules/notebook { Group }
 import ../rules/sphere { Direction }
 import ../sky/lens { Lens }
 import ./colors
-import ./pen { Pen, add_line, dot, label }
+import ./pen { Pen, add_cross, add_line, dot, label }
 
 pub data Guess { group: Group, estimate: Estimate, is_firm: Bool, is_active: Bool }
 
@@ -41,12 +41,7 @@ pub fn paint_pin(pen: Pen, lens: Lens, pin: Pin) {
   if not lens.reaches(pin.place) { return }
   center = lens.point(pin.place)
   pen.begin_path()
-  for arm in [vec2(1.0, 0.0), vec2(0.0, 1.0), vec2(-1.0, 0.0), vec2(0.0, -1.0)] {
-    (inner, outer) = (center + arm * 4.0, center + arm * 13.0)
-    pen.move_to(inner.x, inner.y)
-    pen.line_to(outer.x, outer.y)
-  }
-
+  add_cross(pen, center, 4.0, 13.0)
   pen.stroke_style = "#04060d"
   pen.line_width = 5
   pen.stroke()

@@ -102,8 +102,10 @@ fn cursor() -> Cursor? {
     return Cursor { point, has_ring: false, words: "Mark {sorting.group.letter} here" }
   }
 
-  streak = watch.streaks[try pointing.offered.first()]
-  Cursor { point, has_ring: false, words: "{streak.speed} km/s at {hours.clock(streak.time)}" }
+  if sorting.tool != :pick { return none }
+  nearest = pointing.offered.first().map(at => watch.streaks[at])
+  words = nearest.map(streak => "{streak.speed} km/s at {hours.clock(streak.time)}") else ""
+  Cursor { point, has_ring: false, words }
 }
 
 fn grown_reach(streak: Streak) -> F64 {
