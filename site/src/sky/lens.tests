@@ -1,4 +1,6 @@
 import ../rules/horizon { Bearing }
+import ../rules/hours
+import ../rules/night { Night }
 
 fn square() -> Lens { Lens.fitted(Horizon(5.0, 0.0), vec2(644.0, 644.0), 0.0) }
 
@@ -16,4 +18,15 @@ test "the zenith is in the middle, north is at the top, and east is on the left"
 test "a place is drawn at the point that it was read from" (x: u8, y: u8) {
   point = vec2(F64(x), F64(y)) * 4.0 - vec2(200.0, 200.0)
   expect (square().point(square().place(point)) - point).length() < 1e-6
+}
+
+fn is_on_canvas(point: Point, size: Point) -> Bool {
+  0.0 < point.x < size.x and 0.0 < point.y < size.y
+}
+
+test "no meteor is left out of the picture on a wide screen, or out of the print" {
+  size = each(vec2(1520.0, 990.0), vec2(1200.0, 800.0))
+  sky = each(Night(3, :quiet), Night(731, :storm))
+  chart = Lens.fitted(sky.month.horizon(hours.middle), size, 1.0)
+  expect sky.meteors.count(meteor => not is_on_canvas(chart.point(meteor.path.middle()), size)) == 0
 }
