@@ -1,6 +1,6 @@
 import ../rules/horizon { Bearing }
 import ../rules/hours
-import ../rules/night { Night }
+import ../rules/night { Month, Night }
 
 fn square() -> Lens { Lens.fitted(Horizon(5.0, 0.0), vec2(644.0, 644.0), 0.0) }
 
@@ -29,4 +29,22 @@ test "no meteor is left out of the picture on a wide screen, or out of the print
   sky = each(Night(3, :quiet), Night(731, :storm))
   chart = Lens.fitted(sky.month.horizon(hours.middle), size, 1.0)
   expect sky.meteors.count(meteor => not is_on_canvas(chart.point(meteor.path.middle()), size)) == 0
+}
+
+type Side = Int where 50 <= it <= 8192
+
+// The lowest ring that a meteor's middle can be on encloses all the others.
+test "the chart has room for every place where a meteor can fall, whatever its shape" (
+  month: Month,
+  width: Side,
+  height: Side,
+) {
+  size = vec2(F64(width), F64(height))
+  chart = Lens.fitted(month.horizon(hours.middle), size, 1.0)
+  for hour in 0..=hours.hour_count {
+    for azimuth in 0..360 by 5 {
+      lowest = Bearing { azimuth: F64(azimuth), altitude: night.lowest_altitude }
+      expect is_on_canvas(chart.point(month.horizon(F64(hour)).direction(lowest)), size)
+    }
+  }
 }
