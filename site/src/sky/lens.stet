@@ -37,12 +37,18 @@ pub fn Lens.pixels_from(self, arc: Arc, point: Point) -> F64 {
 // Places far below the horizon are too stretched to be worth drawing.
 pub fn Lens.reaches(self, place: Direction) -> Bool { place.dot(@horizon.zenith) > -0.8 }
 
-// Fits the sky to a canvas. At an `openness` of 0 the horizon fills it. At 1 there's room for all
-// that rises and sets in a night, which reaches farther to the east and the west.
+// How far from the chart's zenith a meteor can be drawn, in horizons' radii, with a little to
+// spare. The farthest are those that fall low down at dusk or dawn.
+const reach_sideways = 1.65
+const reach_north = 1.33
+const reach_south = 0.89
+
+// Fits the sky to a canvas. At an `openness` of 0 the horizon fills it. At 1 there's room for the
+// middle of every meteor in a night.
 pub fn Lens.fitted(horizon: Horizon, size: Point, openness: F64) -> Lens {
   margin = 22.0
   dome = max(min(size.x, size.y) / 2.0 - margin, 1.0)
-  chart = min(dome, max(size.x / 3.1, 1.0))
-  center = size / 2.0 + vec2(0.0, 0.1 * chart * openness)
+  chart = max(min(size.x / (2.0 * reach_sideways), size.y / (reach_north + reach_south)), 1.0)
+  center = size / 2.0 + vec2(0.0, (reach_north - reach_south) / 2.0 * chart * openness)
   Lens { horizon, center, radius: dome + (chart - dome) * openness }
 }
