@@ -71,3 +71,9 @@ test "the ring shows the camera's field, and where it pointed in an hour that's 
   expect has_ring(tab, dome(tab, 1.5), aims[1].center(:december, 1.5))
   expect not has_ring(tab, dome(tab, 1.5), aims[2].center(:december, 1.5))
 }
+
+test "the sky can be turned to five past two" {
+  tab = open_page()
+  tab.type("Turn the sky", "49")
+  expect readout(tab)[0] == "02:05"
+}
