@@ -24,3 +24,10 @@ pub fn span(hour: Hour) -> Text { "{clock(F64(hour))}–{clock(F64(hour + 1))}" 
 
 expect [0.0, 1.75, 2.0, dawn].map(clock) == ["22:00", "23:45", "00:00", "06:00"]
 expect span(1) == "23:00–00:00" and short_name(3) == "01"
+
+test "every minute of the night is read as itself, from its first moment to its last second" {
+  minute = each(0..hour_count * 60)
+  expected = "{short_name(minute / 60)}:{(minute % 60).zero_pad(2)}"
+  expect clock(F64(minute) / 60.0) == expected
+  expect clock((F64(minute) + 0.99) / 60.0) == expected
+}
