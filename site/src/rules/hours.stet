@@ -12,7 +12,8 @@ pub const middle = dawn / 2.0
 
 // The time of day, such as "23:45".
 pub fn clock(time: F64) -> Text {
-  minutes = first_hour_of_day * 60 + (time * 60.0).to_int_clamped(0, hour_count * 60)
+  // A whole minute may come out a hair short in a float, and mustn't be read as the one before.
+  minutes = first_hour_of_day * 60 + (time * 60.0 + 1e-9).to_int_clamped(0, hour_count * 60)
   "{(minutes / 60 % 24).zero_pad(2)}:{(minutes % 60).zero_pad(2)}"
 }
 
