@@ -28,6 +28,13 @@ test "a new night starts at dusk, with nothing left of the old one" {
   expect tab.value("Fastest") == "75" and tab.count(css(".muted-dot")) == 0
 }
 
+test "the same number under another sky starts with the camera in hand" {
+  tab = open_game(game_after(roving_aims(3)))
+  tab.click("Whole night")
+  begin_night(tab, "Busy", "3")
+  expect readout(tab)[0] == "22:00" and tab.attribute("Aim", "aria-pressed") == "true"
+}
+
 test "a bad number can't be begun, and canceling keeps the night" {
   tab = open_game(game_after(roving_aims(2)))
   tab.click("New night")
