@@ -1,11 +1,15 @@
 // Starting another night.
+import json
 import test_tabs { BrowserTab, css, wait }
 import ./helpers {
   answered_game, choose_group, expose, game_after, group_sizes, open_game, open_page, readout,
-  rightly_sorted, roving_aims,
+  rightly_sorted, roving_aims, settle,
 }
+import ./rules/camera { Aim }
 
 with test_tabs
+
+const first_aim = Aim { azimuth: 150.0, altitude: 55.0 }
 
 fn begin_night(tab: BrowserTab, sky: Str, number: Str) {
   tab.click("New night")
@@ -33,6 +37,31 @@ test "the same number under another sky starts with the camera in hand" {
   tab.click("Whole night")
   begin_night(tab, "Busy", "3")
   expect readout(tab)[0] == "22:00" and tab.attribute("Aim", "aria-pressed") == "true"
+}
+
+// What the page shows, and whether it's zoomed in.
+fn looks_of(tab: BrowserTab) -> (Text, Bool) {
+  settle()
+  (tab.screen(), tab.is_enabled("Zoom out"))
+}
+
+test "however the old night was left, a new one opens as it would in a fresh page" {
+  set_time_limit(3m)
+  hours = each(0, 3, 8)
+  tab = open_page()
+  for (sky, number) in [("Busy", "3"), ("Quiet", "4"), ("Quiet", "3")] {
+    // At its own dusk, beginning the same night again changes nothing.
+    if (hours, sky, number) == (0, "Quiet", "3") { continue }
+    tab.store(:local, "game", json.encode(game_after(List.filled(hours, first_aim))))
+    tab.reload()
+    tab.click("Pick")
+    tab.type("Turn the sky", "30")
+    tab.click("Zoom in")
+    begin_night(tab, sky, number)
+    begun = looks_of(tab)
+    tab.reload()
+    expect begun == looks_of(tab)
+  }
 }
 
 test "a bad number can't be begun, and canceling keeps the night" {
