@@ -64,8 +64,19 @@ pub fn zoom_by(factor: F64) {
 live is_narrow = @size.x < 560.0
 
 task start_each_phase_afresh {
-  restart on watch.phase, session.game.number, @is_narrow
+  restart on watch.phase, session.title, @is_narrow
 
+  start_afresh()
+}
+
+// The same night may be begun again, with no change of phase.
+task start_afresh_at_dusk {
+  run while session.game.aims.is_empty()
+
+  start_afresh()
+}
+
+fn start_afresh() {
   @outlook = usual_outlook()
 
   // A phone would show the whole chart too small, and its far edges are nearly empty.
