@@ -75,6 +75,13 @@ pub fn fit(tracks: [GreatCircle]) -> Fit {
       and (result.verdict == :firm) == deserves_trust(tracks, estimate)
   }
 
+  // So that's no way round the warning, a track is called odd only if one really is wrong.
+  claim if result.has_odd_track {
+    any at in 0..tracks.size {
+      if fit_together(without(tracks, at)) returns others { is_wrong(tracks[at], others) }
+    }
+  }
+
   together = fit_together(tracks)
   if together.verdict == :firm { return together }
 
