@@ -82,6 +82,12 @@ pub fn group_for(place: Direction, summaries: [Summary], active: Group) -> Group
   // It's never a group that the game doesn't have.
   claim result == active or any summary in summaries { summary.group == result }
 
+  // While a group is free, one that's known to lead elsewhere is passed over.
+  claim if (any summary in summaries { summary.members.is_empty() })
+      and any summary in summaries { summary.group == active and leads_elsewhere(summary, place) } {
+    any summary in summaries { summary.group == result and has_room_for(summary, place) }
+  }
+
   for summary in summaries {
     if summary.firm_source() is some(source) and separation(source, place) < same_source {
       return summary.group
@@ -91,4 +97,17 @@ pub fn group_for(place: Direction, summaries: [Summary], active: Group) -> Group
   is_taken = summaries.any(summary => summary.group == active and summary.rules_out(place))
   if not is_taken { return active }
   summaries.first_where(summary => summary.members.is_empty())?.group else active
+}
+
+// The group's fit is firm, or would be without its odd track, and is 10 degrees or more away.
+spec fn leads_elsewhere(summary: Summary, place: Direction) -> Bool {
+  (summary.fit.verdict == :firm
+      or (summary.fit.verdict == :scattered and summary.fit.has_odd_track))
+    and summary.fit.estimate is some(estimate)
+    and separation(estimate.source, place) >= 10.0
+}
+
+spec fn has_room_for(summary: Summary, place: Direction) -> Bool {
+  summary.members.is_empty()
+    or (summary.firm_source() is some(source) and separation(source, place) < 10.0)
 }
