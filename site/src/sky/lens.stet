@@ -41,7 +41,9 @@ pub fn Lens.reaches(self, place: Direction) -> Bool { place.dot(@horizon.zenith)
 // spare. The farthest are those that fall low down at dusk or dawn.
 const reach_sideways = 1.65
 const reach_north = 1.33
-const reach_south = 0.89
+
+// Many fall along the southern edge, so there it leaves room for their ends too.
+const reach_south = 1.0
 
 // Fits the sky to a canvas. At an `openness` of 0 the horizon fills it. At 1 there's room for the
 // middle of every meteor in a night.
