@@ -15,6 +15,17 @@ It's written in Stet, whose pages are experimental, and has been tried only in C
     stet prove          # proves the claims
     stet release        # writes the site to site/dist
 
+## Questions for the owner
+
+SPEC.md doesn't settle these. The figures come from simulated nights, with the camera either left still or moved each hour.
+
+1. **Should the tool cope with two wrong tracks?** It singles out one. With two added to a firm group, it blames a good track 45% of the time, and wrongly says "Nearly parallel tracks" another 16%. It could look for the largest firm part of the group instead.
+2. **May one wrong streak cost a good one?** It does in 35 of 166,000 tries. In 34 it moves the median speed, as on Busy 145, and in one a good track takes the blame, on Storm 134. Leaving the odd track out of the median would mend the first kind, but changes what a misfit by speed is.
+3. **Should Gather ever mix two showers?** About 1.3% of clicks on a true source add to the last shower's group, because that group isn't firm yet. And when no group is empty, it adds to the one in hand even if that's firm. The cursor names the group, and Undo takes it back. It could refuse, or go by speed too.
+4. **Should meteors flash outside the camera's ring?** They show true paths and speeds, which a narrow camera wouldn't, and a player who has asked for reduced motion gets none. They could be colorless, or be left out.
+5. **Should a night that's played again count as a best score?** It does, so you can read its answers and then score 100. The page could remember which nights it has developed.
+6. **Should a phone open on the whole picture?** It opens the chart zoomed in by 1.4, which leaves out a few meteors at the sides until Show all is pressed.
+
 ## The rules that it keeps
 
 A proof here is about calls that return. It doesn't show that the code never panics. The prover can follow a sine only for a small angle, and can't follow an arctangent, so the angle between two places (`separation`), a track's miss in degrees, and the horizon are only tested.
@@ -35,14 +46,14 @@ There are just 299,997 nights, so some rules are *tried on every night*, by slow
 - Only tested: that streaks, tracks and sources are drawn in the right places as the sky turns.
 
 **The fitting tool warns when nearly parallel tracks leave the source uncertain.** It says "Nearly parallel tracks" in two cases: when every two tracks cross at under 20°, and when they cross more steeply but leave a long, thin doubt, unless there's an odd track (see below). A doubt is long and thin if it reaches over 4° each way, and is over 2.5 times as long as it's wide. So two good tracks get the warning until they cross at about 44°. With three or more, the doubt is worked out without the one that matters most, so one crossing track doesn't lift the warning from a bundle. Only a bundle of more than 20 can be enough to pin the source without that track.
-- Proved, of the warning: two or more tracks that are all nearly parallel to each other always get it. Unless a track is odd, a fit that shows a place gets it in just the two cases above. In a firm fit of up to 21 tracks, every line through the source is crossed at over 10° by at least two of them, so one crossing track never makes a bundle of 20 firm.
+- Proved, of the warning: two or more tracks that are all nearly parallel to each other always get it. Unless a track is odd, a fit that shows a place gets it in just the two cases above. A track is called odd only if the others are firm without it, at a place that it doesn't lead back to. In a firm fit of up to 21 tracks, every line through the source is crossed at over 10° by at least two of them, so one crossing track never makes a bundle of 20 firm.
 - Proved, of a firm fit: it has at least three tracks, each leads back to within 5° of the source, and the tool's own estimate of its error is 4° or less. Any fit that meets those, and has no warning or odd track, is firm. So is any group of up to 500 tracks that each lead back to within 1.25° of the fitted place, if two separate pairs of them cross at 70° or more.
 - Proved, of the words: tracks count as nearly parallel when they cross at under 20°. A track leads back to the places within 5° of it that are up to 105° behind its streak, and to no others. Both allow a few hundredths of a degree.
-- Only tested: that a fitted place is found, and that it's the best one, on which the rules for a firm fit rely. Also the ellipse's direction and its exact radii, and that a bundle with one crossing track gets this warning and not another. On 30 nights, every firm fit of a rightly sorted shower was within 4° of the truth.
+- Only tested: that a fitted place is found, and that it's the best one, on which the rules for a firm fit rely. Also the ellipse's direction and its exact radii, and that a bundle with one crossing track gets this warning and not another. On 30 nights, every firm fit of a rightly sorted shower was within 4° of the truth. That's no guarantee: on 3,000 nights, one of 30,190 was 4.2° out.
 
-**One wrong track in a good group is singled out.** A track is the *odd one* if its group's fit isn't firm, the fit would be firm without it, and it doesn't lead back to within 5° of that firm fit's source. The tool then says "These tracks don't all meet", and that track is the only misfit for its direction. If several tracks could be the odd one, it's the one whose great circle passes farthest from the others' source, or in a tie the earliest. Meanwhile the tool shows the others' fit, and Gather keeps a second shower out of the group, as it does for a firm one.
-- Proved: whenever a group has such a track, the verdict is that the tracks don't all meet, and never that they're nearly parallel. Exactly one track fails to lead back to the place that's shown, and it's one that could be the odd one. A group's misfits are just its streaks that are over 5 km/s from its speed, and, when its tracks don't all meet, those that don't lead back to that place.
-- Only tested: the choice among several, which place is shown, that a group's speed is its median, where Gather puts its tracks, and that the page gives this verdict and offers that track to drop.
+**One wrong track in a good group is singled out.** A track is the *odd one* if its group's fit isn't firm, the fit would be firm without it, and it doesn't lead back to within 5° of that firm fit's source. The tool then says "These tracks don't all meet", and that track is the only misfit for its direction. If several tracks could be the odd one, it's the one whose great circle passes farthest from the others' source, or in a tie the earliest. Meanwhile the tool shows the others' fit, and Gather keeps a second shower out of the group, as it does for a firm one, so long as another group is empty.
+- Proved: whenever a group has such a track, the verdict is that the tracks don't all meet, and never that they're nearly parallel. Exactly one track fails to lead back to the place that's shown, and it's one that could be the odd one. A group's misfits are just its streaks that are over 5 km/s from its speed, and, when its tracks don't all meet, those that don't lead back to that place. While a group is empty, Gather passes over the one in hand if its fit is firm or has an odd track, and is 10° or more away.
+- Only tested: the choice among several, which place is shown, that a group's speed is its median, all else about where Gather puts its tracks, and that the page gives this verdict and offers that track to drop.
 - Its limits: with two or more wrong tracks, the tool may blame good ones, or call the tracks nearly parallel. It can't tell a stray from a shower's own meteor if the stray leads to within 5° of the source, or misses by no more than another track that could be the odd one. A streak is also a misfit if it's over 5 km/s from the group's median speed, and a stray counts toward that median.
 
 **The page gives away no answer until the night is developed.** Until then it shows the streaks that were caught, each hour's tally, and a flash for every meteor as it falls. A flash has its meteor's true path, and the color of its true speed, but lasts half a second.
@@ -55,6 +66,12 @@ There are just 299,997 nights, so some rules are *tried on every night*, by slow
 - Proved: a night's meteors are in order of time, and exposing an hour never renumbers the streaks before it.
 - Tried on every night: each meteor's time, shower and measured speed are as they were.
 - Only tested: all else about nine nights under each sky, to six places, and that a saved Busy game and a saved Storm game open in the page with the same streaks.
+
+**One tab never spoils another's work.** Tabs share one game. If it has moved on in a way that a tab hasn't heard of, or while that tab was asking whether to develop, the next step there isn't taken. The tab catches up, and says so.
+- Only tested, for each way to change the game. Two tabs that save within a few milliseconds of each other can still lose a step, since a browser has no lock on its storage.
+
+**The picture has every meteor of the night.** At least the middle of each is on the chart when it's zoomed all the way out, and on the print.
+- Only tested, on canvases of any shape.
 
 **A game is fair.**
 - Proved: an exposed hour's aim can't be changed, a game can't be developed before its eighth hour, and its notebook can't be changed afterward. The camera catches just the meteors of the exposed hours that are in that hour's frame, and the notebook is judged against those. When marks are paired with showers, none of either is used twice, and a mark within 15° of a shower is passed over only if one of the two has a match that's as near. Each shower's points are as given below, and the score is their average, rounded down, from 0 to 100.
