@@ -75,13 +75,6 @@ pub fn fit(tracks: [GreatCircle]) -> Fit {
       and (result.verdict == :firm) == deserves_trust(tracks, estimate)
   }
 
-  // So that's no way round the warning, a track is called odd only if one really is wrong.
-  claim if result.has_odd_track {
-    any at in 0..tracks.size {
-      if fit_together(without(tracks, at)) returns others { is_wrong(tracks[at], others) }
-    }
-  }
-
   together = fit_together(tracks)
   if together.verdict == :firm { return together }
 
@@ -273,6 +266,14 @@ pub proof fn wrong_track_is_singled_out(tracks: [GreatCircle], wrong: Int) {
 
   prove fit_together(without(tracks, wrong)).verdict == :firm
   prove oddest_track(tracks) is not none
+}
+
+// An odd track excuses a fit from the warning, so one is called odd only if one really is wrong.
+pub proof fn odd_track_is_no_excuse(tracks: [GreatCircle]) {
+  require fit(tracks).has_odd_track
+  claim any at in 0..tracks.size {
+    if fit_together(without(tracks, at)) returns others { is_wrong(tracks[at], others) }
+  }
 }
 
 // Good tracks are never refused. If each leads back to within 1.25 degrees of the fitted place, and
