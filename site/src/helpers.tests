@@ -5,7 +5,7 @@ import vectors { vec2 }
 import ./rules/camera { Aim }
 import ./rules/game { Game }
 import ./rules/hours
-import ./rules/night { Month, Night }
+import ./rules/night { Difficulty, Month, Night, NightNumber }
 import ./rules/notebook { Group }
 import ./rules/sphere { Direction, GreatCircle }
 import ./sky/lens { Lens, Point }
@@ -32,9 +32,9 @@ pub fn dome(tab: BrowserTab, time: F64) -> Lens {
   Lens.fitted(Month.december.horizon(time), sky_size(tab), 0.0)
 }
 
-// The lens that shows the whole of the first night.
-pub fn chart(tab: BrowserTab) -> Lens {
-  Lens.fitted(Month.december.horizon(4.0), sky_size(tab), 1.0)
+// The lens that shows the whole of a night. The first night is in December.
+pub fn chart(tab: BrowserTab, month: Month = :december) -> Lens {
+  Lens.fitted(month.horizon(4.0), sky_size(tab), 1.0)
 }
 
 fn sky_size(tab: BrowserTab) -> Point {
@@ -74,8 +74,13 @@ pub fn roving_aims(hour_count: Size) -> List<Aim> {
   List.filled_by(hour_count, hour => Aim { azimuth: F64(hour * 135 % 360), altitude: 55.0 })
 }
 
-pub fn game_after(aims: [Aim]) -> Game {
-  var game = Game(3, :quiet)
+// The camera is left where it starts.
+pub fn still_aims(hour_count: Size) -> List<Aim> {
+  List.filled(hour_count, Aim { azimuth: 150.0, altitude: 55.0 })
+}
+
+pub fn game_after(aims: [Aim], number: NightNumber = 3, difficulty: Difficulty = :quiet) -> Game {
+  var game = Game(number, difficulty)
   for aim in aims { game.expose(aim) }
   game
 }
@@ -88,6 +93,17 @@ pub fn saved_game(tab: BrowserTab) -> Game {
 }
 
 pub fn choose_group(tab: BrowserTab, letter: Str) { tab.click(css(".letter", text: letter)) }
+
+// Gathers at a point with just some speeds shown, and then shows them all again.
+pub fn gather_at(tab: BrowserTab, point: Point, slowest: Int, fastest: Int) {
+  tab.click("Gather")
+  tab.type("Slowest", "{slowest}")
+  tab.type("Fastest", "{fastest}")
+  settle()
+  click_at(tab, point)
+  tab.click("All speeds")
+  settle()
+}
 
 // How many streaks each group has, as its tab says.
 pub fn group_sizes(tab: BrowserTab) -> List<Text> { tab.texts(css("[role=tab] .size")) }

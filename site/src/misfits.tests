@@ -2,10 +2,10 @@
 import test_tabs { BrowserTab, css }
 import vectors { vec2 }
 import ./helpers {
-  chart, choose_group, click_at, dome, first_night, game_after, group_sizes, offers, open_game,
-  paint_near, point_at, saved_game, settle, verdict,
+  chart, choose_group, click_at, dome, first_night, game_after, gather_at, group_sizes, offers,
+  open_game, paint_near, point_at, saved_game, settle, still_aims, verdict,
 }
-import ./rules/camera { Aim }
+import ./rules/camera
 import ./rules/fit
 import ./rules/hours
 import ./rules/notebook { Group }
@@ -21,18 +21,9 @@ table Shower | slowest: Int | fastest: Int | hours: F64 | declination: F64 | siz
   red        | 18           | 26           | 22.65      | 61.3             | 12        | "22h 26m, +58.7°, give or take 3.6°"
 }
 
-fn still_aims(hour_count: Size) -> List<Aim> {
-  List.filled(hour_count, Aim { azimuth: 150.0, altitude: 55.0 })
-}
-
 fn gather(tab: BrowserTab, lens: Lens, shower: Shower) {
-  tab.click("Gather")
-  tab.type("Slowest", "{shower.slowest}")
-  tab.type("Fastest", "{shower.fastest}")
-  settle()
-  click_at(tab, lens.point(sphere.place(shower.hours, shower.declination)))
-  tab.click("All speeds")
-  settle()
+  point = lens.point(sphere.place(shower.hours, shower.declination))
+  gather_at(tab, point, shower.slowest, shower.fastest)
 }
 
 fn pick(tab: BrowserTab, lens: Lens, speed: Int, clock: Str) {

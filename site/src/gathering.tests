@@ -1,0 +1,70 @@
+// Which group gets the tracks that Gather takes.
+import test_tabs { BrowserTab, css }
+import ./helpers {
+  chart, click_at, dome, expose, game_after, gather_at, group_sizes, open_game, saved_game, settle,
+  still_aims, verdict,
+}
+import ./rules/sphere
+
+with test_tabs
+
+// The first night's showers, and a place far from them where two loose tracks cross.
+const green = sphere.place(12.2, 48.5)
+const blue = sphere.place(5.667, 52.6)
+const red = sphere.place(22.65, 61.3)
+const crossing = sphere.place(9.0, 30.0)
+
+fn with_five_blue_tracks() -> BrowserTab {
+  tab = open_game(game_after(still_aims(4)))
+  expect tab.is_visible("35 of 35 loose")
+  gather_at(tab, dome(tab, 4.0).point(blue), 51, 59)
+  expect group_sizes(tab) == ["5", "0", "0"] and verdict(tab) == "Too few tracks to be sure"
+  tab
+}
+
+test "a second shower doesn't go into a group that isn't firm yet" {
+  tab = with_five_blue_tracks()
+  point = dome(tab, 4.0).point(red)
+  if each(true, false) { gather_at(tab, point, 18, 26) } else { click_at(tab, point) }
+  expect group_sizes(tab) == ["5", "10", "0"]
+}
+
+test "a group that isn't firm yet still gets more of its own shower" {
+  tab = with_five_blue_tracks()
+  expose(tab, 4)
+  gather_at(tab, dome(tab, 5.0).point(blue), 51, 59)
+  expect group_sizes(tab) == ["13", "0", "0"] and verdict(tab) == "A firm fit"
+}
+
+test "nearly parallel tracks don't take in a shower of another speed that's on their line" {
+  tab = open_game(game_after(still_aims(8), number: 83, difficulty: :busy))
+  lens = chart(tab, month: :march)
+  gather_at(tab, lens.point(sphere.place(2.25, 55.1)), 60, 70)
+  expect group_sizes(tab) == ["6", "0", "0", "0"]
+  expect verdict(tab) == "Nearly parallel tracks: the source is uncertain"
+  gather_at(tab, lens.point(sphere.place(10.667, 54.5)), 16, 26)
+  expect group_sizes(tab) == ["6", "20", "0", "0"]
+}
+
+fn with_three_firm_groups() -> BrowserTab {
+  tab = open_game(game_after(still_aims(8)))
+  for (place, slowest, fastest) in [(green, 39, 47), (blue, 51, 59), (red, 18, 26)] {
+    gather_at(tab, chart(tab).point(place), slowest, fastest)
+    expect verdict(tab) == "A firm fit"
+  }
+
+  expect group_sizes(tab) == ["15", "18", "12"]
+  tab
+}
+
+test "with no group empty, a stray click is refused, and leaves nothing to undo" {
+  tab = with_three_firm_groups()
+  before = saved_game(tab)
+  click_at(tab, chart(tab).point(crossing))
+  settle()
+  expect group_sizes(tab) == ["15", "18", "12"] and saved_game(tab) == before
+  expect tab.has_text(css(".toasts"), "Choose another group, clear one, or use Pick.")
+  expect tab.is_visible("Clear C")
+  tab.click("Undo")
+  expect group_sizes(tab) == ["15", "18", "0"]
+}
