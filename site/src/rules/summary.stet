@@ -1,8 +1,8 @@
 // What can be said of a group from its streaks alone.
-import ./camera { Streak }
+import ./camera { Streak, leads_back_to }
 import ./fit { Fit }
 import ./hours
-import ./notebook { Group, Notebook }
+import ./notebook { Band, Group, Notebook }
 import ./sphere { Direction, separation }
 
 // A streak is suspect if its speed is more than this from its group's, in km/s.
@@ -76,18 +76,40 @@ fn Summary.rules_out(self, place: Direction) -> Bool {
   }
 }
 
-// The group that should get the tracks which cross at a place. It's easy to forget to change
-// groups, and that shouldn't mix a second shower into a group that already leads elsewhere.
-pub fn group_for(place: Direction, summaries: [Summary], active: Group) -> Group {
-  // It's never a group that the game doesn't have.
-  claim result == active or any summary in summaries { summary.group == result }
+// Where the player gathers, and the speeds that they're looking at.
+pub data Click { place: Direction, band: Band }
 
-  // While a group is free, one that's known to lead elsewhere is passed over.
-  claim if (any summary in summaries { summary.members.is_empty() })
-      and any summary in summaries { summary.group == active and leads_elsewhere(summary, place) } {
-    any summary in summaries { summary.group == result and has_room_for(summary, place) }
+// The group that should get the tracks which cross at a click, or none if they're refused. It's
+// easy to forget to change groups, and that shouldn't mix a second shower into the one in hand.
+pub fn group_for(click: Click, streaks: [Streak], summaries: [Summary], active: Group) -> Group? {
+  spec has_firm_fit = any summary in summaries { is_firm_at(summary, click.place) }
+  spec is_passed_over = any summary in summaries {
+    summary.group == active and is_another_shower(summary, click, streaks)
   }
 
+  // It's never a group that the game doesn't have.
+  claim if result is some(group) {
+    group == active or any summary in summaries { summary.group == group }
+  }
+
+  // A firm fit that's there gets the tracks. Failing that, the group in hand does, unless it has to
+  // be passed over. Then it's the first empty group, and if there's none, they're refused.
+  claim if has_firm_fit {
+    any summary in summaries { result == summary.group and is_firm_at(summary, click.place) }
+  } else if is_passed_over {
+    result == summaries.first_where(summary => summary.members.is_empty())?.group
+  } else {
+    result == active
+  }
+
+  // However the groups stand, a firm fit is never spoiled by a click that's far from it.
+  claim if result is some(group) and summaries.any(summary => summary.group == active) {
+    any summary in summaries {
+      summary.group == group and not is_spoiled(summary, click.place)
+    }
+  }
+
+  place = click.place
   for summary in summaries {
     if summary.firm_source() is some(source) and separation(source, place) < same_source {
       return summary.group
@@ -99,15 +121,37 @@ pub fn group_for(place: Direction, summaries: [Summary], active: Group) -> Group
   summaries.first_where(summary => summary.members.is_empty())?.group else active
 }
 
-// The group's fit is firm, or would be without its odd track, and is 10 degrees or more away.
-spec fn leads_elsewhere(summary: Summary, place: Direction) -> Bool {
-  (summary.fit.verdict == :firm
-      or (summary.fit.verdict == :scattered and summary.fit.has_odd_track))
+spec fn is_firm_at(summary: Summary, place: Direction) -> Bool {
+  summary.fit.verdict == :firm
     and summary.fit.estimate is some(estimate)
-    and separation(estimate.source, place) >= 10.0
+    and separation(estimate.source, place) < 10.0
 }
 
-spec fn has_room_for(summary: Summary, place: Direction) -> Bool {
-  summary.members.is_empty()
-    or (summary.firm_source() is some(source) and separation(source, place) < 10.0)
+spec fn is_spoiled(summary: Summary, place: Direction) -> Bool {
+  not summary.members.is_empty()
+    and summary.firm_source() is some(source)
+    and separation(source, place) >= 10.0
+}
+
+spec fn is_another_shower(summary: Summary, click: Click, streaks: [Streak]) -> Bool {
+  agreeing = summary.members.count(at => {
+    click.band.low <= streaks[at].speed <= click.band.high
+      and leads_back_to(streaks[at].track, click.place, 10.0)
+  })
+
+  not summary.members.is_empty()
+    and (leads_elsewhere(summary, click.place) or 2 * agreeing < summary.members.size)
+}
+
+// The group's fit is firm, or would be without its odd track, and is 10 degrees or more away. Or
+// its tracks are nearly parallel, and their line passes as far off.
+spec fn leads_elsewhere(summary: Summary, place: Direction) -> Bool {
+  (verdict, has_odd_track) = (summary.fit.verdict, summary.fit.has_odd_track)
+  summary.fit.estimate is some(estimate)
+    and if verdict == :parallel {
+      estimate.doubt.axis.miss(place) >= 10.0
+    } else {
+      (verdict == :firm or (verdict == :scattered and has_odd_track))
+        and separation(estimate.source, place) >= 10.0
+    }
 }

@@ -11,6 +11,8 @@ fn streak_at(angle: F64, hour: Hour, speed: Int, twist: F64 = 0.0) -> Streak {
   Streak { hour, time: F64(hour), track: track.twisted(twist), length: 5.0, speed, brightness: 0.5 }
 }
 
+fn click_at(place: Direction) -> Click { Click { place, band: notebook.all_speeds } }
+
 test "a summary counts only its own group, and finds the streaks that don't belong" {
   streaks = [
     streak_at(0.0, 0, 40),
@@ -37,10 +39,10 @@ test "tracks go to the firm group that's there, or else to one that's free" {
   book.put([4], :b)
   summaries = Group.all[..3].map(group => summarize(group, book, streaks))
   (near, far) = (sphere.place(7.5, 42.0), sphere.place(7.5, 44.0))
-  expect group_for(near, summaries, :b) == :a
-  expect group_for(far, summaries, :b) == :b
-  expect group_for(far, summaries, :a) == :c
-  expect group_for(far, summaries[..2], :a) == :a
+  expect group_for(click_at(near), streaks, summaries, :b) == :a
+  expect group_for(click_at(far), streaks, summaries, :b) == :b
+  expect group_for(click_at(far), streaks, summaries, :a) == :c
+  expect group_for(click_at(far), streaks, summaries[..2], :a) == :a
 }
 
 test "a group of nearly parallel tracks takes only what crosses their line" {
@@ -48,8 +50,8 @@ test "a group of nearly parallel tracks takes only what crosses their line" {
   var book = Notebook()
   book.put([0, 1, 2], :a)
   summaries = Group.all[..3].map(group => summarize(group, book, streaks))
-  expect group_for(sphere.place(7.5, 13.0), summaries, :a) == :a
-  expect group_for(sphere.place(9.0, 33.0), summaries, :a) == :b
+  expect group_for(click_at(sphere.place(7.5, 13.0)), streaks, summaries, :a) == :a
+  expect group_for(click_at(sphere.place(9.0, 33.0)), streaks, summaries, :a) == :b
 }
 
 test "a group with one odd track still leads to its source, but one with two leads nowhere" {
@@ -59,10 +61,42 @@ test "a group with one odd track still leads to its source, but one with two lea
   var book = Notebook()
   book.put([0, 1, 2, 3, 4, 5, 6, 7, 8], :a)
   with_one = Group.all[..3].map(group => summarize(group, book, streaks))
-  expect group_for(near, with_one, :a) == :a and group_for(far, with_one, :a) == :b
+  expect group_for(click_at(near), streaks, with_one, :a) == :a
+    and group_for(click_at(far), streaks, with_one, :a) == :b
   book.put([9], :a)
   with_two = Group.all[..3].map(group => summarize(group, book, streaks))
-  expect with_two[0].fit.verdict == :scattered and group_for(far, with_two, :a) == :a
+  expect with_two[0].fit.verdict == :scattered
+    and group_for(click_at(far), streaks, with_two, :a) == :a
+}
+
+test "a shower's group, however few its tracks, never gets a far shower of another speed" (
+  number: NightNumber,
+  difficulty: Difficulty,
+  last_hour: Hour,
+  has_empty_group: Bool,
+) {
+  sky = Night(number, difficulty)
+  caught = camera.catches(sky, List.filled(last_hour + 1, Aim { azimuth: 150.0, altitude: 55.0 }))
+  streaks = caught.map(camera.measure)
+  for index, own in sky.showers {
+    var book = Notebook()
+    for at, meteor in caught {
+      if meteor.origin == :shower(index) { book.put([at], :a) }
+    }
+
+    in_play = Group.all[..if has_empty_group { 2 } else { 1 }]
+    summaries = in_play.map(group => summarize(group, book, streaks))
+    for other in sky.showers {
+      if (other.speed - own.speed).abs() < 9.0 or separation(other.source, own.source) < 20.0 {
+        continue
+      }
+
+      speed = other.speed.round().to_int_clamped()
+      click = Click { place: other.source, band: Band { low: speed - 4, high: speed + 4 } }
+      free = summaries.first_where(summary => summary.members.is_empty())?.group
+      expect group_for(click, streaks, summaries, :a) == free
+    }
+  }
 }
 
 // The summary of a group that holds all of these streaks.

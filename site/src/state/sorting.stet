@@ -3,7 +3,7 @@ import widgets/toasts
 import ../rules/hours { Hour }
 import ../rules/notebook { Band, Group }
 import ../rules/sphere { Direction }
-import ../rules/summary { Summary, group_for, summarize }
+import ../rules/summary { Click, Summary, group_for, summarize }
 import ./session
 import ./viewing
 import ./watch
@@ -66,7 +66,8 @@ pub fn gatherable(place: Direction) -> List<Int> {
 }
 
 pub fn destination(place: Direction) -> Group {
-  group_for(place, @summaries[..session.game.groups().size], @group)
+  in_play = @summaries[..session.game.groups().size]
+  group_for(Click { place, band: @band }, watch.streaks, in_play, @group) else @group
 }
 
 pub fn gather(place: Direction) {
