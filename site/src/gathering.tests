@@ -1,10 +1,13 @@
 // Which group gets the tracks that Gather takes.
 import test_tabs { BrowserTab, css }
+import vectors { vec2 }
 import ./helpers {
-  chart, click_at, dome, expose, game_after, gather_at, group_sizes, open_game, saved_game, settle,
-  still_aims, verdict,
+  chart, choose_group, click_at, dome, expose, first_night, game_after, gather_at, group_sizes,
+  open_game, paint_near, point_at, saved_game, settle, still_aims, verdict,
 }
-import ./rules/sphere
+import ./rules/camera
+import ./rules/notebook
+import ./rules/sphere { Direction, GreatCircle }
 
 with test_tabs
 
@@ -67,4 +70,53 @@ test "with no group empty, a stray click is refused, and leaves nothing to undo"
   expect tab.is_visible("Clear C")
   tab.click("Undo")
   expect group_sizes(tab) == ["15", "18", "0"]
+}
+
+test "after a refusal, Pick still puts any streak in the group, and a cleared group gets the tracks" {
+  tab = with_three_firm_groups()
+  click_at(tab, chart(tab).point(crossing))
+  tab.click("Pick")
+  click_at(tab, chart(tab).point(tracks_through_crossing(tab)[0].origin))
+  expect group_sizes(tab) == ["15", "18", "13"]
+  tab.click("Undo")
+  choose_group(tab, "A")
+  tab.click("Clear A")
+  choose_group(tab, "C")
+  tab.click("Gather")
+  click_at(tab, chart(tab).point(crossing))
+  expect group_sizes(tab)[0] != "0" and group_sizes(tab)[1..] == ["18", "12"]
+}
+
+fn tracks_through_crossing(tab: BrowserTab) -> List<GreatCircle> {
+  streaks = camera.catches(first_night(), still_aims(8)).map(camera.measure)
+  found = saved_game(tab).notebook.gatherable(streaks, crossing, notebook.all_speeds)
+  found.map(at => streaks[at].track)
+}
+
+// Whether the cursor's words reach this many pixels to its left.
+fn words_reach(tab: BrowserTab, place: Direction, pixels: F64) -> Bool {
+  height = 14.0 + notebook.ring_radius * chart(tab).pixels_a_degree(place)
+  middle = chart(tab).point(place) - vec2(0.0, height)
+  List.filled_by(12, step => middle - vec2(pixels + F64(step), 0.0)).any(probe => {
+    color = tab.color_at(css("#sky"), probe.x, probe.y)
+    color.a > 200 and min(color.r, color.b) > 200
+  })
+}
+
+test "before a click that would be refused, the cursor says so, and no track lights up" {
+  tab = with_three_firm_groups()
+
+  // A track that's lit up stops just past the ring, and a loose one goes on faintly.
+  points = tracks_through_crossing(tab).map(track => chart(tab).point(track.at(95.0)))
+  point_at(tab, chart(tab).point(crossing))
+  settle()
+  expect points.size == 2 and points.all(point => 30 < paint_near(tab, point).a < 130)
+  expect words_reach(tab, crossing, 60.0)
+
+  // "Add 2 to C" is much shorter.
+  tab.click("Clear C")
+  point_at(tab, chart(tab).point(crossing))
+  settle()
+  expect points.all(point => paint_near(tab, point).a == 0)
+  expect words_reach(tab, crossing, 10.0) and not words_reach(tab, crossing, 60.0)
 }

@@ -130,14 +130,12 @@ test "neither a key nor Gather reaches a group that the night has no shower for"
   tab.press("4")
   expect tab.is_visible("Clear C")
   caught = camera.catches(first_night(), roving_aims(8))
-  loose = saved_game(tab).notebook.members(none, caught.size)
+  before = saved_game(tab)
+  loose = before.notebook.members(none, caught.size)
   far = loose.map(at => camera.measure(caught[at]).track.at(10.0)).first_where(place => {
     first_night().showers.all(shower => separation(shower.source, place) > 20.0)
   })
 
   click_at(tab, chart(tab).point(far else panic("every stray is near a source")))
-  book = saved_game(tab).notebook
-  gathered = loose.filter(at => book.group_of(at) is not none)
-  expect not gathered.is_empty() and gathered.all(at => book.group_of(at) == :c)
-  expect book.members(:d, caught.size).is_empty() and book.members(:e, caught.size).is_empty()
+  expect tab.has_text(css(".toasts"), "no group is empty") and saved_game(tab) == before
 }

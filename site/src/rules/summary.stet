@@ -79,9 +79,22 @@ fn Summary.rules_out(self, place: Direction) -> Bool {
 // Where the player gathers, and the speeds that they're looking at.
 pub data Click { place: Direction, band: Band }
 
+fn Click.agrees_with(self, streak: Streak) -> Bool {
+  @band.has(streak.speed) and leads_back_to(streak.track, @place, same_source)
+}
+
+// A group may have too few tracks to say where it leads, so each of its streaks is asked too.
+fn Summary.rejects(self, click: Click, streaks: [Streak]) -> Bool {
+  if @members.is_empty() { return false }
+  @rules_out(click.place)
+    or 2 * @members.count(at => click.agrees_with(streaks[at])) < @members.size
+}
+
 // The group that should get the tracks which cross at a click, or none if they're refused. It's
 // easy to forget to change groups, and that shouldn't mix a second shower into the one in hand.
 pub fn group_for(click: Click, streaks: [Streak], summaries: [Summary], active: Group) -> Group? {
+  require summaries.all(summary => summary.members.all(at => 0 <= at < streaks.size))
+
   spec has_firm_fit = any summary in summaries { is_firm_at(summary, click.place) }
   spec is_passed_over = any summary in summaries {
     summary.group == active and is_another_shower(summary, click, streaks)
@@ -109,16 +122,15 @@ pub fn group_for(click: Click, streaks: [Streak], summaries: [Summary], active: 
     }
   }
 
-  place = click.place
   for summary in summaries {
-    if summary.firm_source() is some(source) and separation(source, place) < same_source {
+    if summary.firm_source() is some(source) and separation(source, click.place) < same_source {
       return summary.group
     }
   }
 
-  is_taken = summaries.any(summary => summary.group == active and summary.rules_out(place))
+  is_taken = summaries.any(summary => summary.group == active and summary.rejects(click, streaks))
   if not is_taken { return active }
-  summaries.first_where(summary => summary.members.is_empty())?.group else active
+  summaries.first_where(summary => summary.members.is_empty())?.group
 }
 
 spec fn is_firm_at(summary: Summary, place: Direction) -> Bool {

@@ -40,9 +40,10 @@ test "tracks go to the firm group that's there, or else to one that's free" {
   summaries = Group.all[..3].map(group => summarize(group, book, streaks))
   (near, far) = (sphere.place(7.5, 42.0), sphere.place(7.5, 44.0))
   expect group_for(click_at(near), streaks, summaries, :b) == :a
-  expect group_for(click_at(far), streaks, summaries, :b) == :b
+  expect group_for(click_at(streaks[4].track.at(20.0)), streaks, summaries, :b) == :b
+  expect group_for(click_at(far), streaks, summaries, :b) == :c
   expect group_for(click_at(far), streaks, summaries, :a) == :c
-  expect group_for(click_at(far), streaks, summaries[..2], :a) == :a
+  expect group_for(click_at(far), streaks, summaries[..2], :a) is none
 }
 
 test "a group of nearly parallel tracks takes only what crosses their line" {
@@ -67,6 +68,34 @@ test "a group with one odd track still leads to its source, but one with two lea
   with_two = Group.all[..3].map(group => summarize(group, book, streaks))
   expect with_two[0].fit.verdict == :scattered
     and group_for(click_at(far), streaks, with_two, :a) == :a
+}
+
+test "the group in hand keeps the tracks if just half of its streaks agree, by speed and by track" {
+  // These meet nowhere, so their fit rules nothing out.
+  streaks = [
+    streak_at(0.0, 0, 40),
+    streak_at(90.0, 0, 44),
+    streak_at(180.0, 0, 42, twist: 180.0),
+    streak_at(270.0, 0, 42, twist: 180.0),
+  ]
+  summaries = [summary_of(streaks), summarize(:b, Notebook(), streaks)]
+  expect summaries[0].fit.verdict == :scattered and not summaries[0].fit.has_odd_track
+  (low, high, declination, expected) = each(
+    (40, 44, 33.0, Group.a),
+    (41, 44, 33.0, Group.b),
+    (40, 43, 33.0, Group.b),
+    (40, 44, 23.2, Group.a),
+    (40, 44, 22.8, Group.b),
+  )
+  click = Click { place: sphere.place(7.5, declination), band: Band { low, high } }
+  expect group_for(click, streaks, summaries, :a) == expected
+  expect group_for(click, streaks, summaries, :b) == :b
+}
+
+test "a firm fit that's there gets the tracks, whatever speeds are shown" {
+  streaks = [0.0, 45.0, 90.0, 135.0].map(angle => streak_at(angle, 0, 40))
+  click = Click { place: source, band: Band { low: 45, high: 50 } }
+  expect group_for(click, streaks, [summary_of(streaks)], :a) == :a
 }
 
 test "a shower's group, however few its tracks, never gets a far shower of another speed" (

@@ -20,7 +20,10 @@ pub var cursor: Point? = none
 
 // The streaks that the tool would act on.
 pub live offered: List<Int> = match (sorting.tool, @cursor) {
-  (some(:gather), some(point)) => sorting.gatherable(viewing.lens.place(point))
+  (some(:gather), some(point)) => {
+    place = viewing.lens.place(point)
+    if sorting.destination(place) is none { [] } else { sorting.gatherable(place) }
+  }
   (some(:pick), some(point)) => if streak_near(point) is some(streak) { [streak] } else { [] }
   else => []
 }

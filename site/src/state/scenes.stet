@@ -7,6 +7,7 @@ import ../paint/sources { Guess, Pin }
 import ../rules/camera { Streak }
 import ../rules/evidence { Flash }
 import ../rules/hours
+import ../rules/notebook { Group }
 import ../rules/summary { Summary }
 import ../sky/atlas
 import ./ending
@@ -92,9 +93,8 @@ fn guess_of(summary: Summary) -> Guess? {
 fn cursor() -> Cursor? {
   point = try pointing.cursor
   if sorting.tool == :gather {
-    count = pointing.offered.size
-    group = sorting.destination(viewing.lens.place(point))
-    words = if count == 0 { "" } else { "Add {count} to {group.letter}" }
+    place = viewing.lens.place(point)
+    words = gathering_words(sorting.gatherable(place).size, sorting.destination(place))
     return Cursor { point, has_ring: true, words }
   }
 
@@ -107,6 +107,15 @@ fn cursor() -> Cursor? {
   words = nearest.map(streak => "{streak.speed} km/s at {hours.clock(streak.time)}") else ""
   Cursor { point, has_ring: false, words }
 }
+
+fn gathering_words(count: Size, destination: Group?) -> Text {
+  if count == 0 { return "" }
+  group = destination else return "Can't add {count}: no empty group"
+  "Add {count} to {group.letter}"
+}
+
+expect gathering_words(10, :b) == "Add 10 to B" and gathering_words(0, none) == ""
+expect gathering_words(2, none) == "Can't add 2: no empty group"
 
 fn grown_reach(streak: Streak) -> F64 {
   playhead = watch.playhead else return camera.track_length

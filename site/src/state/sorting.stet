@@ -65,9 +65,10 @@ pub fn gatherable(place: Direction) -> List<Int> {
   session.book.gatherable(watch.streaks, place, @band)
 }
 
-pub fn destination(place: Direction) -> Group {
+// Returns none if Gather would refuse.
+pub fn destination(place: Direction) -> Group? {
   in_play = @summaries[..session.game.groups().size]
-  group_for(Click { place, band: @band }, watch.streaks, in_play, @group) else @group
+  group_for(Click { place, band: @band }, watch.streaks, in_play, @group)
 }
 
 pub fn gather(place: Direction) {
@@ -76,7 +77,9 @@ pub fn gather(place: Direction) {
     return toasts.show("No loose tracks lead back through that ring.")
   }
 
-  @chosen_group = destination(place)
+  @chosen_group = destination(place) else return toasts.show(
+    "These tracks don't suit {@group.letter}, and no group is empty. Choose another group, clear one, or use Pick."
+  )
   put(found, @group)
 }
 

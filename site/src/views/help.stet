@@ -19,7 +19,8 @@ pub view Help(on.close) {
           </dd>
           <dt>"Gather"</dt>
           <dd>
-            "Takes every loose track that passes through its ring. Narrow the speeds first, and fewer strays will come along."
+            "Takes every loose track that passes through its ring. Narrow the speeds first, and fewer strays will come along. "
+            "Tracks that don't suit the chosen group go to an empty one, or are refused if there's none."
           </dd>
           <dt>"Pick"</dt>
           <dd>"Puts one streak in the chosen group, or sets it loose again."</dd>
