@@ -5,9 +5,10 @@ import ./helpers {
   chart, choose_group, click_at, dome, first_night, game_after, gather_at, group_sizes, offers,
   open_game, paint_near, point_at, saved_game, settle, still_aims, verdict,
 }
-import ./rules/camera
+import ./rules/camera { Streak }
 import ./rules/fit
 import ./rules/hours
+import ./rules/night { Night }
 import ./rules/notebook { Group }
 import ./rules/sphere { Direction }
 import ./sky/lens { Lens }
@@ -26,13 +27,17 @@ fn gather(tab: BrowserTab, lens: Lens, shower: Shower) {
   gather_at(tab, point, shower.slowest, shower.fastest)
 }
 
+// A streak's number, and the streak.
+fn caught_streak(sky: Night, speed: Int, clock: Str) -> (Int, Streak) {
+  streaks = camera.catches(sky, still_aims(8)).map(camera.measure)
+  at = streaks.find_where(streak => streak.speed == speed and hours.clock(streak.time) == clock)
+    else panic("no such streak was caught")
+  (at, streaks[at])
+}
+
 fn pick(tab: BrowserTab, lens: Lens, speed: Int, clock: Str) {
-  streaks = camera.catches(first_night(), still_aims(8)).map(camera.measure)
-  streak = streaks.first_where(
-    streak => streak.speed == speed and hours.clock(streak.time) == clock
-  ) else panic("no such streak was caught")
   tab.click("Pick")
-  click_at(tab, lens.point(streak.track.origin))
+  click_at(tab, lens.point(caught_streak(first_night(), speed, clock).1.track.origin))
 }
 
 fn members(tab: BrowserTab, group: Group) -> List<Int> {
@@ -77,6 +82,23 @@ test "a streak that's wrong in both speed and direction is one misfit" {
 
 test "a streak that's wrong only in speed is a misfit, and leaves the fit firm" {
   expect_sole_misfit(:green, 57, "03:55", "A firm fit")
+}
+
+test "a wrong streak's speed doesn't cost the group one of its own" {
+  tab = open_game(game_after(still_aims(8), number: 145, difficulty: :busy))
+  (lens, sky) = (chart(tab, month: :february), Night(145, :busy))
+  gather_at(tab, lens.point(sphere.place(18.3, 52.1)), 39, 49)
+  good = saved_game(tab)
+  expect group_sizes(tab)[0] == "11" and verdict(tab) == "A firm fit"
+  expect tab.has_text(css(".details figcaption"), "at about 45 km/s")
+
+  tab.click("Pick")
+  click_at(tab, lens.point(caught_streak(sky, 53, "22:41").1.track.origin))
+  expect group_sizes(tab)[0] == "12" and verdict(tab) == "These tracks don't all meet"
+  expect offers(tab) == ["Drop 1 misfit"]
+  expect tab.has_text(css(".details figcaption"), "at about 45 km/s")
+  tab.click("Drop 1 misfit")
+  expect saved_game(tab) == good and good.notebook.group_of(caught_streak(sky, 40, "01:21").0) == :a
 }
 
 test "a stray across nearly parallel tracks leaves the warning, and is no misfit" {
