@@ -58,6 +58,28 @@ fn is_misfit(streak: Streak, speed: Int, found: Fit) -> Bool {
     and not estimate.explains(streak.track)
 }
 
+// Whatever speed an odd track has, its group's speed and misfits are the same. The two lists of
+// streaks differ in that speed alone.
+pub proof fn odd_speed_is_no_matter(
+  group: Group,
+  book: Notebook,
+  a: [Streak],
+  b: [Streak],
+  odd: Size,
+) {
+  require odd < a.size == b.size and identical(a[odd].track, b[odd].track)
+  require every at in 0..a.size { at == odd or identical(a[at], b[at]) }
+  claim if summarize(group, book, a) returns with_a
+      and summarize(group, book, b) returns with_b
+      and with_a.fit.has_odd_track
+      and with_a.fit.estimate is some(estimate)
+      and not estimate.explains(a[odd].track) {
+    with_a.speed == with_b.speed and every at in 0..a.size {
+      at == odd or with_a.misfits.has(at) == with_b.misfits.has(at)
+    }
+  }
+}
+
 pub fn Summary.firm_source(self) -> Direction? {
   if @fit.verdict == :firm { @fit.estimate?.source } else { none }
 }

@@ -165,3 +165,21 @@ test "any one wrong streak that spoils a shower's firm fit is its only misfit" (
     }
   }
 }
+
+test "an odd track leaves a group with the speed that it had, and is its only new misfit" (
+  speeds: [u8; 8],
+  odd_speed: u8,
+  position: u8,
+  is_even: Bool,
+) {
+  good = List.filled_by(
+    if is_even { 8 } else { 7 },
+    i => streak_at(F64(i) * 45.0, 0, 34 + speeds[i] % 16),
+  )
+  at = position % (good.size + 1)
+  odd = streak_at(20.0, 0, 10 + odd_speed % 66, twist: 40.0)
+  (before, after) = (summary_of(good), summary_of(good[..at] + [odd] + good[at..]))
+  expect after.fit.has_odd_track and after.speed == before.speed
+  moved = before.misfits.map(misfit => if misfit < at { misfit } else { misfit + 1 })
+  expect after.misfits == (moved + [at]).sorted()
+}
