@@ -19,8 +19,6 @@ It's written in Stet, whose pages are experimental, and has been tried only in C
 
 SPEC.md doesn't settle these. The figures come from simulated nights, with the camera either left still or moved each hour.
 
-1. **Should the tool cope with two wrong tracks?** It singles out one. With two added to a firm group, it blames a good track 45% of the time, and wrongly says "Nearly parallel tracks" another 16%. It could look for the largest firm part of the group instead.
-2. **May one wrong streak cost a good one?** It does in 35 of 166,000 tries. In 34 it moves the median speed, as on Busy 145, and in one a good track takes the blame, on Storm 134. Leaving the odd track out of the median would mend the first kind, but changes what a misfit by speed is.
 4. **Should meteors flash outside the camera's ring?** They show true paths and speeds, which a narrow camera wouldn't, and a player who has asked for reduced motion gets none. They could be colorless, or be left out.
 5. **Should a night that's played again count as a best score?** It does, so you can read its answers and then score 100. The page could remember which nights it has developed.
 6. **Should a phone open on the whole picture?** It opens the chart zoomed in by 1.4, which leaves out a few meteors at the sides until Show all is pressed.
@@ -50,10 +48,10 @@ There are just 299,997 nights, so some rules are *tried on every night*, by slow
 - Proved, of the words: tracks count as nearly parallel when they cross at under 20°. A track leads back to the places within 5° of it that are up to 105° behind its streak, and to no others. Both allow a few hundredths of a degree.
 - Only tested: that a fitted place is found, and that it's the best one, on which the rules for a firm fit rely. Also the ellipse's direction and its exact radii, and that a bundle with one crossing track gets this warning and not another. On 30 nights, every firm fit of a rightly sorted shower was within 4° of the truth. That's no guarantee: on 3,000 nights, one of 30,190 was 4.2° out.
 
-**One wrong track in a good group is singled out.** A track is the *odd one* if its group's fit isn't firm, the fit would be firm without it, and it doesn't lead back to within 5° of that firm fit's source. The tool then says "These tracks don't all meet", and that track is the only misfit for its direction. If several tracks could be the odd one, it's the one whose great circle passes farthest from the others' source, or in a tie the earliest. Meanwhile the tool shows the others' fit.
-- Proved: whenever a group has such a track, the verdict is that the tracks don't all meet, and never that they're nearly parallel. Exactly one track fails to lead back to the place that's shown, and it's one that could be the odd one. A group's misfits are just its streaks that are over 5 km/s from its speed, and, when its tracks don't all meet, those that don't lead back to that place.
-- Only tested: the choice among several, which place is shown, that a group's speed is its median, and that the page gives this verdict and offers that track to drop.
-- Its limits: with two or more wrong tracks, the tool may blame good ones, or call the tracks nearly parallel. It can't tell a stray from a shower's own meteor if the stray leads to within 5° of the source, or misses by no more than another track that could be the odd one. A streak is also a misfit if it's over 5 km/s from the group's median speed, and a stray counts toward that median.
+**One wrong track in a good group is singled out.** A track is the *odd one* if its group's fit isn't firm, the fit would be firm without it, and it doesn't lead back to within 5° of that firm fit's source. The tool then says "These tracks don't all meet", and that track is the only misfit for its direction. If several tracks could be the odd one, it's the one whose great circle passes farthest from the others' source, or in a tie the earliest. Meanwhile the tool shows the others' fit, and the group's speed is the median of its other streaks, both for misfits and wherever it's shown. Otherwise its speed is the median of them all. Of an even number, that's the higher of the middle two.
+- Proved: whenever a group has such a track, the verdict is that the tracks don't all meet, and never that they're nearly parallel. Exactly one track fails to lead back to the place that's shown, and it's one that could be the odd one. A group's misfits are just its streaks that are over 5 km/s from its speed, and, when its tracks don't all meet, those that don't lead back to that place. A group's speed is the median that's given here, and whatever speed an odd track has, the group's speed and its other misfits are the same.
+- Only tested: the choice among several, which place is shown, and that the page gives this verdict and speed, and offers that track to drop.
+- Its limits: with two or more wrong tracks, the tool may blame good ones, or call the tracks nearly parallel. With two added to a firm group on simulated nights, it did the first 45% of the time, and the second another 16%. A good track takes the blame if it has as good a claim to be the odd one, as on Storm 134. A stray that leads to within 5° of the source isn't odd, so it's a misfit only by its speed, which counts toward the median.
 
 **Gather keeps a second shower out of a group.** A firm fit within 10° of the click gets the tracks, whatever its speed. Failing that, the group in hand gets them, unless it's passed over. It's passed over if it's known to lead elsewhere: its fit is firm or has an odd track, and is 10° or more away, or its tracks are nearly parallel, and their line passes as far off. It's also passed over if fewer than half of its streaks *agree* with the click. A streak agrees if its speed is among those shown, and its track leads back to within 10° of the click. An empty group is never passed over. The first empty group then gets the tracks. If none is empty, Gather refuses: nothing changes, there's nothing to undo, and a notice says to choose another group, clear one, or use Pick. The cursor shows the refusal before the click. Pick can put any streak in any group.
 - Proved: Gather's choice of group, or its refusal, is just as given here. So it never chooses a group whose fit is firm and 10° or more away.

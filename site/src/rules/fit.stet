@@ -182,6 +182,13 @@ pub fn Estimate.explains(self, track: GreatCircle) -> Bool {
   leads_back_to(track, @source, widest_miss)
 }
 
+// The odd track's position among those that were fitted.
+pub fn Fit.odd_among(self, tracks: [GreatCircle]) -> Int? {
+  if not @has_odd_track { return none }
+  others = try @estimate
+  tracks.find_where(track => not others.explains(track))
+}
+
 fn best_source(tracks: [GreatCircle]) -> Direction? {
   place = try crossing.best_place(tracks.map(track => track.pole()))
 

@@ -8,10 +8,12 @@ import ./sphere { Direction, separation }
 // A streak is suspect if its speed is more than this from its group's, in km/s.
 const speed_tolerance = 5
 
-// `speed` is the median. The `misfits` miss the group's source, or don't share its speed.
+// `odd` is the streak that has the fit's odd track, and `speed` is the median of the rest. The
+// `misfits` miss the group's source, or don't share its speed.
 pub data Summary {
   group: Group,
   members: List<Int>,
+  odd: Int?,
   speed: Int?,
   hourly: List<Size>,
   fit: Fit,
@@ -24,6 +26,16 @@ pub fn summarize(group: Group, book: Notebook, streaks: [Streak]) -> Summary {
   // The fit is of the group's own tracks, and takes no account of when they were caught.
   claim identical(result.fit, fit.fit(result.members.map(at => streaks[at].track)))
 
+  // The speed is the median of all its streaks, or of the others if it has an odd track.
+  claim if result.odd is some(odd) {
+    result.members.has(odd) and is_odd(streaks[odd], result.fit)
+  } else {
+    every at in result.members { not is_odd(streaks[at], result.fit) }
+  }
+
+  claim result.speed
+    == median(result.members.filter(at => at != result.odd).map(at => streaks[at].speed))
+
   // Dropping the misfits takes every member that's wrong, and nothing else.
   claim every at in 0..streaks.size {
     result.misfits.has(at) == (book.group_of(at) == group and is_suspect(streaks[at], result))
@@ -31,16 +43,37 @@ pub fn summarize(group: Group, book: Notebook, streaks: [Streak]) -> Summary {
 
   members = book.members(group, streaks.size)
   own = members.map(at => streaks[at])
-  speed = own.map(streak => streak.speed).sorted().get(own.size / 2)
-  found = fit.fit(members.map(at => streaks[at].track))
+  tracks = members.map(at => streaks[at].track)
+  found = fit.fit(tracks)
+  odd = found.odd_among(tracks).map(position => members[position])
+  speed = median(members.filter(at => at != odd).map(at => streaks[at].speed))
   Summary {
     group,
     members,
+    odd,
     speed,
     hourly: hours.all.map(hour => own.count(streak => streak.hour == hour)),
     fit: found,
     misfits: members.filter(at => is_misfit(streaks[at], speed else 0, found)),
   }
+}
+
+// Of an even number, it's the higher of the two in the middle.
+fn median(speeds: [Int]) -> Int? {
+  claim (result is none) == speeds.is_empty()
+  claim if result is some(middle) {
+    speeds.count(speed => speed < middle)
+      <= speeds.size / 2
+      < speeds.count(speed => speed <= middle)
+  }
+
+  speeds.sorted().get(speeds.size / 2)
+}
+
+spec fn is_odd(streak: Streak, found: Fit) -> Bool {
+  found.has_odd_track
+    and found.estimate is some(estimate)
+    and not leads_back_to(streak.track, estimate.source, 5.0)
 }
 
 spec fn is_suspect(streak: Streak, summary: Summary) -> Bool {
@@ -58,8 +91,8 @@ fn is_misfit(streak: Streak, speed: Int, found: Fit) -> Bool {
     and not estimate.explains(streak.track)
 }
 
-// Whatever speed an odd track has, its group's speed and misfits are the same. The two lists of
-// streaks differ in that speed alone.
+// Whatever speed an odd track has, its group has the same speed and the same other misfits. The two
+// lists of streaks differ in that speed alone.
 pub proof fn odd_speed_is_no_matter(
   group: Group,
   book: Notebook,
@@ -71,11 +104,18 @@ pub proof fn odd_speed_is_no_matter(
   require every at in 0..a.size { at == odd or identical(a[at], b[at]) }
   claim if summarize(group, book, a) returns with_a
       and summarize(group, book, b) returns with_b
-      and with_a.fit.has_odd_track
-      and with_a.fit.estimate is some(estimate)
-      and not estimate.explains(a[odd].track) {
+      and with_a.odd == odd {
     with_a.speed == with_b.speed and every at in 0..a.size {
       at == odd or with_a.misfits.has(at) == with_b.misfits.has(at)
+    }
+  }
+
+  if summarize(group, book, a) returns with_a and summarize(group, book, b) returns with_b {
+    map_same(with_a.members, at => a[at].track, at => b[at].track)
+    prove identical(with_a.fit, with_b.fit) and with_a.odd == with_b.odd
+    if with_a.odd == odd {
+      map_same(with_a.members.filter(at => at != with_a.odd), at => a[at].speed, at => b[at].speed)
+      prove with_a.speed == with_b.speed
     }
   }
 }
