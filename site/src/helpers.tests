@@ -59,6 +59,13 @@ pub fn drag(tab: BrowserTab, from: Point, to: Point) {
 
 pub fn expose(tab: BrowserTab, hour: Int) { tab.click("Expose {hours.span(hour)}") }
 
+pub fn begin_night(tab: BrowserTab, sky: Str, number: Str) {
+  tab.click("New night")
+  tab.click(sky)
+  tab.type("Night number", number)
+  tab.click("Begin")
+}
+
 pub fn readout(tab: BrowserTab) -> List<Text> { tab.texts(css(".readout > *")) }
 
 // The brightest pixel of the overlay that's next to a point, since a thin line may not cover the

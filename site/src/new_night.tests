@@ -2,7 +2,7 @@
 import json
 import test_tabs { BrowserTab, css, wait }
 import ./helpers {
-  answered_game, choose_group, expose, game_after, group_sizes, open_game, open_page, readout,
+  answered_game, begin_night, choose_group, expose, game_after, group_sizes, open_game, open_page, readout,
   rightly_sorted, roving_aims, settle,
 }
 import ./rules/camera { Aim }
@@ -10,13 +10,6 @@ import ./rules/camera { Aim }
 with test_tabs
 
 const first_aim = Aim { azimuth: 150.0, altitude: 55.0 }
-
-fn begin_night(tab: BrowserTab, sky: Str, number: Str) {
-  tab.click("New night")
-  tab.click(sky)
-  tab.type("Night number", number)
-  tab.click("Begin")
-}
 
 test "a new night starts at dusk, with nothing left of the old one" {
   tab = open_game(rightly_sorted(game_after(roving_aims(5))))

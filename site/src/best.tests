@@ -1,0 +1,84 @@
+// Which nights count toward the best scores.
+import json
+import test_tabs { BrowserTab, css }
+import ./helpers {
+  answered_game, begin_night, expose, game_after, open_game, open_page, settle, still_aims,
+}
+
+with test_tabs
+
+// Takes the first night from dusk to its picture, with every answer right.
+fn play_perfectly(tab: BrowserTab) {
+  tab.store(:local, "game", json.encode(answered_game(0.0)))
+  settle()
+  tab.click("Develop the night")
+  expect tab.texts(css(".score b")) == ["100"]
+}
+
+fn is_called_replay(tab: BrowserTab) -> Bool {
+  tab.has_text(css(".results"), "doesn't count toward Best")
+}
+
+fn is_warned_of(tab: BrowserTab, sky: Str, number: Str) -> Bool {
+  tab.click("New night")
+  tab.click(sky)
+  tab.type("Night number", number)
+  is_warned = tab.has_text(css("dialog"), "won't count toward Best")
+  tab.click("Cancel")
+  is_warned
+}
+
+fn bests(tab: BrowserTab) -> List<Text> {
+  tab.click("New night")
+  badges = tab.texts(css(".badge"))
+  tab.click("Cancel")
+  badges
+}
+
+test "a night that's played again is scored, but doesn't count toward Best" {
+  tab = open_game(game_after(still_aims(8)))
+  expect not is_warned_of(tab, "Quiet", "3")
+  tab.click("Develop the night")
+  tab.click("Develop anyway")
+  expect bests(tab) == ["Best 0"] and not is_called_replay(tab)
+  tab.reload()
+  begin_night(tab, "Quiet", "3")
+  play_perfectly(tab)
+  expect bests(tab) == ["Best 0"] and is_called_replay(tab)
+  tab.reload()
+  expect bests(tab) == ["Best 0"] and is_called_replay(tab)
+}
+
+test "the form says which nights won't count" {
+  tab = open_game(answered_game(3.5))
+  tab.click("Develop the night")
+  tab.reload()
+  expect is_warned_of(tab, "Quiet", "3")
+  expect not is_warned_of(tab, "Busy", "3") and not is_warned_of(tab, "Quiet", "4")
+  begin_night(tab, "Storm", "9")
+  expect is_warned_of(tab, "Quiet", "3")
+}
+
+test "giving a night up doesn't use up its first time" {
+  tab = open_page()
+  for hour in 0..2 { expose(tab, hour) }
+  begin_night(tab, "Quiet", "3")
+  play_perfectly(tab)
+  expect bests(tab) == ["Best 100"] and not is_called_replay(tab)
+  tab.reload()
+  expect bests(tab) == ["Best 100"] and not is_called_replay(tab)
+}
+
+test "a night that an earlier version developed is remembered, and its best score stays" {
+  var game = answered_game(3.5)
+  game.develop()
+  tab = open_game(game)
+  tab.store(:local, "best", `[["quiet",90]]`)
+  tab.reload()
+  expect is_warned_of(tab, "Quiet", "3") and not is_called_replay(tab)
+  begin_night(tab, "Storm", "9")
+  tab.reload()
+  begin_night(tab, "Quiet", "3")
+  play_perfectly(tab)
+  expect bests(tab) == ["Best 90"] and is_called_replay(tab)
+}
