@@ -2,8 +2,8 @@
 import json
 import test_tabs { BrowserTab, css, wait }
 import ./helpers {
-  answered_game, begin_night, choose_group, expose, game_after, group_sizes, open_game, open_page, readout,
-  rightly_sorted, roving_aims, settle,
+  answered_game, begin_night, choose_group, expose, game_after, group_sizes, open_game, open_page,
+  readout, rightly_sorted, roving_aims, settle,
 }
 import ./rules/camera { Aim }
 

@@ -5,6 +5,7 @@ import widgets/toasts
 import ../rules/camera { Aim }
 import ../rules/evidence { Evidence, Truth }
 import ../rules/game { Game }
+import ../rules/logbook { Logbook, NightName }
 import ../rules/night { Difficulty, Night, NightNumber }
 import ../rules/notebook { Notebook }
 
@@ -33,6 +34,9 @@ pub live title = "Night {@number} · {@month.title} · {@difficulty.title}"
 live best = storage.slot("best", Map<Difficulty, Int>())
 pub live best_scores = @best.value
 
+live log = storage.slot("logbook", Logbook())
+live name: NightName = (@number, @difficulty)
+
 // Every change to the game goes through here. Another tab may have moved it on from what the player
 // had `seen`, unheard or while a question was open. Then this only catches up, and returns false.
 fn change_game(seen: Game, make_change: pure fn(edit Game)) -> Bool {
@@ -53,8 +57,10 @@ pub fn expose(aim: Aim) -> Bool { change_game(@game, it => it.expose(aim)) }
 
 pub fn develop(seen: Game) -> Bool {
   if not change_game(seen, it => it.develop()) { return false }
-  (level, points) = (@difficulty, @truth?.score else return false)
-  @best.change(it => it[level] = max(points, it.get(level) else 0))
+  (developed, points) = (@name, @truth?.score else return false)
+  @log.change(it => it.enter(developed))
+  entries = @log.value
+  @best.change(it => entries.count_score(edit it, developed, points))
   true
 }
 

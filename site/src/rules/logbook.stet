@@ -1,0 +1,58 @@
+// The nights that have been developed in this browser. Developing one shows its answers, so only
+// its first time counts toward a best score.
+import json { Json }
+import ./night { Difficulty, NightNumber }
+
+pub type NightName = (NightNumber, Difficulty)
+pub type BestScores = Map<Difficulty, Int>
+
+pub type Logbook { developed: Map<NightName, Size> = Map() }
+pub Logbook is Json
+
+pub fn Logbook.new() -> Logbook { Logbook {} }
+
+pub fn Logbook.times_developed(self, name: NightName) -> Size { @developed.get(name) else 0 }
+
+// Notes that a night has just been developed.
+pub fn Logbook.enter(edit self, name: NightName) {
+  claim every other: NightName {
+    @times_developed(other) == (old self).times_developed(other) + Int(other == name)
+  }
+
+  @developed.get_or_insert(name, 0) += 1
+}
+
+// Whether the last time that a night was developed wasn't its first.
+pub fn Logbook.is_replay(self, name: NightName) -> Bool { @times_developed(name) > 1 }
+
+// Counts the score of a night that has just been entered.
+pub fn Logbook.count_score(self, edit best: BestScores, name: NightName, points: Int) {
+  claim every sky: Difficulty {
+    best.get(sky)
+      == if sky == name.1 and @times_developed(name) <= 1 {
+        some(max(points, (old best).get(sky) else 0))
+      } else {
+        (old best).get(sky)
+      }
+  }
+
+  best[name.1] = max(points, best.get(name.1) else 0)
+}
+
+// Developing a night again never changes a best score, whatever was developed in between.
+pub fn replay_changes_no_best(
+  take book: Logbook,
+  best: BestScores,
+  name: NightName,
+  between: [NightName],
+  points: Int,
+) -> Bool {
+  claim result
+
+  book.enter(name)
+  for other in between { book.enter(other) }
+  book.enter(name)
+  var after = copy best
+  book.count_score(edit after, name, points)
+  after == best
+}
