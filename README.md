@@ -19,8 +19,6 @@ It's written in Stet, whose pages are experimental, and has been tried only in C
 
 SPEC.md doesn't settle these. The figures come from simulated nights, with the camera either left still or moved each hour.
 
-4. **Should meteors flash outside the camera's ring?** They show true paths and speeds, which a narrow camera wouldn't, and a player who has asked for reduced motion gets none. They could be colorless, or be left out.
-5. **Should a night that's played again count as a best score?** It does, so you can read its answers and then score 100. The page could remember which nights it has developed.
 6. **Should a phone open on the whole picture?** It opens the chart zoomed in by 1.4, which leaves out a few meteors at the sides until Show all is pressed.
 
 ## The rules that it keeps
@@ -62,12 +60,17 @@ There are just 299,997 nights, so some rules are *tried on every night*, by slow
 - Proved: the streaks and flashes that the page is given are the same for any two nights of one month whose exposed hours look the same, whatever their showers, their meteors' origins and their later hours. The truth is given out just when the game has been developed.
 - Checked by the compiler: only state/session.stet may make a night, and it keeps that private.
 - Only tested: that the session hands on nothing else, and that an hour's streaks and tally appear no sooner than their meteors fall. Page tests look for the showers' names, their sources and uncaught meteors before and after developing.
-- Its limits: the night is made in your browser from its number, so it's no secret from someone who reads the code. Nothing stops you from starting a night again once you've seen its answers.
+- Its limits: the night is made in your browser from its number, so it's no secret from someone who reads the code. You can start a night again once you've seen its answers, but it won't count toward Best. Meteors flash outside the camera's ring too, which a narrow camera wouldn't show, and a player who has asked for reduced motion gets no flashes.
 
 **A night's number always means the same night.** Friends share it, and a saved game names its streaks by their positions.
 - Proved: a night's meteors are in order of time, and exposing an hour never renumbers the streaks before it.
 - Tried on every night: each meteor's time, shower and measured speed are as they were.
 - Only tested: all else about nine nights under each sky, to six places, and that a saved Busy game and a saved Storm game open in the page with the same streaks.
+
+**Developing a night again never changes a best score.** Only the first time that a night is developed in this browser counts toward Best. A night is its number and its sky. It's remembered across reloads and tabs, and so is a saved night that an earlier version developed. Giving a night up undeveloped doesn't use up its first time. A replay is played and scored as usual, and both the New night form and its results say that it doesn't count. Best scores that an earlier version kept stay.
+- Proved: once a night is in the logbook, developing it again changes no best score, whatever was developed in between. Its first time raises its own sky's best to its score, if that's higher, and changes no other. Entering a night in the logbook enters no other.
+- Only tested: that the page enters a night just when it's developed, that the logbook outlasts a reload and reaches other tabs, and what the form and the results say.
+- Its limits: an earlier version saved just its latest game, so the nights before that one can each count once more. So can a night that the browser wouldn't save, after a reload.
 
 **One tab never spoils another's work.** Tabs share one game. If it has moved on in a way that a tab hasn't heard of, or while that tab was asking whether to develop, the next step there isn't taken. The tab catches up, and says so.
 - Only tested, for each way to change the game. Two tabs that save within a few milliseconds of each other can still lose a step, since a browser has no lock on its storage.
@@ -87,7 +90,7 @@ All of the page is in site/src.
 
 | Folder | What's in it |
 |-|-|
-| rules/ | The geometry, the night, the camera, the fit, the notebook, the score and what the page may know, as plain functions. All the claims are here, and their longer proofs are in rules/proofs/ |
+| rules/ | The geometry, the night, the camera, the fit, the notebook, the score, the logbook and what the page may know, as plain functions. All the claims are here, and their longer proofs are in rules/proofs/ |
 | sky/ | The star atlas, and the lens that maps the sky to the canvas |
 | paint/ | Functions that paint a scene on a 2D canvas |
 | state/ | The page's vars, and what changes them |

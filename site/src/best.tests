@@ -1,9 +1,10 @@
 // Which nights count toward the best scores.
 import json
-import test_tabs { BrowserTab, css }
+import test_tabs { BrowserTab, css, open_tab }
 import ./helpers {
   answered_game, begin_night, expose, game_after, open_game, open_page, settle, still_aims,
 }
+import ./rules/logbook { Logbook }
 
 with test_tabs
 
@@ -80,5 +81,50 @@ test "a night that an earlier version developed is remembered, and its best scor
   tab.reload()
   begin_night(tab, "Quiet", "3")
   play_perfectly(tab)
+  expect bests(tab) == ["Best 90"] and is_called_replay(tab)
+}
+
+test "a night that one tab has developed is a replay in another" {
+  first = open_game(answered_game(3.5))
+  second = open_tab("/")
+  first.click("Develop the night")
+  settle()
+  expect is_warned_of(second, "Quiet", "3")
+  expect not is_called_replay(first) and not is_called_replay(second)
+  begin_night(second, "Quiet", "3")
+  play_perfectly(second)
+  settle()
+  expect [first, second].all(tab => bests(tab) == ["Best 90"] and is_called_replay(tab))
+}
+
+fn enter_unheard(tab: BrowserTab) {
+  var book = Logbook()
+  book.enter((3, :quiet))
+  tab.store(:local, "logbook", json.encode(book), is_heard: false)
+}
+
+test "a tab that never heard of a night's first time doesn't count its second" {
+  tab = open_game(answered_game(0.0))
+  enter_unheard(tab)
+  tab.click("Develop the night")
+  expect bests(tab) == [] and is_called_replay(tab)
+}
+
+test "a tab that catches up with the game learns which nights were developed meanwhile" {
+  tab = open_game(game_after(still_aims(2)))
+  enter_unheard(tab)
+  tab.store(:local, "game", json.encode(game_after([], number: 9)), is_heard: false)
+  begin_night(tab, "Quiet", "3")
+  expect tab.has_text(css("dialog"), "won't count toward Best")
+}
+
+test "a replay doesn't count while the browser won't save" {
+  tab = open_game(answered_game(3.5))
+  tab.set_storage_full(true)
+  tab.click("Develop the night")
+  begin_night(tab, "Quiet", "3")
+  for hour in 0..8 { expose(tab, hour) }
+  tab.click("Develop the night")
+  tab.click("Develop anyway")
   expect bests(tab) == ["Best 90"] and is_called_replay(tab)
 }

@@ -22,6 +22,17 @@ pub fn Logbook.enter(edit self, name: NightName) {
   @developed.get_or_insert(name, 0) += 1
 }
 
+// Notes a night that's found developed, unless it's been entered already.
+pub fn Logbook.remember(edit self, name: NightName) {
+  claim every other: NightName {
+    @times_developed(other) == max((old self).times_developed(other), Int(other == name))
+  }
+
+  if not @has(name) { @enter(name) }
+}
+
+pub fn Logbook.has(self, name: NightName) -> Bool { @times_developed(name) > 0 }
+
 // Whether the last time that a night was developed wasn't its first.
 pub fn Logbook.is_replay(self, name: NightName) -> Bool { @times_developed(name) > 1 }
 
@@ -36,7 +47,7 @@ pub fn Logbook.count_score(self, edit best: BestScores, name: NightName, points:
       }
   }
 
-  best[name.1] = max(points, best.get(name.1) else 0)
+  if not @is_replay(name) { best[name.1] = max(points, best.get(name.1) else 0) }
 }
 
 // Developing a night again never changes a best score, whatever was developed in between.
@@ -50,9 +61,14 @@ pub fn replay_changes_no_best(
   claim result
 
   book.enter(name)
-  for other in between { book.enter(other) }
+  for other in between {
+    invariant book.has(name)
+
+    book.enter(other)
+  }
+
   book.enter(name)
   var after = copy best
   book.count_score(edit after, name, points)
-  after == best
+  Difficulty.all.all(sky => after.get(sky) == best.get(sky))
 }

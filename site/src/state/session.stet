@@ -36,6 +36,18 @@ pub live best_scores = @best.value
 
 live log = storage.slot("logbook", Logbook())
 live name: NightName = (@number, @difficulty)
+pub live is_replay = @game.is_developed and @log.value.is_replay(@name)
+
+pub fn was_developed(name: NightName) -> Bool { @log.value.has(name) }
+
+// The saved game may have been developed by a version of the page that kept no logbook.
+task remember_earlier_night {
+  run while @game.is_developed and not was_developed(@name)
+  restart on @name
+
+  developed = @name
+  @log.change(it => it.remember(developed))
+}
 
 // Every change to the game goes through here. Another tab may have moved it on from what the player
 // had `seen`, unheard or while a question was open. Then this only catches up, and returns false.
@@ -47,6 +59,7 @@ fn change_game(seen: Game, make_change: pure fn(edit Game)) -> Bool {
   })
 
   if not is_changed {
+    @log.read_again()
     toasts.show("The game has moved on in another tab, so that wasn't done.")
   }
 

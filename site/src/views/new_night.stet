@@ -48,6 +48,11 @@ pub view NewNight(on.close) {
           "From 1 to 99999. A friend who picks the same sky and number gets the same meteors."
         </small>
       </label>
+      if @number is some(number) and session.was_developed((number, @difficulty)) {
+        <p class="warning" role="status">
+          "You've developed this night before, so it won't count toward Best."
+        </p>
+      }
       if not session.game.aims.is_empty() and not session.game.is_developed {
         <p class="warning">"This gives up the night that you're in the middle of."</p>
       }

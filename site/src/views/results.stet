@@ -19,6 +19,9 @@ pub view Results(truth: Truth) {
         </p>
       </div>
     </div>
+    if session.is_replay {
+      <p class="warning">"This was a replay, so it doesn't count toward Best."</p>
+    }
     <p class="hint">"Choose a shower to pick it out in the picture."</p>
     for index, outcome in truth.outcomes key index {
       <ShowerCard sky={truth.sky} index={index} outcome={outcome}/>
