@@ -1,0 +1,34 @@
+// The developed picture opens with every meteor in view.
+import test_tabs { BrowserTab, css }
+import ./helpers { chart, game_after, open_game, paint_near, settle, still_aims }
+import ./rules/night { Difficulty, Night }
+
+with test_tabs
+
+// Whether the meteors that are farthest to each side are painted, with their middles on the canvas.
+fn shows_every_meteor(tab: BrowserTab, sky: Night) -> Bool {
+  settle()
+  (box, lens) = (tab.bounding_box(css("#sky")), chart(tab, month: sky.month))
+  middles = sky.meteors.map(meteor => lens.point(meteor.path.middle()))
+  [middles.sorted_by(point => point.x), middles.sorted_by(point => point.y)].all(sorted => {
+    [sorted[0], sorted[sorted.size - 1]].all(point => {
+      0.0 < point.x < box.width and 0.0 < point.y < box.height and paint_near(tab, point).a > 20
+    })
+  })
+}
+
+fn develop(tab: BrowserTab) {
+  tab.click("Develop the night")
+  tab.click("Develop anyway")
+}
+
+test "a phone opens the picture with every meteor in view, also after a reload" {
+  (number, difficulty) = each((3, Difficulty.quiet), (40, Difficulty.storm))
+  tab = open_game(game_after(still_aims(8), number: number, difficulty: difficulty))
+  tab.resize(390, 800)
+  settle()
+  develop(tab)
+  expect shows_every_meteor(tab, Night(number, difficulty))
+  tab.reload()
+  expect shows_every_meteor(tab, Night(number, difficulty))
+}
