@@ -1,6 +1,7 @@
 // The developed picture opens with every meteor in view.
+import json
 import test_tabs { BrowserTab, css }
-import ./helpers { chart, game_after, open_game, paint_near, settle, still_aims }
+import ./helpers { chart, first_night, game_after, open_game, paint_near, settle, still_aims }
 import ./rules/night { Difficulty, Night }
 
 with test_tabs
@@ -31,4 +32,30 @@ test "a phone opens the picture with every meteor in view, also after a reload" 
   expect shows_every_meteor(tab, Night(number, difficulty))
   tab.reload()
   expect shows_every_meteor(tab, Night(number, difficulty))
+}
+
+test "on any screen, the picture opens whole, however the sky was being looked at" {
+  set_time_limit(2m)
+  (width, height) = each((320, 568), (559, 900), (560, 900), (800, 390), (1920, 1080))
+  var game = game_after(still_aims(8))
+  tab = open_game(game)
+  tab.resize(width, height)
+  tab.type("Turn the sky", "30")
+  tab.click("Zoom in")
+  develop(tab)
+  expect shows_every_meteor(tab, first_night())
+  tab.reload()
+  expect shows_every_meteor(tab, first_night())
+
+  // The screen is turned on its side.
+  tab.resize(height, width)
+  expect shows_every_meteor(tab, first_night())
+
+  // Another tab goes back to dawn, and then develops the night.
+  tab.store(:local, "game", json.encode(game))
+  settle()
+  tab.click("Zoom in")
+  game.develop()
+  tab.store(:local, "game", json.encode(game))
+  expect shows_every_meteor(tab, first_night())
 }
