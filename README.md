@@ -15,12 +15,6 @@ It's written in Stet, whose pages are experimental, and has been tried only in C
     stet prove          # proves the claims
     stet release        # writes the site to site/dist
 
-## Questions for the owner
-
-SPEC.md doesn't settle these. The figures come from simulated nights, with the camera either left still or moved each hour.
-
-6. **Should a phone open on the whole picture?** It opens the chart zoomed in by 1.4, which leaves out a few meteors at the sides until Show all is pressed.
-
 ## The rules that it keeps
 
 A proof here is about calls that return. It doesn't show that the code never panics. The prover can follow a sine only for a small angle, and can't follow an arctangent, so the angle between two places (`separation`), a track's miss in degrees, and the horizon are only tested.
@@ -75,8 +69,9 @@ There are just 299,997 nights, so some rules are *tried on every night*, by slow
 **One tab never spoils another's work.** Tabs share one game. If it has moved on in a way that a tab hasn't heard of, or while that tab was asking whether to develop, the next step there isn't taken. The tab catches up, and says so.
 - Only tested, for each way to change the game. Two tabs that save within a few milliseconds of each other can still lose a step, since a browser has no lock on its storage.
 
-**The picture has every meteor of the night.** At least the middle of each is on the chart when it's zoomed all the way out, and on the print.
-- Only tested, on canvases of any shape.
+**The picture has every meteor of the night.** It opens with at least the middle of each in view, on any screen and also after a reload, and the print has them all too. Only the chart at dawn, before developing, opens zoomed in on a narrow screen.
+- Only tested: the chart's room on canvases of any shape, and how the page opens it on six screens.
+- Its limits: the far end of a meteor at the edge can be cut off.
 
 **A game is fair.**
 - Proved: an exposed hour's aim can't be changed, a game can't be developed before its eighth hour, and its notebook can't be changed afterward. The camera catches just the meteors of the exposed hours that are in that hour's frame, and the notebook is judged against those. When marks are paired with showers, none of either is used twice, and a mark within 15° of a shower is passed over only if one of the two has a match that's as near. Each shower's points are as given below, and the score is their average, rounded down, from 0 to 100.

@@ -79,8 +79,9 @@ task start_afresh_at_dusk {
 fn start_afresh() {
   @outlook = usual_outlook()
 
-  // A phone would show the whole chart too small, and its far edges are nearly empty.
-  @zoomed = Zoom(scale: if @is_narrow and @outlook == :chart { 1.4 } else { 1.0 })
+  // A phone would show the whole chart too small, and its far edges are nearly empty until the
+  // night is developed.
+  @zoomed = Zoom(scale: if @is_narrow and watch.phase == :dawn { 1.4 } else { 1.0 })
 }
 
 task follow_outlook {
