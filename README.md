@@ -45,10 +45,10 @@ There are just 299,997 nights, so some rules are *tried on every night*, by slow
 - Only tested: the choice among several, which place is shown, and that the page gives this verdict and speed, and offers that track to drop.
 - Its limits: with two or more wrong tracks, the tool may blame good ones, or call the tracks nearly parallel. With two added to a firm group on simulated nights, it did the first 45% of the time, and the second another 16%. A good track takes the blame if it has as good a claim to be the odd one, as on Storm 134. A stray that leads to within 5° of the source isn't odd, so it's a misfit only by its speed, which counts toward the median.
 
-**Gather keeps a second shower out of a group.** A firm fit within 10° of the click gets the tracks, whatever its speed. Failing that, the group in hand gets them, unless it's passed over. It's passed over if it's known to lead elsewhere: its fit is firm or has an odd track, and is 10° or more away, or its tracks are nearly parallel, and their line passes as far off. It's also passed over if fewer than half of its streaks *agree* with the click. A streak agrees if its speed is among those shown, and its track leads back to within 10° of the click. An empty group is never passed over. The first empty group then gets the tracks. If none is empty, Gather refuses: nothing changes, there's nothing to undo, and a notice says to choose another group, clear one, or use Pick. The cursor shows the refusal before the click. Pick can put any streak in any group.
+**Gather keeps a second shower out of a group.** A firm fit within 10° of the click gets the tracks, whatever its speed. Failing that, the group in hand gets them, unless it's passed over. It's passed over if it's known to lead elsewhere: its fit is firm or has an odd track, and is 10° or more away, or its tracks are nearly parallel, and their line passes as far off. It's also passed over if fewer than half of its streaks *agree* with the click. A streak agrees if its speed is among those shown, and its track leads back to within 10° of the click. An empty group is never passed over. When the group in hand is, the first empty group gets the tracks. If none is empty, Gather refuses: nothing changes, there's nothing to undo, and a notice says to choose another group, clear one, or use Pick. The cursor shows the refusal before the click. Pick can put any streak in any group.
 - Proved: Gather's choice of group, or its refusal, is just as given here. So it never chooses a group whose fit is firm and 10° or more away.
-- Only tested: that the 10° is measured rightly, that the page puts the tracks in the group that was chosen, that a refusal changes nothing, and the cursor and the notice.
-- Its limits: two showers may still mix when half of the group happens to agree. Sources are at least 12° apart, so a click between two close ones can be within 10° of the other's firm fit, which then gets the tracks.
+- Only tested: that the 10° and the line of nearly parallel tracks are measured rightly, that the page puts the tracks in the group that was chosen, that a refusal changes nothing, and the cursor and the notice.
+- Its limits: two showers may still mix when half of the group happens to agree. Three hours into 300 simulated nights, 54 of 1,172 clicks on true sources did that with all speeds shown, and none did with just the shower's own. Sources are at least 12° apart, so a click between two close ones can be within 10° of the other's firm fit, which then gets the tracks.
 
 **The page gives away no answer until the night is developed.** Until then it shows the streaks that were caught, each hour's tally, and a flash for every meteor as it falls. A flash has its meteor's true path, and the color of its true speed, but lasts half a second.
 - Proved: the streaks and flashes that the page is given are the same for any two nights of one month whose exposed hours look the same, whatever their showers, their meteors' origins and their later hours. The truth is given out just when the game has been developed.
