@@ -6,7 +6,7 @@ A game in a web page. Several meteor showers overlap tonight, along with strays 
 2. **Gather** tracks where those of one color cross, or **Pick** them one by one. The chart of speeds narrows the sky to one band. Each group is fitted to a source as you go.
 3. At dawn, **Mark** each group's source and its busiest hour. Then develop the night, to get your score and every meteor that fell in one picture, which you can save.
 
-It works with a mouse, fingers or the keyboard, and `?` lists the keys. The game is kept in the browser. A night is made from its number and its sky (Quiet, Busy or Storm), so a friend can play the same one. The constellations are the real ones, roughly placed and seen from 50° north. The showers and the faint stars are made up.
+It works with a mouse, fingers or the keyboard, and `?` lists the keys. The game is kept in the browser. A night is made from its number and its sky (Quiet, Busy or Storm), so a friend can play the same one. Its weather is Clear or Cloudy. Both have the same meteors, but drifting cloud hides most of them, and you have to aim for the gaps. The constellations are the real ones, roughly placed and seen from 50° north. The showers and the faint stars are made up.
 
 It's written in Stet, whose pages are experimental, and has been tried only in Chromium. It needs Node 22.15 or later, and its page tests need Chromium.
 
@@ -50,7 +50,11 @@ There are just 299,997 nights, so some rules are *tried on every night*, by slow
 - Only tested: that the 10° and the line of nearly parallel tracks are measured rightly, that the page puts the tracks in the group that was chosen, that a refusal changes nothing, and the cursor and the notice.
 - Its limits: two showers may still mix when half of the group happens to agree. Three hours into 300 simulated nights, 54 of 1,172 clicks on true sources did that with all speeds shown, and none did with just the shower's own. Sources are at least 12° apart, so a click between two close ones can be within 10° of the other's firm fit, which then gets the tracks.
 
-**The page gives away no answer until the night is developed.** Until then it shows the streaks that were caught, each hour's tally, and a flash for every meteor as it falls. A flash has its meteor's true path, and the color of its true speed, but lasts half a second.
+**A cloudy night catches just what the clear one would, less the hidden meteors.** The clouds depend on the night's number alone, and take no part in the stars' turning. The wind comes from bearing 47° × the number. Six round clouds, each 40° in radius, circle a level axis that lies across the wind, at 20° an hour, rising upwind. Their middles are 60° apart round the axis, and by turns 30° left and right of the circle that passes overhead, as you face upwind. At dusk, a left one's middle is 10° × the number past rising. A meteor is *hidden* if its middle is in a cloud at the moment that it falls. It leaves no streak and no flash, but counts in its hour's tally, and is in the developed picture. Any other is seen whole, and measured as on a clear night. New players and games from an earlier version get Clear.
+
+**The forecast is of the very clouds that hide meteors.** An aim's *clear share* is the part of the ring's area that's free of cloud, averaged over the hour, as a whole percent. It says nothing of the meteors, and every hour has an aim that's at least 65% clear. While you aim, the readout gives it for the coming hour, and a dashed outline shows where the clouds will be when that hour ends. You're aiming whenever the sky shows the present and the shutter is shut, whichever tool is in hand. Each exposed hour keeps its share, in the timeline and under each group's bars. Clouds are drawn for the time that's shown, behind all of your work, but not on the Whole night chart or once the night is developed.
+
+**The page gives away no answer until the night is developed.** Until then it shows the streaks that were caught, each hour's tally, and a flash for every meteor that isn't hidden, as it falls. A flash has its meteor's true path, and the color of its true speed, but lasts half a second. Only the results say how many crossed the ring behind cloud.
 - Proved: the streaks and flashes that the page is given are the same for any two nights of one month whose exposed hours look the same, whatever their showers, their meteors' origins and their later hours. The truth is given out just when the game has been developed.
 - Checked by the compiler: only state/session.stet may make a night, and it keeps that private.
 - Only tested: that the session hands on nothing else, and that an hour's streaks and tally appear no sooner than their meteors fall. Page tests look for the showers' names, their sources and uncaught meteors before and after developing.
@@ -61,7 +65,7 @@ There are just 299,997 nights, so some rules are *tried on every night*, by slow
 - Tried on every night: each meteor's time, shower and measured speed are as they were.
 - Only tested: all else about nine nights under each sky, to six places, and that a saved Busy game and a saved Storm game open in the page with the same streaks.
 
-**Developing a night again never changes a best score.** Only the first time that a night is developed in this browser counts toward Best. A night is its number and its sky. It's remembered across reloads and tabs, and so is a saved night that an earlier version developed. Giving a night up undeveloped doesn't use up its first time. A replay is played and scored as usual, and both the New night form and its results say that it doesn't count. Best scores that an earlier version kept stay.
+**Developing a night again never changes a best score.** Only the first time that a night is developed in this browser counts toward Best. Best is kept for each sky in each weather, but a night is just its number and its sky, so developing it in either weather uses up its first time in both. It's remembered across reloads and tabs, and so is a saved night that an earlier version developed. Giving a night up undeveloped doesn't use up its first time. A replay is played and scored as usual, and both the New night form and its results say that it doesn't count. Best scores that an earlier version kept stay, as Clear's.
 - Proved: once a night is in the logbook, developing it again changes no best score, whatever was developed in between. Its first time raises its own sky's best to its score, if that's higher, and changes no other. Entering a night in the logbook enters no other.
 - Only tested: that the page enters a night just when it's developed, that the logbook outlasts a reload and reaches other tabs, and what the form and the results say.
 - Its limits: an earlier version saved just its latest game, so the nights before that one can each count once more. So can a night that the browser wouldn't save, after a reload.
@@ -72,6 +76,8 @@ There are just 299,997 nights, so some rules are *tried on every night*, by slow
 **The picture has every meteor of the night.** It opens with at least the middle of each in view, on any screen and also after a reload, and the print has them all too. Only the chart at dawn, before developing, opens zoomed in on a narrow screen.
 - Only tested: the chart's room on canvases of any shape, and how the page opens it on six screens.
 - Its limits: the far end of a meteor at the edge can be cut off.
+
+**A group that's marked at its fit shows its letter once there.** That's the fit's letter, which keeps its "?" if the fit isn't firm. A mark counts as at the fit if it's drawn within 6 pixels of it.
 
 **A game is fair.**
 - Proved: an exposed hour's aim can't be changed, a game can't be developed before its eighth hour, and its notebook can't be changed afterward. The camera catches just the meteors of the exposed hours that are in that hour's frame, and the notebook is judged against those. When marks are paired with showers, none of either is used twice, and a mark within 15° of a shower is passed over only if one of the two has a match that's as near. Each shower's points are as given below, and the score is their average, rounded down, from 0 to 100.
