@@ -5,6 +5,7 @@ import ./horizon { Bearing }
 import ./hours { Hour }
 import ./night { Meteor, Month, Night, Path }
 import ./sphere { Arc, Direction, GreatCircle, are_in_line, separation }
+import ./weather { Clouds, is_hidden }
 
 pub const field_radius = 20.0
 
@@ -50,47 +51,75 @@ fn is_in_frame(meteor: Meteor, aim: Aim, month: Month) -> Bool {
 }
 
 // Whether a meteor was caught, given the aim for each hour so far.
-fn is_caught(meteor: Meteor, aims: [Aim], month: Month) -> Bool {
-  meteor.hour < aims.size and is_in_frame(meteor, aims[meteor.hour], month)
+fn is_caught(meteor: Meteor, aims: [Aim], clouds: Clouds?, month: Month) -> Bool {
+  meteor.hour < aims.size
+    and is_in_frame(meteor, aims[meteor.hour], month)
+    and not is_hidden(meteor, clouds, month)
 }
 
-pub fn catches(sky: Night, aims: [Aim]) -> List<Meteor> {
-  claim identical(result, caught_among(sky.meteors, aims, sky.month))
+pub fn catches(sky: Night, aims: [Aim], clouds: Clouds? = none) -> List<Meteor> {
+  claim identical(result, caught_among(sky.meteors, aims, clouds, sky.month))
 
-  sky.meteors.filter(meteor => is_caught(meteor, aims, sky.month))
+  sky.meteors.filter(meteor => is_caught(meteor, aims, clouds, sky.month))
 }
 
-pub spec fn caught_among(meteors: [Meteor], aims: [Aim], month: Month) -> [Meteor] {
+pub spec fn caught_among(
+  meteors: [Meteor],
+  aims: [Aim],
+  clouds: Clouds?,
+  month: Month,
+) -> [Meteor] {
   meteor = meteors.last() else return []
-  earlier = caught_among(meteors[..meteors.size - 1], aims, month)
-  if meteor.hour < aims.size and is_in_frame(meteor, aims[meteor.hour], month) {
-    earlier + [meteor]
-  } else {
-    earlier
+  earlier = caught_among(meteors[..meteors.size - 1], aims, clouds, month)
+  is_framed = meteor.hour < aims.size and is_in_frame(meteor, aims[meteor.hour], month)
+  if is_framed and not is_hidden(meteor, clouds, month) { earlier + [meteor] } else { earlier }
+}
+
+// A cloudy night catches just what the clear one would with the same aims, less the hidden meteors.
+pub proof fn cloud_only_takes_away(meteors: [Meteor], aims: [Aim], clouds: Clouds?, month: Month) {
+  claim identical(
+    caught_among(meteors, aims, clouds, month),
+    caught_among(meteors, aims, none, month).filter(meteor => not is_hidden(meteor, clouds, month)),
+  )
+
+  if meteors.size > 0 {
+    cloud_only_takes_away(meteors[..meteors.size - 1], aims, clouds, month)
   }
 }
 
 // The notebook names a streak by its position, so exposing an hour must only add to the end.
-pub proof fn streaks_keep_their_numbers(sky: Night, aims: [Aim], more_aims: [Aim]) {
+pub proof fn streaks_keep_their_numbers(
+  sky: Night,
+  aims: [Aim],
+  more_aims: [Aim],
+  clouds: Clouds?,
+) {
   require aims.size <= more_aims.size and identical(more_aims[..aims.size], aims)
-  claim if catches(sky, aims) returns before and catches(sky, more_aims) returns after {
+  claim if catches(sky, aims, clouds) returns before
+      and catches(sky, more_aims, clouds) returns after {
     before.size <= after.size and identical(after[..before.size], before)
   }
 
-  later_catches_go_last(sky.meteors, aims, more_aims, sky.month)
+  later_catches_go_last(sky.meteors, aims, more_aims, clouds, sky.month)
 }
 
-proof fn later_catches_go_last(meteors: [Meteor], aims: [Aim], more_aims: [Aim], month: Month) {
+proof fn later_catches_go_last(
+  meteors: [Meteor],
+  aims: [Aim],
+  more_aims: [Aim],
+  clouds: Clouds?,
+  month: Month,
+) {
   require aims.size <= more_aims.size and identical(more_aims[..aims.size], aims)
   require every at in 1..meteors.size { meteors[at - 1].hour <= meteors[at].hour }
 
-  spec before = caught_among(meteors, aims, month)
-  spec after = caught_among(meteors, more_aims, month)
+  spec before = caught_among(meteors, aims, clouds, month)
+  spec after = caught_among(meteors, more_aims, clouds, month)
   claim before.size <= after.size and identical(after[..before.size], before)
   claim if meteors.last() is some(last) and last.hour < aims.size { before.size == after.size }
 
   if meteors.size > 0 {
-    later_catches_go_last(meteors[..meteors.size - 1], aims, more_aims, month)
+    later_catches_go_last(meteors[..meteors.size - 1], aims, more_aims, clouds, month)
   }
 }
 

@@ -5,6 +5,7 @@ import ./camera { Aim }
 import ./hours { hour_count }
 import ./night { Difficulty, NightNumber }
 import ./notebook { Group, Notebook }
+import ./weather { Clouds, Weather }
 
 pub type Phase = watching | dawn | developed
 
@@ -12,6 +13,7 @@ pub type Phase = watching | dawn | developed
 pub type Game {
   pub readonly number: NightNumber,
   pub readonly difficulty: Difficulty,
+  pub readonly weather: Weather = :clear,
   pub readonly aims: List<Aim> = [],
   pub readonly notebook: Notebook = Notebook(),
   pub readonly is_developed: Bool = false,
@@ -22,7 +24,13 @@ pub type Game {
 
 pub Game is Json
 
-pub fn Game.new(number: NightNumber, difficulty: Difficulty) -> Game { Game { number, difficulty } }
+pub fn Game.new(number: NightNumber, difficulty: Difficulty, weather: Weather = :clear) -> Game {
+  Game { number, difficulty, weather }
+}
+
+pub fn Game.clouds(self) -> Clouds? {
+  if @weather == :cloudy { Clouds(@number) } else { none }
+}
 
 pub fn Game.phase(self) -> Phase {
   if @is_developed { :developed } else if @aims.size < hour_count { :watching } else { :dawn }

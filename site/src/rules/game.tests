@@ -39,3 +39,10 @@ test "a game reads back as it was saved, unless it has been developed too soon" 
   expect json.try_decode<Game>(`{"number":3,"difficulty":"quiet"}`) == Game(3, :quiet)
   expect json.try_decode<Game>(`{"number":3,"difficulty":"quiet","is_developed":true}`) is none
 }
+
+test "a game keeps its weather, and one that was saved without any is clear" {
+  cloudy = Game(3, :quiet, weather: :cloudy)
+  expect json.try_decode<Game>(json.encode(cloudy)) == cloudy and cloudy.clouds() == Clouds(3)
+  earlier = json.try_decode<Game>(`{"number":3,"difficulty":"quiet"}`) else panic("it's a game")
+  expect earlier.weather == :clear and earlier.clouds() is none
+}

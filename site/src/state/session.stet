@@ -25,7 +25,8 @@ live difficulty = @game.difficulty
 // truth, and package.stet doesn't let them make a night of their own.
 live sky = Night(@number, @difficulty)
 live aims = @game.aims
-pub live evidence = Evidence(@sky, @aims)
+pub live clouds = @game.clouds()
+pub live evidence = Evidence(@sky, @aims, @clouds)
 pub live truth = Truth.of(@sky, @game)
 
 pub live month = @evidence.month

@@ -21,8 +21,7 @@ pub view Timeline() {
 view HourCell(hour: Hour) {
   live progress = (watch.now - F64(hour)).clamp(0.0, 1.0)
   live caught = watch.streaks.count(streak => streak.hour == hour)
-  live fallen =
-    session.evidence.flashes.count(flash => flash.hour == hour and flash.time <= watch.now)
+  live fallen = session.evidence.falls.count(fall => fall.hour == hour and fall.time <= watch.now)
 
   <li
     data-tip={

@@ -1,31 +1,61 @@
 // Inductions over a night's meteors, to show what the evidence doesn't depend on.
 part of evidence
 
-spec fn flashes_among(meteors: [Meteor], exposed: Int) -> [Flash] {
+spec fn flashes_among(meteors: [Meteor], exposed: Int, clouds: Clouds?, month: Month) -> [Flash] {
   meteor = meteors.last() else return []
-  earlier = flashes_among(meteors[..meteors.size - 1], exposed)
-  if meteor.hour < exposed { earlier + [flash_of(meteor)] } else { earlier }
+  earlier = flashes_among(meteors[..meteors.size - 1], exposed, clouds, month)
+  is_seen = meteor.hour < exposed and not is_hidden(meteor, clouds, month)
+  if is_seen { earlier + [flash_of(meteor)] } else { earlier }
 }
 
-proof fn later_hours_add_nothing(meteors: [Meteor], fallen: Size, aims: [Aim], month: Month) {
-  require fallen <= meteors.size and every meteor in meteors[fallen..] { meteor.hour >= aims.size }
-  claim identical(flashes_among(meteors, aims.size), flashes_among(meteors[..fallen], aims.size))
-  claim identical(
-    camera.caught_among(meteors, aims, month),
-    camera.caught_among(meteors[..fallen], aims, month),
-  )
-
-  if fallen < meteors.size {
-    later_hours_add_nothing(meteors[..meteors.size - 1], fallen, aims, month)
+spec fn falls_among(meteors: [Meteor], exposed: Int) -> [Fall] {
+  meteor = meteors.last() else return []
+  earlier = falls_among(meteors[..meteors.size - 1], exposed)
+  if meteor.hour < exposed {
+    earlier + [Fall { hour: meteor.hour, time: meteor.time }]
+  } else {
+    earlier
   }
 }
 
-proof fn origins_make_no_difference(a: [Meteor], b: [Meteor], aims: [Aim], month: Month) {
-  require look_alike(a, b)
-  claim identical(flashes_among(a, aims.size), flashes_among(b, aims.size))
-  claim look_alike(camera.caught_among(a, aims, month), camera.caught_among(b, aims, month))
+proof fn later_hours_add_nothing(
+  meteors: [Meteor],
+  fallen: Size,
+  aims: [Aim],
+  clouds: Clouds?,
+  month: Month,
+) {
+  require fallen <= meteors.size and every meteor in meteors[fallen..] { meteor.hour >= aims.size }
+  claim identical(falls_among(meteors, aims.size), falls_among(meteors[..fallen], aims.size))
+  claim identical(
+    flashes_among(meteors, aims.size, clouds, month),
+    flashes_among(meteors[..fallen], aims.size, clouds, month),
+  )
+  claim identical(
+    camera.caught_among(meteors, aims, clouds, month),
+    camera.caught_among(meteors[..fallen], aims, clouds, month),
+  )
+
+  if fallen < meteors.size {
+    later_hours_add_nothing(meteors[..meteors.size - 1], fallen, aims, clouds, month)
+  }
+}
+
+proof fn only_looks_matter(a: [Meteor], b: [Meteor], aims: [Aim], clouds: Clouds?, month: Month) {
+  require look_alike(a, b, clouds, month)
+  claim identical(falls_among(a, aims.size), falls_among(b, aims.size))
+  claim identical(
+    flashes_among(a, aims.size, clouds, month),
+    flashes_among(b, aims.size, clouds, month),
+  )
+  claim look_alike(
+    camera.caught_among(a, aims, clouds, month),
+    camera.caught_among(b, aims, clouds, month),
+    none,
+    month,
+  )
 
   if a.size > 0 {
-    origins_make_no_difference(a[..a.size - 1], b[..b.size - 1], aims, month)
+    only_looks_matter(a[..a.size - 1], b[..b.size - 1], aims, clouds, month)
   }
 }
