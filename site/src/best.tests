@@ -2,7 +2,8 @@
 import json
 import test_tabs { BrowserTab, css, open_tab }
 import ./helpers {
-  answered_game, begin_night, expose, game_after, open_game, open_page, settle, still_aims,
+  answered_game, begin_night, cloudy_game, develop_anyway, expose, game_after, open_game, open_page,
+  settle, still_aims,
 }
 import ./rules/logbook { Logbook }
 
@@ -20,8 +21,9 @@ fn is_called_replay(tab: BrowserTab) -> Bool {
   tab.has_text(css(".results"), "doesn't count toward Best")
 }
 
-fn is_warned_of(tab: BrowserTab, sky: Str, number: Str) -> Bool {
+fn is_warned_of(tab: BrowserTab, sky: Str, number: Str, weather: Str? = none) -> Bool {
   tab.click("New night")
+  if weather is some(choice) { tab.click(choice) }
   tab.click(sky)
   tab.type("Night number", number)
   is_warned = tab.has_text(css("dialog"), "won't count toward Best")
@@ -29,8 +31,9 @@ fn is_warned_of(tab: BrowserTab, sky: Str, number: Str) -> Bool {
   is_warned
 }
 
-fn bests(tab: BrowserTab) -> List<Text> {
+fn bests(tab: BrowserTab, weather: Str? = none) -> List<Text> {
   tab.click("New night")
+  if weather is some(choice) { tab.click(choice) }
   badges = tab.texts(css(".badge"))
   tab.click("Cancel")
   badges
@@ -127,4 +130,40 @@ test "a replay doesn't count while the browser won't save" {
   tab.click("Develop the night")
   tab.click("Develop anyway")
   expect bests(tab) == ["Best 90"] and is_called_replay(tab)
+}
+
+test "a cloudy night has a best of its own, and uses up its first time in both weathers" {
+  tab = open_game(cloudy_game(8))
+  develop_anyway(tab)
+  expect bests(tab, weather: "Cloudy") == ["Best 0"] and bests(tab, weather: "Clear") == []
+  for weather in ["Clear", "Cloudy"] {
+    expect is_warned_of(tab, "Quiet", "3", weather: weather)
+    expect not is_warned_of(tab, "Busy", "3", weather: weather)
+  }
+
+  begin_night(tab, "Quiet", "3", weather: "Clear")
+  play_perfectly(tab)
+  tab.reload()
+  expect is_called_replay(tab)
+  expect bests(tab, weather: "Cloudy") == ["Best 0"] and bests(tab, weather: "Clear") == []
+}
+
+test "a night that was developed clear is a replay under cloud" {
+  tab = open_game(answered_game(3.5))
+  tab.click("Develop the night")
+  tab.store(:local, "game", json.encode(answered_game(0.0, weather: :cloudy)))
+  settle()
+  tab.click("Develop the night")
+  expect tab.texts(css(".score b")) == ["100"] and is_called_replay(tab)
+  expect bests(tab, weather: "Clear") == ["Best 90"] and bests(tab, weather: "Cloudy") == []
+}
+
+test "a best score from before there was weather is Clear's, and a cloudy night leaves it alone" {
+  tab = open_game(answered_game(0.0, weather: :cloudy))
+  tab.store(:local, "best", `[["quiet",90]]`)
+  tab.reload()
+  expect bests(tab, weather: "Clear") == ["Best 90"] and bests(tab, weather: "Cloudy") == []
+  tab.click("Develop the night")
+  expect bests(tab, weather: "Clear") == ["Best 90"]
+    and bests(tab, weather: "Cloudy") == ["Best 100"]
 }

@@ -8,6 +8,7 @@ import ./rules/hours
 import ./rules/night { Difficulty, Month, Night, NightNumber }
 import ./rules/notebook { Group }
 import ./rules/sphere { Direction, GreatCircle }
+import ./rules/weather { Weather }
 import ./sky/lens { Lens, Point }
 
 // The night that a new player gets.
@@ -59,11 +60,18 @@ pub fn drag(tab: BrowserTab, from: Point, to: Point) {
 
 pub fn expose(tab: BrowserTab, hour: Int) { tab.click("Expose {hours.span(hour)}") }
 
-pub fn begin_night(tab: BrowserTab, sky: Str, number: Str) {
+pub fn begin_night(tab: BrowserTab, sky: Str, number: Str, weather: Str? = none) {
   tab.click("New night")
   tab.click(sky)
+  if weather is some(choice) { tab.click(choice) }
   tab.type("Night number", number)
   tab.click("Begin")
+}
+
+// Develops a night that has answers missing.
+pub fn develop_anyway(tab: BrowserTab) {
+  tab.click("Develop the night")
+  tab.click("Develop anyway")
 }
 
 pub fn readout(tab: BrowserTab) -> List<Text> { tab.texts(css(".readout > *")) }
@@ -81,15 +89,31 @@ pub fn roving_aims(hour_count: Size) -> List<Aim> {
   List.filled_by(hour_count, hour => Aim { azimuth: F64(hour * 135 % 360), altitude: 55.0 })
 }
 
+// Aims that follow the gaps in the first night's cloud.
+pub const gap_aims: List<Aim> = [
+  (35.0, 60.0), (185.0, 50.0), (210.0, 60.0), (110.0, 35.0),
+  (90.0, 55.0), (70.0, 60.0), (175.0, 35.0), (5.0, 50.0),
+].map(((azimuth, altitude)) => Aim { azimuth, altitude })
+
 // The camera is left where it starts.
 pub fn still_aims(hour_count: Size) -> List<Aim> {
   List.filled(hour_count, Aim { azimuth: 150.0, altitude: 55.0 })
 }
 
-pub fn game_after(aims: [Aim], number: NightNumber = 3, difficulty: Difficulty = :quiet) -> Game {
-  var game = Game(number, difficulty)
+pub fn game_after(
+  aims: [Aim],
+  number: NightNumber = 3,
+  difficulty: Difficulty = :quiet,
+  weather: Weather = :clear,
+) -> Game {
+  var game = Game(number, difficulty, weather: weather)
   for aim in aims { game.expose(aim) }
   game
+}
+
+// The first night under cloud, with the camera left where it starts.
+pub fn cloudy_game(hour_count: Size) -> Game {
+  game_after(still_aims(hour_count), weather: :cloudy)
 }
 
 // Opens the page with a game already saved.
@@ -126,7 +150,7 @@ pub fn offers(tab: BrowserTab) -> List<Text> {
 // The game with each shower's streaks rightly sorted, the first's into A and so on.
 pub fn rightly_sorted(take game: Game) -> Game {
   var book = copy game.notebook
-  for streak, meteor in camera.catches(first_night(), game.aims) {
+  for streak, meteor in camera.catches(first_night(), game.aims, clouds: game.clouds()) {
     if meteor.origin is :shower(index) { book.put([streak], Group.all[index]) }
   }
 
@@ -135,8 +159,9 @@ pub fn rightly_sorted(take game: Game) -> Game {
 }
 
 // A whole night, rightly sorted, with each source marked `error` degrees north of the truth.
-pub fn answered_game(error: F64) -> Game {
-  var game = rightly_sorted(game_after(roving_aims(8)))
+pub fn answered_game(error: F64, weather: Weather = :clear) -> Game {
+  aims = if weather == :cloudy { gap_aims } else { roving_aims(8) }
+  var game = rightly_sorted(game_after(aims, weather: weather))
   var book = copy game.notebook
   for index, shower in first_night().showers {
     book.mark_source(Group.all[index], GreatCircle.leaving(shower.source, 0.0).at(error))

@@ -1,8 +1,12 @@
 // The developed picture opens with every meteor in view.
 import json
 import test_tabs { BrowserTab, css }
-import ./helpers { chart, first_night, game_after, open_game, paint_near, settle, still_aims }
+import ./helpers {
+  chart, cloudy_game, develop_anyway, first_night, game_after, open_game, paint_near, settle,
+  still_aims,
+}
 import ./rules/night { Difficulty, Night }
+import ./rules/weather { Clouds, is_hidden }
 
 with test_tabs
 
@@ -18,17 +22,12 @@ fn shows_every_meteor(tab: BrowserTab, sky: Night) -> Bool {
   })
 }
 
-fn develop(tab: BrowserTab) {
-  tab.click("Develop the night")
-  tab.click("Develop anyway")
-}
-
 test "a phone opens the picture with every meteor in view, also after a reload" {
   (number, difficulty) = each((3, Difficulty.quiet), (40, Difficulty.storm))
   tab = open_game(game_after(still_aims(8), number: number, difficulty: difficulty))
   tab.resize(390, 800)
   settle()
-  develop(tab)
+  develop_anyway(tab)
   expect shows_every_meteor(tab, Night(number, difficulty))
   tab.reload()
   expect shows_every_meteor(tab, Night(number, difficulty))
@@ -42,7 +41,7 @@ test "on any screen, the picture opens whole, however the sky was being looked a
   tab.resize(width, height)
   tab.type("Turn the sky", "30")
   tab.click("Zoom in")
-  develop(tab)
+  develop_anyway(tab)
   expect shows_every_meteor(tab, first_night())
   tab.reload()
   expect shows_every_meteor(tab, first_night())
@@ -58,4 +57,17 @@ test "on any screen, the picture opens whole, however the sky was being looked a
   game.develop()
   tab.store(:local, "game", json.encode(game))
   expect shows_every_meteor(tab, first_night())
+}
+
+test "the picture of a cloudy night has its hidden meteors too" {
+  tab = open_game(cloudy_game(8))
+  develop_anyway(tab)
+  settle()
+  lens = chart(tab)
+  hidden = first_night().meteors.filter(meteor => is_hidden(meteor, Clouds(3), :december))
+  expect hidden.size > 400 and shows_every_meteor(tab, first_night())
+  for meteor in hidden.chunks(20).map(chunk => chunk[0]) {
+    expect paint_near(tab, lens.point(meteor.path.start).mix(lens.point(meteor.path.end), 0.8)).a
+      > 20
+  }
 }

@@ -125,6 +125,14 @@ test "whatever a player does, it's done to the game that they can see, or not at
   }
 }
 
+test "a tab doesn't expose an hour of a night whose weather another tab has changed" {
+  tab = open_game(game_after(roving_aims(2)))
+  cloudy = game_after(roving_aims(2), weather: :cloudy)
+  save_unheard(tab, cloudy)
+  expose(tab, 2)
+  expect saved_game(tab) == cloudy and tab.is_visible("Night 3 · December · Quiet · Cloudy")
+}
+
 test "a game that the browser won't save isn't taken for another tab's" {
   tab = open_game(answered_game(0.0))
   tab.set_storage_full(true)

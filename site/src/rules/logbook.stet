@@ -3,6 +3,7 @@
 import json { Json }
 import ./night { Difficulty, NightNumber }
 
+// The weather is no part of a night's name, since the answers are the same in both.
 pub type NightName = (NightNumber, Difficulty)
 pub type BestScores = Map<Difficulty, Int>
 

@@ -5,9 +5,10 @@ import widgets/toasts
 import ../rules/camera { Aim }
 import ../rules/evidence { Evidence, Truth }
 import ../rules/game { Game }
-import ../rules/logbook { Logbook, NightName }
+import ../rules/logbook { BestScores, Logbook, NightName }
 import ../rules/night { Difficulty, Night, NightNumber }
 import ../rules/notebook { Notebook }
+import ../rules/weather { Weather }
 
 // The first night has a December sky, for the sake of Orion.
 live saved = storage.slot("game", Game(3, :quiet), on.outside_change: @history.clear())
@@ -29,11 +30,21 @@ pub live clouds = @game.clouds()
 pub live evidence = Evidence(@sky, @aims, @clouds)
 pub live truth = Truth.of(@sky, @game)
 
+pub live is_cloudy = @game.weather == :cloudy
 pub live month = @evidence.month
-pub live title = "Night {@number} · {@month.title} · {@difficulty.title}"
 
-live best = storage.slot("best", Map<Difficulty, Int>())
-pub live best_scores = @best.value
+pub live title = "Night {@number} · {@month.title} · {@difficulty.title}"
+  + if @is_cloudy { " · Cloudy" } else { "" }
+
+live clear_best = storage.slot("best", Map<Difficulty, Int>())
+live cloudy_best = storage.slot("cloudy_best", Map<Difficulty, Int>())
+
+pub fn best_scores(weather: Weather) -> BestScores {
+  match weather {
+    :clear => @clear_best.value
+    :cloudy => @cloudy_best.value
+  }
+}
 
 live log = storage.slot("logbook", Logbook())
 live name: NightName = (@number, @difficulty)
@@ -74,13 +85,17 @@ pub fn develop(seen: Game) -> Bool {
   (developed, points) = (@name, @truth?.score else return false)
   @log.change(it => it.enter(developed))
   entries = @log.value
-  @best.change(it => entries.count_score(edit it, developed, points))
+  match @game.weather {
+    :clear => @clear_best.change(it => entries.count_score(edit it, developed, points))
+    :cloudy => @cloudy_best.change(it => entries.count_score(edit it, developed, points))
+  }
+
   true
 }
 
-pub fn start(number: NightNumber, difficulty: Difficulty) -> Bool {
+pub fn start(number: NightNumber, difficulty: Difficulty, weather: Weather) -> Bool {
   @history.clear()
-  change_game(@game, it => it = Game(number, difficulty))
+  change_game(@game, it => it = Game(number, difficulty, weather: weather))
 }
 
 pub live book = @game.notebook

@@ -1,6 +1,7 @@
 // The form that starts another night.
 import widgets/dialog
 import ../rules/night { Difficulty, NightNumber }
+import ../rules/weather { Weather }
 import ../state/session
 
 table outline(difficulty: Difficulty) -> Str {
@@ -9,12 +10,18 @@ table outline(difficulty: Difficulty) -> Str {
   :storm => "Five showers at three speeds, and twice the strays."
 }
 
+table outlook(weather: Weather) -> Str {
+  :clear  => "Nothing gets in the camera's way."
+  :cloudy => "The same meteors, behind drifting cloud. Aim for the gaps."
+}
+
 pub view NewNight(on.close) {
   var difficulty = session.game.difficulty
+  var weather = session.game.weather
   var number: NightNumber? = NightNumber.of(1 + Random.below(99_999))
 
   fn begin() {
-    if session.start(@number else return, @difficulty) { on.close() }
+    if session.start(@number else return, @difficulty, @weather) { on.close() }
   }
 
   <dialog.Dialog aria-label="A new night" on.close={on.close()}>
@@ -33,11 +40,26 @@ pub view NewNight(on.close) {
             />
             <span>
               <b>{choice.title}</b>
-              if session.best_scores.get(choice) is some(best) {
+              if session.best_scores(@weather).get(choice) is some(best) {
                 <span class="badge">"Best {best}"</span>
               }
               <small>{outline(choice)}</small>
             </span>
+          </label>
+        }
+      </fieldset>
+      <fieldset>
+        <legend>"The weather"</legend>
+        for choice in Weather.all {
+          <label>
+            <input
+              type="radio"
+              name="weather"
+              aria-label={choice.title}
+              checked={@weather == choice}
+              on.change={@weather = choice}
+            />
+            <span><b>{choice.title}</b><small>{outlook(choice)}</small></span>
           </label>
         }
       </fieldset>
@@ -50,7 +72,7 @@ pub view NewNight(on.close) {
       </label>
       if @number is some(number) and session.was_developed((number, @difficulty)) {
         <p class="warning" role="status">
-          "You've developed this night before, so it won't count toward Best."
+          "You've developed this night before, so it won't count toward Best in either weather."
         </p>
       }
       if not session.game.aims.is_empty() and not session.game.is_developed {
