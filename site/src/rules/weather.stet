@@ -26,6 +26,11 @@ pub fn Clouds.new(number: NightNumber) -> Clouds {
   Clouds { wind: 47 * number % 360, at_dusk: 10 * number % 360 }
 }
 
+// So there are just 360 nights' worth of cloud to test.
+pub proof fn clouds_repeat(number: NightNumber, other: NightNumber) {
+  claim if number % 360 == other % 360 { identical(Clouds(number), Clouds(other)) }
+}
+
 // A cloud's middle is the circle's origin, and its heading is the way that the cloud is drifting.
 pub type Cloud = GreatCircle
 

@@ -53,3 +53,10 @@ test "a cloud heads the way that it drifts" (number: NightNumber) {
     expect cloud.distance_to(later[index].origin) > 0.17 and cloud.miss(later[index].origin) < 0.001
   }
 }
+
+test "no two clouds overlap, which the forecast relies on" (number: NightNumber, minute: u16) {
+  clouds = Clouds(number).over(Month.march.horizon(0.0), F64(minute % 481) / 60.0)
+  for index, cloud in clouds {
+    expect clouds[..index].all(other => separation(other.origin, cloud.origin) > 2.0 * cloud_radius)
+  }
+}
