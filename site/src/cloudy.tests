@@ -43,6 +43,7 @@ test "an hour that's all cloud is exposed as usual" {
   for hour in 4..8 { expose(tab, hour) }
   expect tab.texts(css(".tally b")) == ["2", "9", "6", "1", "0", "0", "3", "10"]
   expect tab.texts(css(".tally"))[4..6] == ["0 of 207", "0 of 120"]
+  expect tab.texts(css(".timeline .share"))[4..6] == ["0% clear", "0% clear"]
   develop_anyway(tab)
   expect tab.has_text(css(".fell"), "you caught 31. 77 more crossed")
 }
@@ -53,6 +54,7 @@ test "a game that was saved before there was weather opens as clear, with its gr
   tab = open_page(saved: earlier_game)
   expect tab.is_visible("Night 3 · December · Quiet") and offered_weather(tab) == ["Clear"]
   expect tab.is_visible("52 of 57 loose") and group_sizes(tab) == ["3", "2", "0"]
+  expect tab.count(css(".share")) == 0 and not tab.screen().contains("%")
   develop_anyway(tab)
   expect tab.texts(css(".fell")) == ["750 meteors fell, and you caught 57."]
   expect not tab.screen().lower_ascii().contains("cloud")
@@ -62,6 +64,7 @@ test "a tab follows another from a cloudy night to the same one, clear" {
   first = open_game(cloudy_game(0))
   for hour in 0..2 { expose(first, hour) }
   expect first.texts(css(".tally"))[..2] == ["1 of 117", "3 of 71"]
+    and first.is_visible("21% clear")
   second = open_tab("/")
   second.set_reduced_motion(true)
   begin_night(second, "Quiet", "3", weather: "Clear")
@@ -69,4 +72,5 @@ test "a tab follows another from a cloudy night to the same one, clear" {
   settle()
   expect first.is_visible("Night 3 · December · Quiet")
   expect first.texts(css(".tally"))[..2] == ["10 of 117", "7 of 71"]
+    and not first.screen().contains("%")
 }

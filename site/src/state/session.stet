@@ -4,6 +4,7 @@ import extra/undo { History }
 import widgets/toasts
 import ../rules/camera { Aim }
 import ../rules/evidence { Evidence, Truth }
+import ../rules/forecast { Percent }
 import ../rules/game { Game }
 import ../rules/logbook { BestScores, Logbook, NightName }
 import ../rules/night { Difficulty, Night, NightNumber }
@@ -29,6 +30,13 @@ live aims = @game.aims
 pub live clouds = @game.clouds()
 pub live evidence = Evidence(@sky, @aims, @clouds)
 pub live truth = Truth.of(@sky, @game)
+
+// The clear share that was forecast for each exposed hour. A clear night has none.
+pub live shares: List<Percent> = if @clouds is some(clouds) {
+  List.filled_by(@aims.size, hour => forecast.clear_share(clouds, @aims[hour], hour))
+} else {
+  []
+}
 
 pub live is_cloudy = @game.weather == :cloudy
 pub live month = @evidence.month

@@ -1,7 +1,9 @@
 // The passing of the night. An hour is saved as soon as the shutter opens, so a reload can't take
 // it back. It's then played out, and the page shows only what has happened so far.
 import ../rules/camera { Aim }
+import ../rules/forecast { Percent }
 import ../rules/game { Phase }
+import ../rules/hours { Hour }
 import ./session
 
 const seconds_an_hour = 4.0
@@ -22,6 +24,14 @@ pub live phase: Phase = if @is_exposing { :watching } else { session.game.phase(
 
 live seen_count = session.evidence.streaks.count(streak => streak.time <= @now)
 pub live streaks = session.evidence.streaks[..@seen_count].list()
+
+// The hour that the camera is being aimed for.
+pub live coming_hour: Hour? = if @is_exposing { none } else { Hour.of(session.game.aims.size) }
+
+// The aim's clear share for that hour, on a cloudy night.
+pub fn coming_share() -> Percent? {
+  forecast.clear_share(try session.clouds, @aim, try @coming_hour)
+}
 
 pub fn point_camera(to: Aim) {
   if not @is_exposing { @aim = to }

@@ -28,3 +28,6 @@ button.hour:hover { background: var(--card); }
 .hour.chosen { background: #33291d; box-shadow: inset 0 0 0 1px var(--primary); }
 .hour.chosen small { color: var(--primary); }
 .blank .bar { background: #4a5784; }
+
+.cloudy .hour { height: 6.3rem; }
+.share { min-height: 1lh; color: #d5dcf3; font-size: 0.75rem; }

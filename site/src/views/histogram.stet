@@ -1,5 +1,6 @@
 // A group's streaks hour by hour. At dawn the bars are how its busiest hour is chosen.
 import ../paint/colors
+import ../rules/forecast { Percent }
 import ../rules/hours { Hour }
 import ../rules/summary { Summary }
 import ../state/session
@@ -13,15 +14,16 @@ pub view Histogram(summary: Summary) {
     <figcaption>
       "Caught each hour"
       if summary.speed is some(speed) { ", at about {speed} km/s" }
+      if session.is_cloudy { ", and how clear it was" }
     </figcaption>
-    <div class="bars">
+    <div class="bars" class.cloudy={session.is_cloudy}>
       for hour in hours.all {
         if watch.phase == :dawn {
           <button
             class="plain hour"
             class.chosen={@busiest == hour}
             aria-label="Busiest at {hours.clock(F64(hour))}"
-            aria-description="{summary.hourly[hour]} caught"
+            aria-description={description(summary.hourly[hour], session.shares.get(hour))}
             aria-pressed={@busiest == hour}
             on.click={sorting.mark_busiest(summary.group, hour)}
           >
@@ -35,10 +37,19 @@ pub view Histogram(summary: Summary) {
   </figure>
 }
 
+fn description(caught: Size, share: Percent?) -> Text {
+  if share is some(percent) { "{caught} caught, {percent}% clear" } else { "{caught} caught" }
+}
+
 view Bar(counts: List<Size>, hour: Hour) {
   <span class="count">
     if F64(hour) < watch.now { {counts[hour]} }
   </span>
   <span class="bar" style.--share={F64(counts[hour]) / F64(max(counts.max() else 0, 1))}></span>
   <small>{hours.short_name(hour)}</small>
+  if session.is_cloudy {
+    <span class="share">
+      if session.shares.get(hour) is some(share) { "{share}%" }
+    </span>
+  }
 }

@@ -38,6 +38,8 @@ canvas {
   }
 }
 
+.forecast { color: var(--primary); font-size: 1.1em; font-weight: 600; }
+
 .chart-switch {
   position: absolute;
   top: 0.9rem;

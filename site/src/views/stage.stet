@@ -107,5 +107,8 @@ view Readout() {
         :present => if watch.phase == :watching { "Camera: {watch.aim.words()}" } else { "Dawn" }
       }
     </span>
+    if viewing.outlook == :present and watch.coming_share() is some(share) {
+      <span class="forecast">"{share}% clear"</span>
+    }
   </div>
 }

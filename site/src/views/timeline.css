@@ -33,6 +33,9 @@ li {
 li.next { box-shadow: inset 0 0 0 1px var(--primary); }
 time, small { color: #9aa7cf; font-size: 0.75rem; }
 
+/* An hour keeps room for its share, so that the sky stays put when the first is exposed. */
+.share { min-height: 1lh; }
+
 button {
   min-width: 13rem;
   height: 2.9rem;
@@ -46,6 +49,7 @@ button {
   li { justify-items: center; padding-inline: 0; }
   .minutes { display: none; }
   .tally { display: grid; justify-items: center; align-content: start; min-height: 2.3rem; line-height: 1.2; }
+  .share { display: grid; justify-items: center; min-height: 2lh; line-height: 1.1; }
 }
 
 @media (width < 56rem) {

@@ -38,6 +38,11 @@ view HourCell(hour: Hour) {
     <span class="tally">
       if @progress > 0.0 { <b>{@caught}</b> <small>" of {@fallen}"</small> } else { "·" }
     </span>
+    if session.is_cloudy {
+      <small class="share">
+        if session.shares.get(hour) is some(share) { <span>"{share}%"</span> <span>" clear"</span> }
+      </small>
+    }
   </li>
 }
 
