@@ -1,15 +1,27 @@
-// Paints what's behind the meteors: the sky's glow, the stars, and the ground round the edge.
+// Paints what's behind the meteors: the sky's glow, the stars, any clouds, and the ground round the
+// edge.
 import browser
 import random
 import vectors { vec2 }
 import ../rules/horizon { Bearing }
 import ../rules/sphere { cosine, sine }
+import ../rules/weather { Cloud }
 import ../sky/atlas { Star }
 import ../sky/lens { Lens, Point }
+import ./clouds
 import ./pen { Pen, add_line, dot, glow, write }
 
-// The last three go from 0 to 1. `ground` and `figures` say how plainly those are drawn.
-pub data Backdrop { lens: Lens, size: Point, ground: F64, figures: F64, twilight: F64 }
+// The three numbers go from 0 to 1. `ground` and `figures` say how plainly those are drawn, and the
+// clouds fade with the ground. `coming_clouds` are only outlined.
+pub data Backdrop {
+  lens: Lens,
+  size: Point,
+  ground: F64,
+  figures: F64,
+  twilight: F64,
+  clouds: List<Cloud> = [],
+  coming_clouds: List<Cloud> = [],
+}
 
 pub fn paint(pen: Pen, scene: Backdrop, faint_stars: [Star]) {
   paint_air(pen, scene)
@@ -21,6 +33,8 @@ pub fn paint(pen: Pen, scene: Backdrop, faint_stars: [Star]) {
   paint_bright_stars(pen, scene.lens)
   if scene.ground > 0.0 {
     pen.global_alpha = scene.ground
+    clouds.paint(pen, scene.lens, scene.clouds)
+    clouds.paint_outlines(pen, scene.lens, scene.coming_clouds)
     paint_ground(pen, scene)
     paint_compass(pen, scene.lens)
     pen.global_alpha = 1

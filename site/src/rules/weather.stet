@@ -12,7 +12,7 @@ pub table Weather | title: Str {
 pub Weather is Json
 
 pub const cloud_radius = 40.0
-const cloud_count = 6
+pub const cloud_count = 6
 const degrees_an_hour = 20.0
 
 // How far a cloud's middle keeps from the circle that passes overhead.

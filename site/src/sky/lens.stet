@@ -2,7 +2,7 @@
 // and so east on the left. The map is stereographic, which keeps the angles at which tracks cross.
 import vectors { Vec2, vec2 }
 import ../rules/horizon { Horizon }
-import ../rules/sphere { Arc, Direction }
+import ../rules/sphere { Arc, Direction, cosine, sine }
 
 pub type Point = Vec2<F64>
 
@@ -26,6 +26,14 @@ pub fn Lens.place(self, point: Point) -> Direction {
 }
 
 pub fn Lens.pixels_a_degree(self, place: Direction) -> F64 { @stretch(place).to_radians() }
+
+// A circle on the sky is drawn as a circle too, though round another center. This gives that center
+// and the radius, for a circle that doesn't take in the place straight down.
+pub fn Lens.circle(self, place: Direction, degrees: F64) -> (Point, F64) {
+  scale = @radius / (cosine(degrees) + place.dot(@horizon.zenith))
+  flat = vec2(place.dot(@horizon.east), place.dot(@horizon.north))
+  (@center - flat * scale, sine(degrees) * scale)
+}
 
 // How far a point is from a short arc, as that's drawn.
 pub fn Lens.pixels_from(self, arc: Arc, point: Point) -> F64 {

@@ -1,6 +1,7 @@
 import ../rules/horizon { Bearing }
 import ../rules/hours
 import ../rules/night { Month, Night }
+import ../rules/sphere { GreatCircle }
 
 fn square() -> Lens { Lens.fitted(Horizon(5.0, 0.0), vec2(644.0, 644.0), 0.0) }
 
@@ -18,6 +19,18 @@ test "the zenith is in the middle, north is at the top, and east is on the left"
 test "a place is drawn at the point that it was read from" (x: u8, y: u8) {
   point = vec2(F64(x), F64(y)) * 4.0 - vec2(200.0, 200.0)
   expect (square().point(square().place(point)) - point).length() < 1e-6
+}
+
+test "a circle on the sky goes through the points of all its places" (
+  azimuth: u16,
+  height: u8,
+  angle: u16,
+) {
+  bearing = Bearing { azimuth: F64(azimuth), altitude: F64(height % 131) - 40.0 }
+  place = square().horizon.direction(bearing)
+  (center, radius) = square().circle(place, 40.0)
+  edge = square().point(GreatCircle.leaving(place, F64(angle)).at(40.0))
+  expect (edge - center).length().is_near(radius, 1e-6)
 }
 
 fn is_on_canvas(point: Point, size: Point) -> Bool {

@@ -9,6 +9,7 @@ import ../rules/evidence { Flash }
 import ../rules/hours
 import ../rules/notebook { Group }
 import ../rules/summary { Summary }
+import ../rules/weather { Cloud }
 import ../sky/atlas
 import ./ending
 import ./pointing
@@ -25,6 +26,17 @@ pub live scenery = Backdrop {
   ground: 1.0 - viewing.pose.openness,
   figures: if watch.phase == :developed { 0.0 } else { 1.0 },
   twilight: (viewing.pose.time - (hours.dawn - 1.5)).clamp(0.0, 1.5) / 1.5,
+  clouds: if watch.phase == :developed { [] } else { clouds_at(viewing.pose.time) },
+  coming_clouds: if viewing.outlook == :present and watch.coming_hour is some(hour) {
+    clouds_at(F64(hour + 1))
+  } else {
+    []
+  },
+}
+
+// The clouds of any time go over the ground that's shown, as the camera does.
+fn clouds_at(time: F64) -> List<Cloud> {
+  session.clouds.map(clouds => clouds.over(viewing.lens.horizon, time)) else []
 }
 
 pub live work = Overlay {
