@@ -1,8 +1,8 @@
 import test_tabs { BrowserTab, css }
 import vectors { vec2 }
 import ./helpers {
-  answered_game, chart, click_at, dome, expose, first_night, game_after, group_sizes, open_game,
-  open_page, readout, rightly_sorted, roving_aims, settle,
+  answered_game, chart, click_at, cloudy_game, dome, expose, first_night, game_after, group_sizes,
+  open_game, open_page, readout, rightly_sorted, roving_aims, settle,
 }
 
 with test_tabs
@@ -91,5 +91,6 @@ test "two fingers zoom the sky, and leave the camera where it is" {
 
 test "random clicks and keys never break the page" {
   set_time_limit(3m)
-  open_game(each(game_after(roving_aims(5)), answered_game(1.0))).run_random_steps(60)
+  open_game(each(game_after(roving_aims(5)), answered_game(1.0), cloudy_game(5)))
+    .run_random_steps(60)
 }

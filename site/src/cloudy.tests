@@ -1,9 +1,13 @@
 // Choosing the weather, and what a cloudy night catches and tells.
+import json
 import test_tabs { BrowserTab, css, open_tab }
 import ./helpers {
-  begin_night, cloudy_game, develop_anyway, expose, game_after, group_sizes, open_game, open_page,
-  settle, still_aims,
+  begin_night, chart, click_at, cloudy_game, develop_anyway, expose, first_night, game_after,
+  gap_aims, group_sizes, open_game, open_page, rightly_sorted, settle, still_aims,
 }
+import ./rules/camera { Aim }
+import ./rules/night { Month }
+import ./rules/weather { Clouds }
 
 with test_tabs
 
@@ -73,4 +77,47 @@ test "a tab follows another from a cloudy night to the same one, clear" {
   expect first.is_visible("Night 3 · December · Quiet")
   expect first.texts(css(".tally"))[..2] == ["10 of 117", "7 of 71"]
     and not first.screen().contains("%")
+}
+
+test "the hints teach the gaps and the low bars, on a cloudy night alone" {
+  set_time_limit(2m)
+  tab = open_page()
+  for (aims, words) in [
+    (gap_aims[..0], "The best gaps are about 70% clear."),
+    (gap_aims[..1], "Aim for a gap somewhere else, so that your tracks will cross. The best gaps"),
+    (still_aims(2)[..], "Then aim again. The best gaps are about 70% clear."),
+    (gap_aims[..7], "watch for each busiest hour. A low bar may just mean cloud."),
+    (gap_aims[..8], "its busiest hour. A low bar may just mean cloud."),
+  ] {
+    tab.store(:local, "game", json.encode(rightly_sorted(game_after(aims, weather: :cloudy))))
+    settle()
+    expect tab.has_text(css(".desk"), words)
+    tab.store(:local, "game", json.encode(rightly_sorted(game_after(aims))))
+    settle()
+    expect not tab.has_text(css(".desk"), "gap") and not tab.has_text(css(".desk"), "cloud")
+  }
+
+  tab.click("How to play")
+  expect tab.has_text(css("dialog"), "The best gaps are about 70% clear.")
+  expect tab.has_text(css("dialog"), "A low bar may just mean cloud")
+}
+
+test "a night on which nothing is caught can still be marked and developed" {
+  set_time_limit(2m)
+  horizon = Month.december.horizon(0.0)
+  in_cloud = List.filled_by(8, hour => {
+    middles = Clouds(3).over(horizon, F64(hour) + 0.5).map(cloud => horizon.bearing(cloud.origin))
+    Aim.nearest_to(middles.max_by(middle => middle.altitude) else panic("there are six clouds"))
+  })
+
+  tab = open_game(game_after(in_cloud[..7], weather: :cloudy))
+  expect tab.is_visible("0 of 0 loose") and tab.has_text(css(".coach"), "Aim for a gap")
+  expose(tab, 7)
+  tab.click("Mark")
+  settle()
+  click_at(tab, chart(tab).point(first_night().showers[0].source))
+  tab.click("Busiest at 02:00")
+  develop_anyway(tab)
+  expect tab.has_text(css(".fell"), "you caught 0.")
+  expect tab.texts(css(".points"))[..3] == ["50/50", "25/25", "0/25"]
 }

@@ -1,5 +1,6 @@
 // The words that teach the game.
 import ../paint/colors
+import ../rules/forecast { best_gap }
 import ../rules/sphere { cosine, sine }
 import ../state/session
 import ../state/sorting
@@ -18,6 +19,13 @@ pub view Introduction() {
         <b>"Aim and expose."</b>
         " Drag the camera's ring over the sky, and open the shutter. You have eight hours."
       </li>
+      if session.is_cloudy {
+        <li>
+          <b>"Follow the gaps."</b>
+          " Cloud hides meteors, and the dashes show where it will be when the hour ends. "
+          "The readout says how clear your aim will be. The best gaps are about {best_gap}% clear."
+        </li>
+      }
       <li>
         <b>"Trace and gather."</b>
         " Each streak is extended backward, and colored by its speed. Tracks of one color cross at a source."
@@ -70,10 +78,14 @@ pub view Coach() {
 fn next_step() -> Text {
   firm = sorting.summaries.count(summary => summary.fit.verdict == :firm)
   wanted = session.game.difficulty.shower_count
-  if watch.is_exposing {
+  if watch.is_exposing and session.is_cloudy {
+    "The shutter is open. Only meteors in the ring are kept, and cloud hides any that fall behind it."
+  } else if watch.is_exposing {
     "The shutter is open. Meteors flash all over the sky, but only those in the ring are kept."
   } else if watch.phase == :dawn and session.game.unfinished().is_empty() {
     "Every group is marked. Streaks that are still loose count as strays. Develop the night when you're ready."
+  } else if session.is_cloudy {
+    step_under_cloud(firm, wanted)
   } else if watch.phase == :dawn {
     "Dawn. Gather each of the {wanted} showers into a group, and mark its source and its busiest hour."
   } else if session.game.aims.size == 1 {
@@ -82,5 +94,19 @@ fn next_step() -> Text {
     "Where several tracks of one color cross, choose Gather and click. Choose Aim to move the camera again."
   } else {
     "You have {firm} of {wanted} sources firm. Keep moving the camera, and watch for each shower's busiest hour."
+  }
+}
+
+fn step_under_cloud(firm: Size, wanted: Size) -> Text {
+  gaps = "The best gaps are about {best_gap}% clear."
+  bars = "A low bar may just mean cloud."
+  if watch.phase == :dawn {
+    "Dawn. Gather each of the {wanted} showers, and mark its source and its busiest hour. {bars}"
+  } else if session.game.aims.size == 1 or watch.streaks.is_empty() {
+    "Aim for a gap somewhere else, so that your tracks will cross. {gaps}"
+  } else if firm == 0 {
+    "Where tracks of one color cross, choose Gather and click. Then aim again. {gaps}"
+  } else {
+    "You have {firm} of {wanted} sources firm. Keep following the gaps, and watch for each busiest hour. {bars}"
   }
 }

@@ -1,5 +1,6 @@
 import widgets/dialog
 import widgets/shortcuts
+import ../rules/forecast { best_gap }
 import ../rules/score
 import ../state/commands
 
@@ -33,6 +34,14 @@ pub view Help(on.close) {
         <p>
           "Each shower is worth {score.source_worth} points for its source, {score.hour_worth} for its busiest hour "
           "and {score.sorting_worth} for its streaks. Your score is their average."
+        </p>
+        <h3>"Cloudy nights"</h3>
+        <p>
+          "A meteor whose middle is behind cloud leaves no streak. While you aim, dashes show where the clouds will be when the hour ends, "
+          "and the readout says how clear the ring will be over that hour. The best gaps are about {best_gap}% clear."
+        </p>
+        <p>
+          "A low bar may just mean cloud, so each hour shows how clear it was. The count of all that fell includes the hidden ones."
         </p>
       </section>
       <section>
