@@ -1,11 +1,12 @@
 // Marking each shower's source and busiest hour.
-import test_tabs { css }
+import test_tabs { BrowserTab, css }
 import vectors { vec2 }
 import ./helpers {
-  chart, choose_group, click_at, expose, game_after, open_game, paint_near, readout, rightly_sorted,
-  roving_aims, settle,
+  chart, choose_group, click_at, develop_anyway, expose, game_after, gap_aims, open_game,
+  paint_near, readout, rightly_sorted, roving_aims, saved_game, settle,
 }
 import ./rules/sphere
+import ./sky/lens { Point }
 
 with test_tabs
 
@@ -49,4 +50,47 @@ test "a source can be marked where the fit puts it" {
   tab.click("Mark at the fit")
   expect tab.texts(css(".place"))[0].starts_with(tab.texts(css(".answer b"))[0])
   expect tab.is_disabled("Mark at the fit")
+}
+
+// Which of the two letters by a point are drawn: the fit's, and the mark's.
+fn letters_at(tab: BrowserTab, point: Point) -> (Bool, Bool) {
+  settle()
+  (has_letter(tab, point + vec2(20.0, -18.0)), has_letter(tab, point + vec2(-16.0, -16.0)))
+}
+
+fn has_letter(tab: BrowserTab, middle: Point) -> Bool {
+  List.filled_by(49, i => middle + vec2(F64(i % 7 - 3), F64(i / 7 - 3))).any(point => {
+    color = tab.color_at(css("#sky"), point.x, point.y)
+    color.a > 200 and color.r > 200
+  })
+}
+
+test "a group that's marked at its fit shows its letter once there" {
+  set_time_limit(2m)
+  tab = open_game(rightly_sorted(game_after(gap_aims, weather: each(:clear, :cloudy))))
+
+  // No streak is this slow, so this puts all of the tracks away.
+  tab.type("Fastest", "10")
+  tab.click("Mark at the fit")
+  fit = chart(tab).point(saved_game(tab).notebook.answer(:a).source else panic("A is marked"))
+  expect letters_at(tab, fit) == (true, false)
+  tab.click("Mark")
+  for (way, has_own_letter) in [(vec2(2.0, 2.0), false), (vec2(0.0, 40.0), true)] {
+    click_at(tab, fit + way)
+    tab.hover("Mark")
+    expect letters_at(tab, fit).0 and letters_at(tab, fit + way).1 == has_own_letter
+  }
+
+  // Another group's mark keeps its letter there, and so does any mark once the fits are put away.
+  choose_group(tab, "B")
+  click_at(tab, fit)
+  tab.hover("Mark")
+  expect letters_at(tab, fit).1
+  choose_group(tab, "A")
+  tab.click("Mark at the fit")
+  choose_group(tab, "B")
+  tab.click("Clear B")
+  develop_anyway(tab)
+  tab.click("Strays")
+  expect letters_at(tab, fit) == (false, true)
 }

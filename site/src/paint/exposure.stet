@@ -39,7 +39,7 @@ pub fn paint(pen: Pen, scene: Exposure, fallen: [Meteor]) {
   pen.global_alpha = 1
   if not scene.is_labeled { return }
   for named in scene.showers { paint_source(pen, scene.lens, named) }
-  for pin in scene.pins { sources.paint_pin(pen, scene.lens, pin) }
+  for pin in scene.pins { sources.paint_pin(pen, scene.lens, pin, []) }
 }
 
 // A faint line back to the source. Together, a shower's threads make its source shine.

@@ -47,7 +47,7 @@ pub fn paint(pen: Pen, scene: Overlay) {
   for trace in scene.traces { paint_track(pen, scene.lens, trace) }
   for trace in scene.traces { paint_streak(pen, scene.lens, trace) }
   for guess in scene.guesses { sources.paint_guess(pen, scene.lens, guess) }
-  for pin in scene.pins { sources.paint_pin(pen, scene.lens, pin) }
+  for pin in scene.pins { sources.paint_pin(pen, scene.lens, pin, scene.guesses) }
   for meteor in scene.flashes { meteors.paint_flash(pen, scene.lens, meteor, scene.now) }
   if scene.cursor is some(cursor) { paint_cursor(pen, scene.lens, cursor) }
 }

@@ -37,7 +37,10 @@ pub fn paint_guess(pen: Pen, lens: Lens, guess: Guess) {
 // The player's answer for a group's source.
 pub data Pin { group: Group, place: Direction }
 
-pub fn paint_pin(pen: Pen, lens: Lens, pin: Pin) {
+// A mark that's drawn within this many pixels of its group's fit goes by the fit's letter.
+const same_spot = 6.0
+
+pub fn paint_pin(pen: Pen, lens: Lens, pin: Pin, guesses: [Guess]) {
   if not lens.reaches(pin.place) { return }
   center = lens.point(pin.place)
   pen.begin_path()
@@ -48,6 +51,11 @@ pub fn paint_pin(pen: Pen, lens: Lens, pin: Pin) {
   pen.stroke_style = colors.brass
   pen.line_width = 2
   pen.stroke()
+  own = guesses.first_where(guess => guess.group == pin.group)
+  if own is some(guess) and (lens.point(guess.estimate.source) - center).length() <= same_spot {
+    return
+  }
+
   pen.font = "600 14px system-ui, sans-serif"
   label(pen, pin.group.letter, center + vec2(-16.0, -16.0), colors.brass)
 }
