@@ -87,6 +87,24 @@ pub proof fn cloud_only_takes_away(meteors: [Meteor], aims: [Aim], clouds: Cloud
   }
 }
 
+// How many meteors crossed the ring behind cloud.
+pub fn count_hidden(sky: Night, aims: [Aim], clouds: Clouds?) -> Size {
+  claim result + caught_among(sky.meteors, aims, clouds, sky.month).size
+    == caught_among(sky.meteors, aims, none, sky.month).size
+
+  var hidden = 0
+  for at, meteor in sky.meteors {
+    invariant hidden + caught_among(sky.meteors[..at], aims, clouds, sky.month).size
+      == caught_among(sky.meteors[..at], aims, none, sky.month).size
+
+    if is_caught(meteor, aims, none, sky.month) and is_hidden(meteor, clouds, sky.month) {
+      hidden += 1
+    }
+  }
+
+  hidden
+}
+
 // The notebook names a streak by its position, so exposing an hour must only add to the end.
 pub proof fn streaks_keep_their_numbers(
   sky: Night,

@@ -112,7 +112,7 @@ pub fn Truth.of(sky: Night, game: Game) -> Truth? {
   if not game.is_developed { return none }
   clouds = game.clouds()
   caught = camera.catches(sky, game.aims, clouds: clouds)
-  hidden = camera.catches(sky, game.aims).count(meteor => is_hidden(meteor, clouds, sky.month))
+  hidden = camera.count_hidden(sky, game.aims, clouds)
   outcomes = score.judge(sky.showers, caught, game.notebook)
   Truth { sky, caught, hidden, outcomes, score: score.total(outcomes) }
 }

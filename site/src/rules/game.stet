@@ -29,6 +29,9 @@ pub fn Game.new(number: NightNumber, difficulty: Difficulty, weather: Weather = 
 }
 
 pub fn Game.clouds(self) -> Clouds? {
+  // A clear night has none, and a cloudy one's go by its number alone.
+  claim identical(result, if @weather == :clear { none } else { some(Clouds(@number)) })
+
   if @weather == :cloudy { Clouds(@number) } else { none }
 }
 

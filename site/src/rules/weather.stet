@@ -57,5 +57,7 @@ pub fn Clouds.cover(self, place: Direction, month: Month, time: F64) -> Bool {
 
 // A clear night has no clouds.
 pub fn is_hidden(meteor: Meteor, clouds: Clouds?, month: Month) -> Bool {
+  claim if clouds is none { not result }
+
   clouds is some(drifting) and drifting.cover(meteor.path.middle(), month, meteor.time)
 }
