@@ -39,7 +39,7 @@ test "the tally counts hidden meteors, but only the results say how many crossed
   expect not tab.screen().contains("48") and not tab.screen().contains("57")
   develop_anyway(tab)
   expect tab.texts(css(".fell"))
-    == ["750 meteors fell, and you caught 9. 48 more crossed your ring behind cloud."]
+    == ["750 meteors fell, and you caught 9.", "48 more crossed your ring behind cloud."]
 }
 
 test "an hour that's all cloud is exposed as usual" {
@@ -49,7 +49,7 @@ test "an hour that's all cloud is exposed as usual" {
   expect tab.texts(css(".tally"))[4..6] == ["0 of 207", "0 of 120"]
   expect tab.texts(css(".timeline .share"))[4..6] == ["0% clear", "0% clear"]
   develop_anyway(tab)
-  expect tab.has_text(css(".fell"), "you caught 31. 77 more crossed")
+  expect tab.texts(css(".fell"))[1] == "77 more crossed your ring behind cloud."
 }
 
 const earlier_game: Str = embed "old_games/quiet.json"
@@ -118,6 +118,6 @@ test "a night on which nothing is caught can still be marked and developed" {
   click_at(tab, chart(tab).point(first_night().showers[0].source))
   tab.click("Busiest at 02:00")
   develop_anyway(tab)
-  expect tab.has_text(css(".fell"), "you caught 0.")
+  expect tab.texts(css(".fell"))[0] == "750 meteors fell, and you caught 0."
   expect tab.texts(css(".points"))[..3] == ["50/50", "25/25", "0/25"]
 }

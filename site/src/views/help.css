@@ -3,6 +3,7 @@
 .help {
   display: grid;
   grid-template-columns: repeat(auto-fit, minmax(min(19rem, 100%), 1fr));
+  grid-auto-flow: dense;
   gap: 0.8rem 2.5rem;
   outline: none;
   scroll-margin: 2rem;
@@ -10,7 +11,7 @@
 
 section { display: grid; gap: 0.8rem; align-content: start; }
 h2, h3, p, dd { margin: 0; }
-h2, button { grid-column: 1 / -1; }
+h2, .weather, button { grid-column: 1 / -1; }
 button { justify-self: end; }
 
 .tools { display: grid; grid-template-columns: auto 1fr; align-items: baseline; gap: 0.4rem 1rem; margin: 0; }

@@ -35,6 +35,8 @@ pub view Help(on.close) {
           "Each shower is worth {score.source_worth} points for its source, {score.hour_worth} for its busiest hour "
           "and {score.sorting_worth} for its streaks. Your score is their average."
         </p>
+      </section>
+      <section class="weather">
         <h3>"Cloudy nights"</h3>
         <p>
           "A meteor whose middle is behind cloud leaves no streak. While you aim, dashes show where the clouds will be when the hour ends, "

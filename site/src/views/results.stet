@@ -16,8 +16,10 @@ pub view Results(truth: Truth) {
         <h2>{score.rank(truth.score)}</h2>
         <p class="fell">
           "{truth.sky.meteors.size.with_commas()} meteors fell, and you caught {truth.caught.size}."
-          if session.is_cloudy { " {truth.hidden} more crossed your ring behind cloud." }
         </p>
+        if session.is_cloudy {
+          <p class="fell">"{truth.hidden} more crossed your ring behind cloud."</p>
+        }
       </div>
     </div>
     if session.is_replay {
