@@ -51,14 +51,21 @@ There are just 299,997 nights, so some rules are *tried on every night*, by slow
 - Its limits: two showers may still mix when half of the group happens to agree. Three hours into 300 simulated nights, 54 of 1,172 clicks on true sources did that with all speeds shown, and none did with just the shower's own. Sources are at least 12° apart, so a click between two close ones can be within 10° of the other's firm fit, which then gets the tracks.
 
 **A cloudy night catches just what the clear one would, less the hidden meteors.** The clouds depend on the night's number alone, and take no part in the stars' turning. The wind comes from bearing 47° × the number. Six round clouds, each 40° in radius, circle a level axis that lies across the wind, at 20° an hour, rising upwind. Their middles are 60° apart round the axis, and by turns 30° left and right of the circle that passes overhead, as you face upwind. At dusk, a left one's middle is 10° × the number past rising. A meteor is *hidden* if its middle is in a cloud at the moment that it falls. It leaves no streak and no flash, but counts in its hour's tally, and is in the developed picture. Any other is seen whole, and measured as on a clear night. New players and games from an earlier version get Clear.
+- Proved: with the same aims, a cloudy night catches the clear one's meteors less the hidden ones, in the same order, and each streak is measured from its meteor alone. Just the exposed hours' meteors that aren't hidden are given to the page as flashes, and all of them for the tally. The caught and the hidden that the results are given add up to the clear night's catch. A clear game has no clouds and hides nothing, and a cloudy one's clouds go by its number alone.
+- Only tested: where the clouds are, and so which meteors are hidden, against a plain model and on worked cases. Also the form, the title, earlier games, and what the tally and the results show.
+- Its limits: a shower with no streak caught earns none of the 25 points for streaks, as on a clear night, where that hardly happens. A tab that's still running an earlier version takes a cloudy game for a clear one, and saves it as one.
+- On 1,080 simulated cloudy nights, with streaks rightly sorted, marks at the fits and the tallest bars chosen, a camera that was never moved scored 66.6 on average, and one that followed the gaps 98.9.
 
-**The forecast is of the very clouds that hide meteors.** An aim's *clear share* is the part of the ring's area that's free of cloud, averaged over the hour, as a whole percent. It says nothing of the meteors, and every hour has an aim that's at least 65% clear. While you aim, the readout gives it for the coming hour, and a dashed outline shows where the clouds will be when that hour ends. You're aiming whenever the sky shows the present and the shutter is shut, whichever tool is in hand. Each exposed hour keeps its share, in the timeline and under each group's bars. Clouds are drawn for the time that's shown, behind all of your work, but not on the Whole night chart or once the night is developed.
+**The forecast is of the very clouds that hide meteors.** An aim's *clear share* is the part of the ring's area that's free of cloud, averaged over the hour, as a whole percent. It says nothing of the meteors, and every hour has an aim that's at least 65% clear. While you aim, the readout gives it for the coming hour, and a dashed outline shows where the clouds will be when that hour ends. You're aiming whenever the sky shows the present and the shutter is shut, whichever tool is in hand. Each exposed hour keeps its share, in the timeline and under each group's bars. Clouds are drawn for the time that's shown, behind all of your work, but not on the Whole night chart or once the night is developed. Their soft edges reach 3° each side of the true ones.
+- Checked by the compiler: the forecast is worked out from just the clouds, the aim and the hour, in a file that can't make a night.
+- Tried on every night, by the gate: every hour has an aim that's forecast at least 65% clear. That takes 360 nights, since it's proved that the clouds repeat after so many.
+- Only tested: that the share is within 1.5 of the part of the ring where meteors wouldn't be hidden, and all that's drawn and shown. On those simulated nights, the forecasts added up to within 0.4% of what was caught.
 
 **The page gives away no answer until the night is developed.** Until then it shows the streaks that were caught, each hour's tally, and a flash for every meteor that isn't hidden, as it falls. A flash has its meteor's true path, and the color of its true speed, but lasts half a second. Only the results say how many crossed the ring behind cloud.
-- Proved: the streaks and flashes that the page is given are the same for any two nights of one month whose exposed hours look the same, whatever their showers, their meteors' origins and their later hours. The truth is given out just when the game has been developed.
+- Proved: the streaks, flashes and tallies that the page is given are the same for any two nights of one month whose exposed hours look the same, whatever their showers, their meteors' origins and their later hours. Under the same clouds, a hidden meteor may differ in all but its time, so the page isn't told whether it crossed the ring. The truth is given out just when the game has been developed.
 - Checked by the compiler: only state/session.stet may make a night, and it keeps that private.
 - Only tested: that the session hands on nothing else, and that an hour's streaks and tally appear no sooner than their meteors fall. Page tests look for the showers' names, their sources and uncaught meteors before and after developing.
-- Its limits: the night is made in your browser from its number, so it's no secret from someone who reads the code. You can start a night again once you've seen its answers, but it won't count toward Best. Meteors flash outside the camera's ring too, which a narrow camera wouldn't show, and a player who has asked for reduced motion gets no flashes.
+- Its limits: the night is made in your browser from its number, so it's no secret from someone who reads the code. You can start a night again once you've seen its answers, but it won't count toward Best. You can also watch a night in Clear, give it up undeveloped, and then play it in Cloudy, which does count. Meteors flash outside the camera's ring too, which a narrow camera wouldn't show, and a player who has asked for reduced motion gets no flashes.
 
 **A night's number always means the same night.** Friends share it, and a saved game names its streaks by their positions.
 - Proved: a night's meteors are in order of time, and exposing an hour never renumbers the streaks before it.
@@ -67,7 +74,7 @@ There are just 299,997 nights, so some rules are *tried on every night*, by slow
 
 **Developing a night again never changes a best score.** Only the first time that a night is developed in this browser counts toward Best. Best is kept for each sky in each weather, but a night is just its number and its sky, so developing it in either weather uses up its first time in both. It's remembered across reloads and tabs, and so is a saved night that an earlier version developed. Giving a night up undeveloped doesn't use up its first time. A replay is played and scored as usual, and both the New night form and its results say that it doesn't count. Best scores that an earlier version kept stay, as Clear's.
 - Proved: once a night is in the logbook, developing it again changes no best score, whatever was developed in between. Its first time raises its own sky's best to its score, if that's higher, and changes no other. Entering a night in the logbook enters no other.
-- Only tested: that the page enters a night just when it's developed, that the logbook outlasts a reload and reaches other tabs, and what the form and the results say.
+- Only tested: that the page enters a night just when it's developed, that a score goes to its own weather's bests, that the logbook outlasts a reload and reaches other tabs, and what the form and the results say.
 - Its limits: an earlier version saved just its latest game, so the nights before that one can each count once more. So can a night that the browser wouldn't save, after a reload.
 
 **One tab never spoils another's work.** Tabs share one game. If it has moved on in a way that a tab hasn't heard of, or while that tab was asking whether to develop, the next step there isn't taken. The tab catches up, and says so.
@@ -78,9 +85,10 @@ There are just 299,997 nights, so some rules are *tried on every night*, by slow
 - Its limits: the far end of a meteor at the edge can be cut off.
 
 **A group that's marked at its fit shows its letter once there.** That's the fit's letter, which keeps its "?" if the fit isn't firm. A mark counts as at the fit if it's drawn within 6 pixels of it.
+- Only tested, for firm fits.
 
 **A game is fair.**
-- Proved: an exposed hour's aim can't be changed, a game can't be developed before its eighth hour, and its notebook can't be changed afterward. The camera catches just the meteors of the exposed hours that are in that hour's frame, and the notebook is judged against those. When marks are paired with showers, none of either is used twice, and a mark within 15° of a shower is passed over only if one of the two has a match that's as near. Each shower's points are as given below, and the score is their average, rounded down, from 0 to 100.
+- Proved: an exposed hour's aim can't be changed, a game can't be developed before its eighth hour, and its notebook can't be changed afterward. The camera catches just the meteors of the exposed hours that are in that hour's frame and aren't hidden, and the notebook is judged against those. When marks are paired with showers, none of either is used twice, and a mark within 15° of a shower is passed over only if one of the two has a match that's as near. Each shower's points are as given below, and the score is their average, rounded down, from 0 to 100.
 - Only tested: whether a meteor is in the frame, how far a mark is from a source, that you get just one group for each shower, and all that the page shows and does.
 
 Each shower is worth 100 points, and the score is their average. A mark within 1.5° of the source gets 50, less 5 for each degree beyond, and one that's over 15° away finds nothing. The right hour gets 25, and one next to it 10. The last 25 go by the streaks that were rightly grouped, out of those that were in the group or should have been.
@@ -91,7 +99,7 @@ All of the page is in site/src.
 
 | Folder | What's in it |
 |-|-|
-| rules/ | The geometry, the night, the camera, the fit, the notebook, the score, the logbook and what the page may know, as plain functions. All the claims are here, and their longer proofs are in rules/proofs/ |
+| rules/ | The geometry, the night, the clouds and their forecast, the camera, the fit, the notebook, the score, the logbook and what the page may know, as plain functions. All the claims are here, and their longer proofs are in rules/proofs/ |
 | sky/ | The star atlas, and the lens that maps the sky to the canvas |
 | paint/ | Functions that paint a scene on a 2D canvas |
 | state/ | The page's vars, and what changes them |
