@@ -6,7 +6,7 @@ A game in a web page. Several meteor showers overlap tonight, along with strays 
 2. **Gather** tracks where those of one color cross, or **Pick** them one by one. The chart of speeds narrows the sky to one band. Each group is fitted to a source as you go.
 3. At dawn, **Mark** each group's source and its busiest hour. Then develop the night, to get your score and every meteor that fell in one picture, which you can save.
 
-It works with a mouse, fingers or the keyboard, and `?` lists the keys. The game is kept in the browser. A night is made from its number and its sky (Quiet, Busy or Storm), so a friend can play the same one. Its weather is Clear or Cloudy. Both have the same meteors, but drifting cloud hides most of them, and you have to aim for the gaps. The constellations are the real ones, roughly placed and seen from 50° north. The showers and the faint stars are made up.
+It works with a mouse, fingers or the keyboard, and `?` lists the keys. The game is kept in the browser. A night is made from its number and its sky (Quiet, Busy or Storm), so a friend can play the same one. Its weather is Clear or Cloudy. Both have the same meteors, but drifting cloud hides most of them, and you have to aim for the gaps. **Copy link** gives you an address to send, which begins the same night under the same sky and weather. The constellations are the real ones, roughly placed and seen from 50° north. The showers and the faint stars are made up.
 
 It's written in Stet, whose pages are experimental, and has been tried only in Chromium. It needs Node 22.15 or later, and its page tests need Chromium.
 
@@ -72,12 +72,18 @@ There are just 299,997 nights, so some rules are *tried on every night*, by slow
 - Tried on every night: each meteor's time, shower and measured speed are as they were.
 - Only tested: all else about nine nights under each sky, to six places, and that a saved Busy game and a saved Storm game open in the page with the same streaks.
 
-**Developing a night again never changes a best score.** Only the first time that a night is developed in this browser counts toward Best. Best is kept for each sky in each weather, but a night is just its number and its sky, so developing it in either weather uses up its first time in both. It's remembered across reloads and tabs, and so is a saved night that an earlier version developed. Giving a night up undeveloped doesn't use up its first time. A replay is played and scored as usual, and both the New night form and its results say that it doesn't count. Best scores that an earlier version kept stay, as Clear's.
+**A copied link names just the night, sky and weather that it was copied from, and reads back as the same three.** It tells nothing else about your game. It's the page's own address, with an ending such as `?night=40&sky=storm&weather=cloudy` in place of any query or fragment that it had. If the browser won't copy it, it's shown for you to copy by hand. A link's parts may come in any order, and their values in capitals, but not their names. Other parts are ignored, and of a repeated part the first counts. With no sky it's Quiet, and with no weather it's Clear. A link is *bad* if its night is missing or isn't a number from 1 to 99999 in digits alone, or if its sky or weather is unknown. The page then opens as it would without it, and says "That link doesn't name a night." An address with none of the three parts is no link, and gets no notice.
+
+**Opening a link begins its night, but never gives up yours unasked.** If you're in the middle of another night, with an hour exposed and not yet developed, the page asks first, since a link opens in a new tab and tabs share one game. A link to the very night, sky and weather that's saved opens that game where you left it, even if it's developed. Once a link has been dealt with, it's taken out of the address, so a reload or Back doesn't follow it again.
+
+**Every night begins with the camera at bearing 150°, 55° up,** whether it's begun from the form, by a link or in another tab.
+
+**Developing a night again never changes a best score.** Only the first time that a night is developed in this browser counts toward Best. Best is kept for each sky in each weather, but a night is just its number and its sky, so developing it in either weather uses up its first time in both. It's remembered across reloads and tabs, and so is a saved night that an earlier version developed. Giving a night up undeveloped doesn't use up its first time. A replay is played and scored as usual. The New night form says that it doesn't count, or a notice does if a link begins it, and so do its results. Best scores that an earlier version kept stay, as Clear's.
 - Proved: once a night is in the logbook, developing it again changes no best score, whatever was developed in between. Its first time raises its own sky's best to its score, if that's higher, and changes no other. Entering a night in the logbook enters no other.
 - Only tested: that the page enters a night just when it's developed, that a score goes to its own weather's bests, that the logbook outlasts a reload and reaches other tabs, and what the form and the results say.
 - Its limits: an earlier version saved just its latest game, so the nights before that one can each count once more. So can a night that the browser wouldn't save, after a reload.
 
-**One tab never spoils another's work.** Tabs share one game. If it has moved on in a way that a tab hasn't heard of, or while that tab was asking whether to develop, the next step there isn't taken. The tab catches up, and says so.
+**One tab never spoils another's work.** Tabs share one game. If it has moved on in a way that a tab hasn't heard of, or while that tab was asking whether to develop or to follow a link, the next step there isn't taken. The tab catches up, and says so.
 - Only tested, for each way to change the game. Two tabs that save within a few milliseconds of each other can still lose a step, since a browser has no lock on its storage.
 
 **The picture has every meteor of the night.** It opens with at least the middle of each in view, on any screen and also after a reload, and the print has them all too. Only the chart at dawn, before developing, opens zoomed in on a narrow screen.
