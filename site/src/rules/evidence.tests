@@ -17,6 +17,19 @@ test "the evidence has each caught streak, and the flashes of just the exposed h
     == fallen.map(it => (it.time, it.path, it.speed, it.brightness))
 }
 
+test "there's no truth to be had until the night is developed" {
+  sky = Night(12, :busy)
+  var game = Game(12, :busy, weather: each(:clear, :cloudy))
+  for _ in 0..8 {
+    game.develop()
+    game.expose(Aim { azimuth: 0.0, altitude: 90.0 })
+    expect Truth.of(sky, game) is none
+  }
+
+  game.develop()
+  expect Truth.of(sky, game)?.outcomes.size == 4
+}
+
 test "cloud takes away the hidden meteors' streaks and flashes, and changes nothing else" (
   number: NightNumber,
   difficulty: Difficulty,
