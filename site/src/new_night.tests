@@ -2,8 +2,9 @@
 import json
 import test_tabs { BrowserTab, css, wait }
 import ./helpers {
-  answered_game, begin_night, choose_group, expose, game_after, group_sizes, open_game, open_page,
-  readout, rightly_sorted, roving_aims, settle,
+  answered_game, begin_night, choose_group, click_at, cloudy_game, dome, expose, game_after,
+  gap_aims, group_sizes, open_game, open_page, readout, rightly_sorted, roving_aims, saved_game,
+  settle, still_aims,
 }
 import ./rules/camera { Aim }
 
@@ -43,7 +44,7 @@ test "however the old night was left, a new one opens as it would in a fresh pag
   hours = each(0, 3, 8)
   tab = open_page()
   for (sky, number) in [("Busy", "3"), ("Quiet", "4"), ("Quiet", "3")] {
-    // At its own dusk, beginning the same night again changes nothing.
+    // At its own dusk, beginning the same night again only puts the camera back.
     if (hours, sky, number) == (0, "Quiet", "3") { continue }
     tab.store(:local, "game", json.encode(game_after(List.filled(hours, first_aim))))
     tab.reload()
@@ -55,6 +56,43 @@ test "however the old night was left, a new one opens as it would in a fresh pag
     tab.reload()
     expect begun == looks_of(tab)
   }
+}
+
+// Turns the camera to 35°/60°.
+fn aim_away(tab: BrowserTab, hour: Int) {
+  click_at(tab, dome(tab, F64(hour)).point(gap_aims[0].center(:december, F64(hour))))
+  expect readout(tab)[1] == "Camera: north-east, 60° up"
+}
+
+test "the last night's aim doesn't carry over, even into the same night at its own dusk" {
+  tab = open_game(game_after([], weather: each(:clear, :cloudy)))
+  aim_away(tab, 0)
+  if each(true, false) { expose(tab, 0) }
+  begin_night(tab, "Quiet", "3", weather: "Cloudy")
+  expect readout(tab) == ["22:00", "Camera: south-east, 55° up", "29% clear"]
+  expose(tab, 0)
+  expect saved_game(tab) == cloudy_game(1)
+}
+
+test "nor does it carry over into a night that another tab has begun" {
+  (exposed, begun) =
+    each((0, cloudy_game(0)), (1, game_after([])), (1, game_after(still_aims(1), number: 4)))
+  tab = open_game(game_after(still_aims(exposed)))
+  aim_away(tab, exposed)
+  tab.store(:local, "game", json.encode(begun))
+  settle()
+  expect readout(tab)[1] == "Camera: south-east, 55° up"
+}
+
+test "the camera stays where it's put while the night goes on, or the form is canceled" {
+  tab = open_page()
+  aim_away(tab, 0)
+  tab.click("New night")
+  tab.click("Cancel")
+  expose(tab, 0)
+  expect readout(tab) == ["23:00", "Camera: north-east, 60° up"]
+  tab.reload()
+  expect readout(tab) == ["23:00", "Camera: north-east, 60° up"]
 }
 
 test "a bad number can't be begun, and canceling keeps the night" {

@@ -101,9 +101,14 @@ pub fn develop(seen: Game) -> Bool {
   true
 }
 
+// How many nights this tab has begun. Beginning the same one again at its dusk changes nothing else.
+pub var starts = 0
+
 pub fn start(number: NightNumber, difficulty: Difficulty, weather: Weather) -> Bool {
   @history.clear()
-  change_game(@game, it => it = Game(number, difficulty, weather: weather))
+  if not change_game(@game, it => it = Game(number, difficulty, weather: weather)) { return false }
+  @starts += 1
+  true
 }
 
 pub live book = @game.notebook

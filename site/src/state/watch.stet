@@ -11,8 +11,13 @@ const seconds_an_hour = 4.0
 // A track takes this much of an hour to grow back from its streak.
 pub const growing_time = 0.2
 
+// Every night begins with this, so that friends start alike.
+const first_aim = Aim { azimuth: 150.0, altitude: 55.0 }
+
 // Where the camera will point for the next hour.
-pub var aim = session.game.aims.last() else Aim { azimuth: 150.0, altitude: 55.0 }
+pub var aim = saved_aim()
+
+fn saved_aim() -> Aim { session.game.aims.last() else first_aim }
 
 // While an hour is played out, this runs through it and a little beyond, to let the tracks grow.
 pub var playhead: F64? = none
@@ -70,8 +75,17 @@ pub fn skip_ahead() {
 }
 
 // A new night may be started while an hour of the old one is playing.
-task stop_at_dusk {
+task reset_at_dusk {
   run while session.game.aims.is_empty()
+  restart on session.starts
 
   skip_ahead()
+  @aim = first_aim
+}
+
+// Another tab's night may be past its dusk by the time that this one hears of it.
+task leave_old_aim_behind {
+  restart on session.title
+
+  @aim = saved_aim()
 }
