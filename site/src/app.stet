@@ -4,8 +4,10 @@ import widgets/shortcuts
 import widgets/toasts
 import widgets/tooltips
 import ./state/commands
+import ./state/copying { BrowserCopier, Copier }
 import ./state/session
 import ./state/watch
+import ./views/copy_by_hand { CopyByHand }
 import ./views/groups { Groups }
 import ./views/guide { Coach, Introduction }
 import ./views/help { Help }
@@ -15,6 +17,8 @@ import ./views/speeds { Speeds }
 import ./views/stage { Stage }
 import ./views/timeline { Timeline }
 import ./views/toolbar { Toolbar }
+
+with Copier = BrowserCopier {}
 
 view Page() {
   var listener = shortcuts.Listener()
@@ -38,6 +42,9 @@ view Page() {
         :help => <Help on.close={commands.close_dialog()}/>
       }
     }
+    if copying.uncopied is some(address) {
+      <CopyByHand address={address} on.close={copying.put_away()}/>
+    }
     <dialog.ConfirmDialog/>
     <toasts.ToastList/>
     <tooltips.Tooltips/>
@@ -50,6 +57,14 @@ view Masthead() {
       <h1>"Where the Meteors Begin"</h1>
       <p>{session.title}</p>
     </hgroup>
+    <button
+      class="ghost icon"
+      aria-label="Copy link"
+      data-tip="Copy link"
+      on.click={await copying.copy_link()}
+    >
+      <Icon name={icons.link}/>
+    </button>
     <button
       class="ghost icon"
       aria-label="New night"
