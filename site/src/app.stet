@@ -3,6 +3,7 @@ import widgets/dialog
 import widgets/shortcuts
 import widgets/toasts
 import widgets/tooltips
+import ./state/arriving
 import ./state/commands
 import ./state/copying { BrowserCopier, Copier }
 import ./state/session

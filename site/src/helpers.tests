@@ -15,13 +15,13 @@ import ./sky/lens { Lens, Point }
 pub fn first_night() -> Night { Night(3, :quiet) }
 
 // With `is_still`, nothing is animated, so an hour passes at once.
-pub fn open_page(is_still: Bool = true, saved: Text? = none) -> BrowserTab {
+pub fn open_page(is_still: Bool = true, saved: Text? = none, address: Str = "/") -> BrowserTab {
   tab = open_blank_tab()
   tab.resize(1280, 800)
   tab.set_reduced_motion(is_still)
   tab.set_frame_rate(10)
   tab.store(:local, "game", saved)
-  tab.visit("/")
+  tab.visit(address)
   settle()
   tab
 }

@@ -39,6 +39,9 @@ pub fn Game.phase(self) -> Phase {
   if @is_developed { :developed } else if @aims.size < hour_count { :watching } else { :dawn }
 }
 
+// Whether another night would take the place of unfinished work.
+pub fn Game.is_under_way(self) -> Bool { not @aims.is_empty() and not @is_developed }
+
 // There's one group for each shower, so nobody can cover the sky with guesses.
 pub fn Game.groups(self) -> List<Group> { Group.all[..@difficulty.shower_count] }
 

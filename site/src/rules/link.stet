@@ -41,6 +41,20 @@ fn from_parts(number: Str, sky: Str, weather: Str) -> Link? {
   }
 }
 
+pub type Opening = carry_on | ask | begin
+
+// What opening a link does about the game that's saved.
+pub fn Link.opening(self, saved: Game) -> Opening {
+  spec is_same = saved.number == @number and saved.difficulty == @difficulty and saved.weather == @weather
+  claim (result == :carry_on) == is_same
+
+  // No exposed hour of an unfinished night is lost unasked, and nobody else is asked anything.
+  claim if result == :begin { saved.aims.size == 0 or saved.is_developed }
+  claim if result == :ask { saved.aims.size > 0 and not saved.is_developed }
+
+  if Link.to(saved) == self { :carry_on } else if saved.is_under_way() { :ask } else { :begin }
+}
+
 // A copied link reads back as the night, sky and weather that it was copied from.
 pub proof fn reads_back(game: Game, page: Str) {
   require not page.has('?') and not page.has('#')

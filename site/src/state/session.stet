@@ -104,9 +104,9 @@ pub fn develop(seen: Game) -> Bool {
 // How many nights this tab has begun. Beginning the same one again at its dusk changes nothing else.
 pub var starts = 0
 
-pub fn start(number: NightNumber, difficulty: Difficulty, weather: Weather) -> Bool {
+pub fn start(seen: Game, number: NightNumber, difficulty: Difficulty, weather: Weather) -> Bool {
   @history.clear()
-  if not change_game(@game, it => it = Game(number, difficulty, weather: weather)) { return false }
+  if not change_game(seen, it => it = Game(number, difficulty, weather: weather)) { return false }
   @starts += 1
   true
 }

@@ -21,7 +21,7 @@ pub view NewNight(on.close) {
   var number: NightNumber? = NightNumber.of(1 + Random.below(99_999))
 
   fn begin() {
-    if session.start(@number else return, @difficulty, @weather) { on.close() }
+    if session.start(session.game, @number else return, @difficulty, @weather) { on.close() }
   }
 
   <dialog.Dialog aria-label="A new night" on.close={on.close()}>
@@ -75,7 +75,7 @@ pub view NewNight(on.close) {
           "You've developed this night before, so it won't count toward Best in either weather."
         </p>
       }
-      if not session.game.aims.is_empty() and not session.game.is_developed {
+      if session.game.is_under_way() {
         <p class="warning">"This gives up the night that you're in the middle of."</p>
       }
       <footer>
