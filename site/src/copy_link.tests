@@ -34,6 +34,12 @@ test "the link keeps the page's path, and replaces any ending that it had" {
   expect copy_link(tab) == "https://page.test/index.html?night=3&sky=quiet&weather=clear"
 }
 
+test "How to play mentions the link" {
+  tab = open_page()
+  tab.click("How to play")
+  expect tab.has_text(css("dialog"), "Copy link, beside New night, gives you an address to send.")
+}
+
 type RefusingCopier {}
 
 RefusingCopier is Copier {

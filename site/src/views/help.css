@@ -11,7 +11,7 @@
 
 section { display: grid; gap: 0.8rem; align-content: start; }
 h2, h3, p, dd { margin: 0; }
-h2, .weather, button { grid-column: 1 / -1; }
+h2, .weather, .friends, button { grid-column: 1 / -1; }
 button { justify-self: end; }
 
 .tools { display: grid; grid-template-columns: auto 1fr; align-items: baseline; gap: 0.4rem 1rem; margin: 0; }

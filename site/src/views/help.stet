@@ -46,6 +46,12 @@ pub view Help(on.close) {
           "A low bar may just mean cloud, so each hour shows how clear it was. The count of all that fell includes the hidden ones."
         </p>
       </section>
+      <section class="friends">
+        <h3>"Playing with a friend"</h3>
+        <p>
+          "Copy link, beside New night, gives you an address to send. It begins the same night, sky and weather."
+        </p>
+      </section>
       <section>
         <h3>"Keys"</h3>
         <p>
