@@ -73,10 +73,17 @@ There are just 299,997 nights, so some rules are *tried on every night*, by slow
 - Only tested: all else about nine nights under each sky, to six places, and that a saved Busy game and a saved Storm game open in the page with the same streaks.
 
 **A copied link names just the night, sky and weather that it was copied from, and reads back as the same three.** It tells nothing else about your game. It's the page's own address, with an ending such as `?night=40&sky=storm&weather=cloudy` in place of any query or fragment that it had. If the browser won't copy it, it's shown for you to copy by hand. A link's parts may come in any order, and their values in capitals, but not their names. Other parts are ignored, and of a repeated part the first counts. With no sky it's Quiet, and with no weather it's Clear. A link is *bad* if its night is missing or isn't a number from 1 to 99999 in digits alone, or if its sky or weather is unknown. The page then opens as it would without it, and says "That link doesn't name a night." An address with none of the three parts is no link, and gets no notice.
+- Proved: the link that's written for a game reads back as that game's night, sky and weather. Any two games that share those three get the same link from the same page.
+- Only tested: the link's spelling, how any other address is read, that the button copies the link of the game that's shown, and the notices. The browser's refusal is faked in the tests.
 
-**Opening a link begins its night, but never gives up yours unasked.** If you're in the middle of another night, with an hour exposed and not yet developed, the page asks first, since a link opens in a new tab and tabs share one game. A link to the very night, sky and weather that's saved opens that game where you left it, even if it's developed. Once a link has been dealt with, it's taken out of the address, so a reload or Back doesn't follow it again.
+**Opening a link begins its night, but never gives up yours unasked.** If you're in the middle of another night, with an hour exposed and not yet developed, the page asks first, since a link often opens in a new tab, and tabs share one game. A link to the very night, sky and weather that's saved opens that game where you left it, even if it's developed. Once a link has been dealt with, it's taken out of the address, so a reload doesn't follow it again.
+- Proved: the choice between carrying on, asking and beginning at once is just as given here. So a link never chooses to begin at once over an exposed hour of an undeveloped night.
+- Only tested: that the page acts on that choice and on your answer, and tidies the address.
+- Its limits: as with the form, a developed night's picture and results are replaced without a question. To play the saved night again, use New night.
 
 **Every night begins with the camera at bearing 150°, 55° up,** whether it's begun from the form, by a link or in another tab.
+- Only tested.
+- Its limits: if another tab begins the same night again before any hour is exposed, nothing that's saved changes, so this tab's camera stays where it was put.
 
 **Developing a night again never changes a best score.** Only the first time that a night is developed in this browser counts toward Best. Best is kept for each sky in each weather, but a night is just its number and its sky, so developing it in either weather uses up its first time in both. It's remembered across reloads and tabs, and so is a saved night that an earlier version developed. Giving a night up undeveloped doesn't use up its first time. A replay is played and scored as usual. The New night form says that it doesn't count, or a notice does if a link begins it, and so do its results. Best scores that an earlier version kept stay, as Clear's.
 - Proved: once a night is in the logbook, developing it again changes no best score, whatever was developed in between. Its first time raises its own sky's best to its score, if that's higher, and changes no other. Entering a night in the logbook enters no other.
@@ -105,7 +112,7 @@ All of the page is in site/src.
 
 | Folder | What's in it |
 |-|-|
-| rules/ | The geometry, the night, the clouds and their forecast, the camera, the fit, the notebook, the score, the logbook and what the page may know, as plain functions. All the claims are here, and their longer proofs are in rules/proofs/ |
+| rules/ | The geometry, the night, the clouds and their forecast, the camera, the fit, the notebook, the score, the logbook, the link and what the page may know, as plain functions. All the claims are here, and their longer proofs are in rules/proofs/ |
 | sky/ | The star atlas, and the lens that maps the sky to the canvas |
 | paint/ | Functions that paint a scene on a 2D canvas |
 | state/ | The page's vars, and what changes them |

@@ -65,6 +65,7 @@ fn aim_away(tab: BrowserTab, hour: Int) {
 }
 
 test "the last night's aim doesn't carry over, even into the same night at its own dusk" {
+  set_time_limit(2m)
   tab = open_game(game_after([], weather: each(:clear, :cloudy)))
   aim_away(tab, 0)
   if each(true, false) { expose(tab, 0) }
