@@ -45,7 +45,8 @@ pub type Opening = carry_on | ask | begin
 
 // What opening a link does about the game that's saved.
 pub fn Link.opening(self, saved: Game) -> Opening {
-  spec is_same = saved.number == @number and saved.difficulty == @difficulty and saved.weather == @weather
+  spec is_same =
+    saved.number == @number and saved.difficulty == @difficulty and saved.weather == @weather
   claim (result == :carry_on) == is_same
 
   // No exposed hour of an unfinished night is lost unasked, and nobody else is asked anything.

@@ -24,5 +24,9 @@ pub fn put_away() { @uncopied = none }
 
 pub fn copy_link() {
   address = Link.to(session.game).address("{window.location.origin}{window.location.pathname}")
-  if await Copier.write(address) is :copied { toasts.show("Link copied") } else { @uncopied = address }
+  if await Copier.write(address) is :copied {
+    toasts.show("Link copied")
+  } else {
+    @uncopied = address
+  }
 }

@@ -101,7 +101,8 @@ pub fn develop(seen: Game) -> Bool {
   true
 }
 
-// How many nights this tab has begun. Beginning the same one again at its dusk changes nothing else.
+// How many nights this tab has begun. Beginning the same one again at its dusk changes nothing
+// else.
 pub var starts = 0
 
 pub fn start(seen: Game, number: NightNumber, difficulty: Difficulty, weather: Weather) -> Bool {
