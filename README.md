@@ -17,7 +17,10 @@ It's written in Stet, whose pages are experimental, and has been tried only in C
 
 ## The rules that it keeps
 
-A proof here is about calls that return. It doesn't show that the code never panics. The prover can follow a sine only for a small angle, and can't follow an arctangent, so the angle between two places (`separation`), a track's miss in degrees, and the horizon are only tested.
+Every proof below has the same three gaps.
+- **The page itself is only tested.** The proofs are of the rules that it calls. They don't show that it hands a rule the right game, or that it rightly shows, saves and acts on the answer.
+- **Some of the geometry is only tested:** the angle between two places, the angle by which a track misses a place, and where the horizon is. The prover can't follow those sums, so a proved rule that gives such an angle takes it on trust.
+- **A crash isn't ruled out.** A proof says that an answer is right if one is given.
 
 There are just 299,997 nights, so some rules are *tried on every night*, by slow/every_night.stet. That takes two minutes of a processor's time, and the gate doesn't run it, so run it after a change to the night, the camera or the geometry. It runs as native code, and not as the page's JavaScript.
 
@@ -40,18 +43,18 @@ There are just 299,997 nights, so some rules are *tried on every night*, by slow
 - Proved, of the words: tracks count as nearly parallel when they cross at under 20°. A track leads back to the places within 5° of it that are up to 105° behind its streak, and to no others. Both allow a few hundredths of a degree.
 - Only tested: that a fitted place is found, and that it's the best one, on which the rules for a firm fit rely. Also the ellipse's direction and its exact radii, and that a bundle with one crossing track gets this warning and not another. On 30 nights, every firm fit of a rightly sorted shower was within 4° of the truth. That's no guarantee: on 3,000 nights, one of 30,190 was 4.2° out.
 
-**One wrong track in a good group is singled out.** A track is the *odd one* if its group's fit isn't firm, the fit would be firm without it, and it doesn't lead back to within 5° of that firm fit's source. The tool then says "These tracks don't all meet", and that track is the only misfit for its direction. If several tracks could be the odd one, it's the one whose great circle passes farthest from the others' source, or in a tie the earliest. Meanwhile the tool shows the others' fit, and the group's speed is the median of its other streaks, both for misfits and wherever it's shown. Otherwise its speed is the median of them all. Of an even number, that's the higher of the middle two.
+**One wrong track in a good group is singled out.** A track is the *odd one* if its group's fit isn't firm, the fit would be firm without it, and it doesn't lead back to within 5° of that firm fit's source. The tool then says "These tracks don't all meet", and calls that track a *misfit*. Any other streak is then a misfit only if its speed is wrong. If several tracks could be the odd one, it's the one whose great circle passes farthest from the others' source, or in a tie the earliest. Meanwhile the tool shows the others' fit. A group's speed is the median of its streaks' speeds, leaving out any odd one. Of an even number, that's the higher of the middle two.
 - Proved: whenever a group has such a track, the verdict is that the tracks don't all meet, and never that they're nearly parallel. Exactly one track fails to lead back to the place that's shown, and it's one that could be the odd one. A group's misfits are just its streaks that are over 5 km/s from its speed, and, when its tracks don't all meet, those that don't lead back to that place. A group's speed is the median that's given here, and whatever speed an odd track has, the group's speed and its other misfits are the same.
 - Only tested: the choice among several, which place is shown, and that the page gives this verdict and speed, and offers that track to drop.
-- Its limits: with two or more wrong tracks, the tool may blame good ones, or call the tracks nearly parallel. With two added to a firm group on simulated nights, it did the first 45% of the time, and the second another 16%. A good track takes the blame if it has as good a claim to be the odd one, as on Storm 134. A stray that leads to within 5° of the source isn't odd, so it's a misfit only by its speed, which counts toward the median.
+- Its limits: with two or more wrong tracks, the tool may blame good ones, or call the tracks nearly parallel. With two added to a firm group on simulated nights, it did the first 45% of the time, and the second another 16%. A good track takes the blame if it has as good a claim to be the odd one, as on Storm 134. Even a group with no wrong streak can have a misfit: by its direction very rarely, as on Busy 596, and by its speed in about one group in 500. A stray that leads to within 5° of the source isn't odd, so it's a misfit only by its speed, which counts toward the median.
 
 **Gather keeps a second shower out of a group.** A firm fit within 10° of the click gets the tracks, whatever its speed. Failing that, the group in hand gets them, unless it's passed over. It's passed over if it's known to lead elsewhere: its fit is firm or has an odd track, and is 10° or more away, or its tracks are nearly parallel, and their line passes as far off. It's also passed over if fewer than half of its streaks *agree* with the click. A streak agrees if its speed is among those shown, and its track leads back to within 10° of the click. An empty group is never passed over. When the group in hand is, the first empty group gets the tracks. If none is empty, Gather refuses: nothing changes, there's nothing to undo, and a notice says to choose another group, clear one, or use Pick. The cursor shows the refusal before the click. Pick can put any streak in any group.
-- Proved: Gather's choice of group, or its refusal, is just as given here. So it never chooses a group whose fit is firm and 10° or more away.
+- Proved: Gather's choice of group, or its refusal, is just as given here. So it never chooses a group whose fit is firm and 10° or more away. That doesn't prove that two showers never mix, and sometimes they do (see the limits).
 - Only tested: that the 10° and the line of nearly parallel tracks are measured rightly, that the page puts the tracks in the group that was chosen, that a refusal changes nothing, and the cursor and the notice.
-- Its limits: two showers may still mix when half of the group happens to agree. Three hours into 300 simulated nights, 54 of 1,172 clicks on true sources did that with all speeds shown, and none did with just the shower's own. Sources are at least 12° apart, so a click between two close ones can be within 10° of the other's firm fit, which then gets the tracks.
+- Its limits: two showers may still mix when half of the group happens to agree. Three hours into 300 simulated nights, 54 of 1,172 clicks on true sources did that with all speeds shown, and none did with just the shower's own. Sources are at least 12° apart, so a click between two close ones can be within 10° of the other's firm fit, which then gets the tracks. If two firm fits are that near, the earlier letter gets them, even if the other is nearer.
 
 **A cloudy night catches just what the clear one would, less the hidden meteors.** The clouds depend on the night's number alone, and take no part in the stars' turning. The wind comes from bearing 47° × the number. Six round clouds, each 40° in radius, circle a level axis that lies across the wind, at 20° an hour, rising upwind. Their middles are 60° apart round the axis, and by turns 30° left and right of the circle that passes overhead, as you face upwind. At dusk, a left one's middle is 10° × the number past rising. A meteor is *hidden* if its middle is in a cloud at the moment that it falls. It leaves no streak and no flash, but counts in its hour's tally, and is in the developed picture. Any other is seen whole, and measured as on a clear night. New players and games from an earlier version get Clear.
-- Proved: with the same aims, a cloudy night catches the clear one's meteors less the hidden ones, in the same order, and each streak is measured from its meteor alone. Just the exposed hours' meteors that aren't hidden are given to the page as flashes, and all of them for the tally. The caught and the hidden that the results are given add up to the clear night's catch. A clear game has no clouds and hides nothing, and a cloudy one's clouds go by its number alone.
+- Proved: with the same aims, a cloudy night catches the clear one's meteors less the hidden ones, in the same order, and each streak is measured from its meteor alone. Every meteor of an exposed hour counts in the tally, but only those that aren't hidden get a flash. In the results, the numbers caught and hidden add up to the clear night's catch. A clear game has no clouds and hides nothing, and a cloudy one's clouds go by its number alone.
 - Only tested: where the clouds are, and so which meteors are hidden, against a plain model and on worked cases. Also the form, the title, earlier games, and what the tally and the results show.
 - Its limits: a shower with no streak caught earns none of the 25 points for streaks, as on a clear night, where that hardly happens. A tab that's still running an earlier version takes a cloudy game for a clear one, and saves it as one.
 - On 1,080 simulated cloudy nights, with streaks rightly sorted, marks at the fits and the tallest bars chosen, a camera that was never moved scored 66.6 on average, and one that followed the gaps 98.9.
@@ -62,7 +65,7 @@ There are just 299,997 nights, so some rules are *tried on every night*, by slow
 - Only tested: that the share is within 1.5 of the part of the ring where meteors wouldn't be hidden, and all that's drawn and shown. On those simulated nights, the forecasts added up to within 0.4% of what was caught.
 
 **The page gives away no answer until the night is developed.** Until then it shows the streaks that were caught, each hour's tally, and a flash for every meteor that isn't hidden, as it falls. A flash has its meteor's true path, and the color of its true speed, but lasts half a second. Only the results say how many crossed the ring behind cloud.
-- Proved: the streaks, flashes and tallies that the page is given are the same for any two nights of one month whose exposed hours look the same, whatever their showers, their meteors' origins and their later hours. Under the same clouds, a hidden meteor may differ in all but its time, so the page isn't told whether it crossed the ring. The truth is given out just when the game has been developed.
+- Proved: the streaks, flashes and tallies come only from what could be seen in the exposed hours. Beyond that, they say nothing of the showers, of which one a meteor is from, or of later hours. Of a hidden meteor they give just the time, and not whether it crossed the ring. What could be seen includes every flash's true path and speed, so flashes are still a clue. The answers are given out once the night is developed, and never before.
 - Checked by the compiler: only state/session.stet may make a night, and it keeps that private.
 - Only tested: that the session hands on nothing else, and that an hour's streaks and tally appear no sooner than their meteors fall. Page tests look for the showers' names, their sources and uncaught meteors before and after developing.
 - Its limits: the night is made in your browser from its number, so it's no secret from someone who reads the code. You can start a night again once you've seen its answers, but it won't count toward Best. You can also watch a night in Clear, give it up undeveloped, and then play it in Cloudy, which does count. Meteors flash outside the camera's ring too, which a narrow camera wouldn't show, and a player who has asked for reduced motion gets no flashes.
@@ -77,17 +80,17 @@ There are just 299,997 nights, so some rules are *tried on every night*, by slow
 - Only tested: the link's spelling, how any other address is read, that the button copies the link of the game that's shown, and the notices. The browser's refusal is faked in the tests.
 
 **Opening a link begins its night, but never gives up yours unasked.** If you're in the middle of another night, with an hour exposed and not yet developed, the page asks first, since a link often opens in a new tab, and tabs share one game. A link to the very night, sky and weather that's saved opens that game where you left it, even if it's developed. Once a link has been dealt with, it's taken out of the address, so a reload doesn't follow it again.
-- Proved: the choice between carrying on, asking and beginning at once is just as given here. So a link never chooses to begin at once over an exposed hour of an undeveloped night.
+- Proved: a link to the saved night carries on with it. Any other asks first if you're in the middle of a night, and otherwise begins at once.
 - Only tested: that the page acts on that choice and on your answer, and tidies the address.
-- Its limits: as with the form, a developed night's picture and results are replaced without a question. To play the saved night again, use New night.
+- Its limits: as with the form, a developed night's picture and results are replaced without a question, in every tab. To play the saved night again, use New night.
 
 **Every night begins with the camera at bearing 150°, 55° up,** whether it's begun from the form, by a link or in another tab.
 - Only tested.
 - Its limits: if another tab begins the same night again before any hour is exposed, nothing that's saved changes, so this tab's camera stays where it was put.
 
 **Developing a night again never changes a best score.** Only the first time that a night is developed in this browser counts toward Best. Best is kept for each sky in each weather, but a night is just its number and its sky, so developing it in either weather uses up its first time in both. It's remembered across reloads and tabs, and so is a saved night that an earlier version developed. Giving a night up undeveloped doesn't use up its first time. A replay is played and scored as usual. The New night form says that it doesn't count, or a notice does if a link begins it, and so do its results. Best scores that an earlier version kept stay, as Clear's.
-- Proved: once a night is in the logbook, developing it again changes no best score, whatever was developed in between. Its first time raises its own sky's best to its score, if that's higher, and changes no other. Entering a night in the logbook enters no other.
-- Only tested: that the page enters a night just when it's developed, that a score goes to its own weather's bests, that the logbook outlasts a reload and reaches other tabs, and what the form and the results say.
+- Proved: once a night is in the logbook, which lists the nights that you've developed, developing it again changes no best score, whatever was developed in between. Its first time raises its own sky's best to its score, if that's higher, and changes no other. Entering a night in the logbook enters no other.
+- Only tested: that the page enters a night just when it's developed, and before it counts the score, that a score goes to its own weather's bests, that the logbook outlasts a reload and reaches other tabs, and what the form and the results say.
 - Its limits: an earlier version saved just its latest game, so the nights before that one can each count once more. So can a night that the browser wouldn't save, after a reload.
 
 **One tab never spoils another's work.** Tabs share one game. If it has moved on in a way that a tab hasn't heard of, or while that tab was asking whether to develop or to follow a link, the next step there isn't taken. The tab catches up, and says so.
@@ -101,10 +104,11 @@ There are just 299,997 nights, so some rules are *tried on every night*, by slow
 - Only tested, for firm fits.
 
 **A game is fair.**
-- Proved: an exposed hour's aim can't be changed, a game can't be developed before its eighth hour, and its notebook can't be changed afterward. The camera catches just the meteors of the exposed hours that are in that hour's frame and aren't hidden, and the notebook is judged against those. When marks are paired with showers, none of either is used twice, and a mark within 15° of a shower is passed over only if one of the two has a match that's as near. Each shower's points are as given below, and the score is their average, rounded down, from 0 to 100.
-- Only tested: whether a meteor is in the frame, how far a mark is from a source, that you get just one group for each shower, and all that the page shows and does.
+- Proved: within one game, an exposed hour's aim can't be changed. A game can't be developed until all eight hours are exposed, and its notebook can't be changed afterward. The camera catches just the meteors of the exposed hours that are in that hour's frame and aren't hidden, and the notebook is judged against those. Marks are paired with the showers within 15° of them, nearest first, and no mark or shower is used twice. Each shower's points are as given below, and the score is their average, rounded down, from 0 to 100.
+- Only tested: whether a meteor is in the frame, and that you get just one group for each shower.
+- Its limits: you can give a night up undeveloped, begin it again with better aims, and still have it count toward Best.
 
-Each shower is worth 100 points, and the score is their average. A mark within 1.5° of the source gets 50, less 5 for each degree beyond, and one that's over 15° away finds nothing. The right hour gets 25, and one next to it 10. The last 25 go by the streaks that were rightly grouped, out of those that were in the group or should have been.
+Each shower is worth 100 points, and the score is their average. A mark within 1.5° of the source gets 50, less 5 for each degree beyond, to the nearest point, and one that's over 15° away finds nothing. The right hour gets 25, and one next to it 10. The last 25 go by the streaks that were rightly grouped, out of those that were in the group or should have been, rounded down.
 
 ## The code
 
