@@ -1,6 +1,6 @@
 // Copying the link to a night.
 import test_tabs { BrowserTab, css, wait }
-import ./helpers { begin_night, develop_anyway, expose, game_after, open_game, open_page, settle }
+import ./helpers { RefusingCopier, begin_night, develop_anyway, expose, game_after, open_game, open_page, settle }
 import ./state/copying { Copier }
 
 with test_tabs
@@ -38,12 +38,6 @@ test "How to play mentions the link" {
   tab = open_page()
   tab.click("How to play")
   expect tab.has_text(css("dialog"), "Copy link, beside New night, gives you an address to send.")
-}
-
-type RefusingCopier {}
-
-RefusingCopier is Copier {
-  fn write(self, _text: Str) -> Copier.write { :refused }
 }
 
 test "a link that the browser won't copy is shown whole, on a phone too"

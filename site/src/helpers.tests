@@ -10,6 +10,7 @@ import ./rules/notebook { Group }
 import ./rules/sphere { Direction, GreatCircle }
 import ./rules/weather { Weather }
 import ./sky/lens { Lens, Point }
+import ./state/copying { Copier }
 
 // The night that a new player gets.
 pub fn first_night() -> Night { Night(3, :quiet) }
@@ -179,4 +180,11 @@ pub fn has_ring(tab: BrowserTab, lens: Lens, center: Direction) -> Bool {
     color = paint_near(tab, lens.point(GreatCircle.leaving(center, angle).at(20.0)))
     color.a > 150 and color.r > color.b + 60
   })
+}
+
+// A browser that won't copy a link.
+pub data RefusingCopier {}
+
+pub RefusingCopier is Copier {
+  fn write(self, _text: Str) -> Copier.write { :refused }
 }
