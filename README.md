@@ -96,6 +96,10 @@ There are just 299,997 nights, so some rules are *tried on every night*, by slow
 **One tab never spoils another's work.** Tabs share one game. If it has moved on in a way that a tab hasn't heard of, or while that tab was asking whether to develop or to follow a link, the next step there isn't taken. The tab catches up, and says so.
 - Only tested, for each way to change the game. Two tabs that save within a few milliseconds of each other can still lose a step, since a browser has no lock on its storage.
 
+**A double click or double tap that closes a dialog counts once.** That goes for its buttons and for a click outside it. The rest does nothing to the sky or the control that was behind, and doesn't move the focus. A press is part of the rest if it comes within half a second of the last one's release, and within 8 pixels of it, or 32 for a finger or a pen. Any other counts as usual.
+- Only tested, with a mouse and a finger: each button that closes a dialog, and a click outside one over the page's controls.
+- Its limits: a device that's set to allow a slower double click still gets half a second.
+
 **The picture has every meteor of the night.** It opens with at least the middle of each in view, on any screen and also after a reload, and the print has them all too. Only the chart at dawn, before developing, opens zoomed in on a narrow screen.
 - Only tested: the chart's room on canvases of any shape, and how the page opens it on six screens.
 - Its limits: the far end of a meteor at the edge can be cut off.
@@ -124,4 +128,4 @@ All of the page is in site/src.
 
 The page tests are beside app.stet. Any change to the random draws in rules/night.stet changes what each night's number means, and so spoils games that are saved. rules/numbering.tests fails if that happens.
 
-Of Stet's parts, it uses the look, icons, dialogs, toasts, tabs, tooltips, shortcuts, the range slider, undo and gestures. It takes the zoom rules and buttons from extra/zoomable, but leaves its `Zoomable` frame, since the sky has to be painted afresh to stay sharp, and a drag has to be able to carry the camera. It leaves extra/data_table, since the report is a few cards with nothing to sort.
+Of Stet's parts, it uses the look, icons, dialogs, toasts, tabs, tooltips, shortcuts, the range slider, undo and gestures. It takes the zoom rules and buttons from extra/zoomable, but leaves its `Zoomable` frame, since the sky has to be painted afresh to stay sharp, and a drag has to be able to carry the camera. It leaves the `Taps` of gestures, which allows less than the usual half second for a double click. It leaves extra/data_table, since the report is a few cards with nothing to sort.

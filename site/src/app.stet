@@ -6,6 +6,7 @@ import widgets/tooltips
 import ./state/arriving
 import ./state/commands
 import ./state/copying { BrowserCopier, Copier }
+import ./state/double_clicks
 import ./state/session
 import ./state/watch
 import ./views/copy_by_hand { CopyByHand }
@@ -31,7 +32,7 @@ view Page() {
     if not (event.repeat and deed == :go_on) { commands.run(deed) }
   }
 
-  <main class="observatory dark" on.keydown={run_shortcut(event)}>
+  <main class="observatory dark" on.mount={double_clicks.listen()} on.keydown={run_shortcut(event)}>
     <Masthead/>
     <Stage/>
     if watch.phase != :developed { <Toolbar/> }
