@@ -11,9 +11,14 @@ import { setTimeout as sleep } from "node:timers/promises"
 
 const { SITE, SKIP_FILE, CHROME, CHROME_PATH } = process.env
 
-// Each has a saved game, and the buttons to press once it's open.
+// Each has a saved game, and the buttons to press once it's open. Between them they have every phase
+// and outlook, and the whole window is compared, so a canvas that's added later is covered too.
 const stages = {
+  "dusk": [game(0)],
   "a cloudy night": [game(2, { weather: "cloudy" })],
+  "the chart in the night, zoomed in": [game(3), "Whole night", "Zoom in"],
+  "the chart at dawn": [game(8)],
+  "the horizon at dawn, behind a dialog": [game(8, { weather: "cloudy" }), "Whole night", "How to play"],
   "a picture with a shower picked out": [game(8, { is_developed: true }), "Zoom in", "Cepheids"],
 }
 
