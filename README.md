@@ -11,7 +11,7 @@ It works with a mouse, fingers or the keyboard, and `?` lists the keys. The game
 It's written in Stet, whose pages are experimental, and has been tried only in Chromium. It needs Node 22.15 or later, and its page tests need Chromium.
 
     stet run --watch    # serves it at http://127.0.0.1:8080
-    stet test           # runs the tests
+    stet test           # runs the tests, and with --scripts the one in test/ too
     stet prove          # proves the claims
     stet release        # writes the site to site/dist
 
@@ -103,6 +103,9 @@ There are just 299,997 nights, so some rules are *tried on every night*, by slow
 **The picture has every meteor of the night.** It opens with at least the middle of each in view, on any screen and also after a reload, and the print has them all too. Only the chart at dawn, before developing, opens zoomed in on a narrow screen.
 - Only tested: the chart's room on canvases of any shape, and how the page opens it on six screens.
 - Its limits: the far end of a meteor at the edge can be cut off.
+
+**The sky comes back by itself after the browser's graphics restart,** at any stage of a game, with the same zoom, time and chosen shower.
+- Only tested, at six stages, by test/graphics_restart.mjs. It crashes Chromium's GPU process, on a GPU that's drawn in software, and is skipped if Chromium can't do that.
 
 **A group that's marked at its fit shows its letter once there.** That's the fit's letter, which keeps its "?" if the fit isn't firm. A mark counts as at the fit if it's drawn within 6 pixels of it.
 - Only tested, for firm fits.

@@ -80,13 +80,25 @@ await send("Page.enable", {}, tab)
 await send("Emulation.setDeviceMetricsOverride", { width: 1280, height: 800, deviceScaleFactor: 1, mobile: false }, tab)
 
 async function evaluate(expression) {
-  const { result, exceptionDetails } = await send("Runtime.evaluate", { expression, returnByValue: true }, tab)
-  if (exceptionDetails) throw new Error(`${expression}: ${result.description}`)
+  const params = { expression, returnByValue: true, awaitPromise: true }
+  const { result, exceptionDetails } = await send("Runtime.evaluate", params, tab)
+  if (exceptionDetails) throw new Error(result.description)
   return result.value
 }
 
 // Reading a canvas's own pixels could take it off the GPU.
 async function screenshot() { return (await send("Page.captureScreenshot", {}, tab)).data }
+
+// This runs in the page. Each of the two canvases may round a color differently when it's repainted.
+async function areAlike(...pictures) {
+  const [a, b] = await Promise.all(pictures.map(async picture => {
+    const bitmap = await createImageBitmap(new Blob([Uint8Array.from(atob(picture), c => c.charCodeAt(0))]))
+    const pen = new OffscreenCanvas(bitmap.width, bitmap.height).getContext("2d", { willReadFrequently: true })
+    pen.drawImage(bitmap, 0, 0)
+    return pen.getImageData(0, 0, bitmap.width, bitmap.height).data
+  }))
+  return a.length === b.length && a.every((level, at) => Math.abs(level - b[at]) <= 2)
+}
 
 async function becomesTrue(seconds, condition) {
   for (const end = Date.now() + 1000 * seconds; Date.now() < end; await sleep(200)) {
@@ -131,7 +143,7 @@ for (const [name, [saved, ...buttons]] of Object.entries(stages)) {
   }
 
   restarts += 1
-  if (!await becomesTrue(6, async () => await screenshot() === before)) {
+  if (!await becomesTrue(6, async () => evaluate(`(${areAlike})("${before}", "${await screenshot()}")`))) {
     console.error(`${name} didn't come back`)
     process.exitCode = 1
   }

@@ -1,6 +1,8 @@
 // Copying the link to a night.
 import test_tabs { BrowserTab, css, wait }
-import ./helpers { RefusingCopier, begin_night, develop_anyway, expose, game_after, open_game, open_page, settle }
+import ./helpers {
+  RefusingCopier, begin_night, develop_anyway, expose, game_after, open_game, open_page, settle,
+}
 import ./state/copying { Copier }
 
 with test_tabs

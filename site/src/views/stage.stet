@@ -34,8 +34,15 @@ fn description() -> Text {
 }
 
 pub view Stage() {
+  // When the browser's graphics restart, it gives each canvas back blank.
+  var restorations = 0
+
+  fn repaint_when_restored(canvas: HTMLCanvasElement) {
+    canvas.on_contextrestored(_ => @restorations += 1)
+  }
+
   task paint_backdrop {
-    restart on scenes.scenery
+    restart on scenes.scenery, @restorations
 
     await next_draw()
     pen = pen_for(document.element("canvas#backdrop")) else return
@@ -44,7 +51,7 @@ pub view Stage() {
 
   task paint_overlay {
     run while watch.phase != :developed
-    restart on scenes.work
+    restart on scenes.work, @restorations
 
     await next_draw()
     pen = pen_for(document.element("canvas#sky")) else return
@@ -53,7 +60,7 @@ pub view Stage() {
 
   task paint_exposure {
     run while watch.phase == :developed
-    restart on scenes.picture
+    restart on scenes.picture, @restorations
 
     await next_draw()
     pen = pen_for(document.element("canvas#sky")) else return
@@ -61,13 +68,14 @@ pub view Stage() {
   }
 
   <div class="stage" on.mount={follow_size(element)}>
-    <canvas id="backdrop" aria-hidden="true"></canvas>
+    <canvas id="backdrop" aria-hidden="true" on.mount={repaint_when_restored(element)}></canvas>
     <canvas
       id="sky"
       role="application"
       tabindex="0"
       class="tool-{sorting.tool?.name else "none"}"
       aria-label={description()}
+      on.mount={repaint_when_restored(element)}
       on.keydown={pointing.press_key(event)}
       on.blur={pointing.leave()}
       on.pointerdown={pointing.press(event)}
