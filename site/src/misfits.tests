@@ -140,3 +140,44 @@ test "while a group has an odd track, the others' fit isn't shown as one to trus
   expect not is_drawn_firm(tab, source) and icon_of_fit(tab) != firm_icon
   expect tab.texts(css(".place")) == [Shower.green.fit]
 }
+
+test "two wrong streaks whose speeds are plainly off are dropped without the rest of their group" {
+  tab = open_game(game_after(still_aims(8), number: 82))
+  sky = Night(82, :quiet)
+  lens = chart(tab, month: sky.month)
+  gather_at(tab, lens.point(sphere.place(23.9, 55.6)), 61, 71)
+  good = saved_game(tab)
+  expect group_sizes(tab)[0] == "11"
+
+  tab.click("Pick")
+  for (speed, clock) in [(56, "02:28"), (55, "05:27")] {
+    click_at(tab, lens.point(caught_streak(sky, speed, clock).1.track.origin))
+  }
+
+  expect group_sizes(tab)[0] == "13" and verdict(tab) == "These tracks don't all meet"
+  expect offers(tab) == ["Drop 2 misfits"]
+  tab.click("Drop 2 misfits")
+  expect saved_game(tab) == good and verdict(tab) == "A firm fit"
+  expect tab.has_text(css(".place"), "23h 54m, +55.6°")
+}
+
+test "with two wrong streaks, Drop goes by speed alone if it would take half of the group" {
+  set_time_limit(2m)
+  (pair, is_offered) = each(
+    ([(45, "22:04"), (69, "05:05")], true),  // Just half of the group would go.
+    ([(57, "02:15"), (57, "03:55")], false),
+    ([(24, "22:23"), (57, "03:55")], true),  // Only these two would go.
+  )
+  tab = open_game(game_after(still_aims(8)))
+  gather(tab, chart(tab), :blue)
+  good = members(tab, :a)
+  for (speed, clock) in pair { pick(tab, chart(tab), speed, clock) }
+  expect members(tab, :a).size == 20 and verdict(tab) == "These tracks don't all meet"
+  if is_offered {
+    expect offers(tab) == ["Drop 2 misfits"]
+    tab.click("Drop 2 misfits")
+    expect members(tab, :a) == good
+  } else {
+    expect offers(tab).is_empty()
+  }
+}
