@@ -41,6 +41,9 @@ pub fn summarize(group: Group, book: Notebook, streaks: [Streak]) -> Summary {
     result.misfits.has(at) == (book.group_of(at) == group and is_suspect(streaks[at], result))
   }
 
+  // However wrong the fit is, dropping the misfits never empties a group.
+  claim result.members.is_empty() or any at in result.members { not result.misfits.has(at) }
+
   members = book.members(group, streaks.size)
   own = members.map(at => streaks[at])
   tracks = members.map(at => streaks[at].track)

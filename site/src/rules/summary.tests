@@ -183,3 +183,18 @@ test "an odd track leaves a group with the speed that it had, and is its only ne
   moved = before.misfits.map(misfit => if misfit < at { misfit } else { misfit + 1 })
   expect after.misfits == (moved + [at]).sorted()
 }
+
+test "whatever is in a group, Drop leaves some of it, and takes half only for their speeds" (
+  drawn: List<(u8, u8, u8)>,
+) {
+  streaks = drawn.map(((angle, twist, speed)) => {
+    streak_at(F64(angle) * 37.0, 0, 34 + speed % 16, twist: F64(twist % 4) * 50.0)
+  })
+
+  summary = summary_of(streaks)
+  speed = summary.speed else return
+  expect summary.misfits.size < streaks.size
+  if summary.odd is none and 2 * summary.misfits.size >= streaks.size {
+    expect summary.misfits.all(at => (streaks[at].speed - speed).abs() > 5)
+  }
+}
