@@ -44,9 +44,14 @@ There are just 299,997 nights, so some rules are *tried on every night*, by slow
 - Only tested: that a fitted place is found, and that it's the best one, on which the rules for a firm fit rely. Also the ellipse's direction and its exact radii, and that a bundle with one crossing track gets this warning and not another. On 30 nights, every firm fit of a rightly sorted shower was within 4° of the truth. That's no guarantee: on 3,000 nights, one of 30,190 was 4.2° out.
 
 **One wrong track in a good group is singled out.** A track is the *odd one* if its group's fit isn't firm, the fit would be firm without it, and it doesn't lead back to within 5° of that firm fit's source. The tool then says "These tracks don't all meet", and calls that track a *misfit*. Any other streak is then a misfit only if its speed is wrong. If several tracks could be the odd one, it's the one whose great circle passes farthest from the others' source, or in a tie the earliest. Meanwhile the tool shows the others' fit. A group's speed is the median of its streaks' speeds, leaving out any odd one. Of an even number, that's the higher of the middle two.
-- Proved: whenever a group has such a track, the verdict is that the tracks don't all meet, and never that they're nearly parallel. Exactly one track fails to lead back to the place that's shown, and it's one that could be the odd one. A group's misfits are just its streaks that are over 5 km/s from its speed, and, when its tracks don't all meet, those that don't lead back to that place. A group's speed is the median that's given here, and whatever speed an odd track has, the group's speed and its other misfits are the same.
+- Proved: whenever a group has such a track, the verdict is that the tracks don't all meet, and never that they're nearly parallel. Exactly one track fails to lead back to the place that's shown, and it's one that could be the odd one. The group's misfits are then just that track, and its streaks that are over 5 km/s from its speed. A group's speed is the median that's given here, and whatever speed an odd track has, the group's speed and its other misfits are the same.
 - Only tested: the choice among several, which place is shown, and that the page gives this verdict and speed, and offers that track to drop.
-- Its limits: with two or more wrong tracks, the tool may blame good ones, or call the tracks nearly parallel. With two added to a firm group on simulated nights, it did the first 45% of the time, and the second another 16%. A good track takes the blame if it has as good a claim to be the odd one, as on Storm 134. Even a group with no wrong streak can have a misfit: by its direction very rarely, as on Busy 596, and by its speed in about one group in 500. A stray that leads to within 5° of the source isn't odd, so it's a misfit only by its speed, which counts toward the median.
+- Its limits: with two or more wrong tracks, the tool may blame good ones, or call the tracks nearly parallel. With two added to a firm group, in 68,019 tries on 3,000 simulated nights, it did the first 35% of the time, and the second another 17%. Those were 28% and 35% with a camera that was never moved, and 41% and 1% with one that turned 135° each hour. A good track takes the blame if it has as good a claim to be the odd one, as on Storm 134. Even a group with no wrong streak can have a misfit: by its direction very rarely, as on Busy 596, and by its speed in about one group in 500. A stray that leads to within 5° of the source isn't odd, so it's a misfit only by its speed, which counts toward the median.
+
+**Dropping misfits never empties a group.** In a group with no odd track, a streak is *suspect* if it's over 5 km/s from the group's speed, or if the tracks don't all meet and it doesn't lead back to the place that's shown. The suspects are the misfits, unless they're half of the group or more. Then Drop holds back, and only the streaks that are over 5 km/s from the group's speed are misfits. With no misfits, Drop isn't offered.
+- Proved: a group with no odd track has just the misfits that are given here. Any group that has streaks has one that's no misfit.
+- Only tested: that the page offers and drops just the misfits.
+- Its limits: when Drop holds back, it leaves any wrong track that has the right speed. It can still take good tracks, if the suspects are under half of the group, or by their speeds.
 
 **Gather keeps a second shower out of a group.** A firm fit within 10° of the click gets the tracks, whatever its speed. Failing that, the group in hand gets them, unless it's passed over. It's passed over if it's known to lead elsewhere: its fit is firm or has an odd track, and is 10° or more away, or its tracks are nearly parallel, and their line passes as far off. It's also passed over if fewer than half of its streaks *agree* with the click. A streak agrees if its speed is among those shown, and its track leads back to within 10° of the click. An empty group is never passed over. When the group in hand is, the first empty group gets the tracks. If none is empty, Gather refuses: nothing changes, there's nothing to undo, and a notice says to choose another group, clear one, or use Pick. The cursor shows the refusal before the click. Pick can put any streak in any group.
 - Proved: Gather's choice of group, or its refusal, is just as given here. So it never chooses a group whose fit is firm and 10° or more away. That doesn't prove that two showers never mix, and sometimes they do (see the limits).

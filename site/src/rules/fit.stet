@@ -75,6 +75,13 @@ pub fn fit(tracks: [GreatCircle]) -> Fit {
       and (result.verdict == :firm) == deserves_trust(tracks, estimate)
   }
 
+  // An odd track is never alone, and is the only one that misses the place that's shown.
+  claim if result.has_odd_track {
+    tracks.size >= 2 and result.estimate is some(estimate) and any odd in 0..tracks.size {
+      every at in 0..tracks.size { estimate.explains(tracks[at]) == (at != odd) }
+    }
+  }
+
   together = fit_together(tracks)
   if together.verdict == :firm { return together }
 
@@ -182,11 +189,9 @@ pub fn Estimate.explains(self, track: GreatCircle) -> Bool {
   leads_back_to(track, @source, widest_miss)
 }
 
-// The odd track's position among those that were fitted.
-pub fn Fit.odd_among(self, tracks: [GreatCircle]) -> Int? {
-  if not @has_odd_track { return none }
-  others = try @estimate
-  tracks.find_where(track => not others.explains(track))
+// Whether this, of the tracks that were fitted, is the odd one.
+pub fn Fit.singles_out(self, track: GreatCircle) -> Bool {
+  @has_odd_track and @estimate is some(others) and not others.explains(track)
 }
 
 fn best_source(tracks: [GreatCircle]) -> Direction? {

@@ -9,7 +9,7 @@ import ./sphere { Direction, separation }
 const speed_tolerance = 5
 
 // `odd` is the streak that has the fit's odd track, and `speed` is the median of the rest. The
-// `misfits` miss the group's source, or don't share its speed.
+// `misfits` are those that Drop would take.
 pub data Summary {
   group: Group,
   members: List<Int>,
@@ -36,10 +36,15 @@ pub fn summarize(group: Group, book: Notebook, streaks: [Streak]) -> Summary {
   claim result.speed
     == median(result.members.filter(at => at != result.odd).map(at => streaks[at].speed))
 
-  // Dropping the misfits takes every member that's wrong, and nothing else.
-  claim every at in 0..streaks.size {
-    result.misfits.has(at) == (book.group_of(at) == group and is_suspect(streaks[at], result))
-  }
+  // Dropping the misfits takes the members that are wrong, and nothing else.
+  claim are_misfits(
+    result.misfits,
+    result.members,
+    streaks,
+    result.odd,
+    result.speed else 0,
+    result.fit,
+  )
 
   // However wrong the fit is, dropping the misfits never empties a group.
   claim result.members.is_empty() or any at in result.members { not result.misfits.has(at) }
@@ -48,8 +53,12 @@ pub fn summarize(group: Group, book: Notebook, streaks: [Streak]) -> Summary {
   own = members.map(at => streaks[at])
   tracks = members.map(at => streaks[at].track)
   found = fit.fit(tracks)
-  odd = found.odd_among(tracks).map(position => members[position])
-  speed = median(members.filter(at => at != odd).map(at => streaks[at].speed))
+  odd = members.first_where(at => found.singles_out(streaks[at].track))
+  proof map_is(members, at => streaks[at].track)
+  prove members.is_empty() or any at in members { at != odd }
+  speed = speed_without(odd, members, streaks)
+  misfits = misfits_among(members, streaks, odd, speed else 0, found)
+  prove members.is_empty() or any at in members { not misfits.has(at) }
   Summary {
     group,
     members,
@@ -57,13 +66,24 @@ pub fn summarize(group: Group, book: Notebook, streaks: [Streak]) -> Summary {
     speed,
     hourly: hours.all.map(hour => own.count(streak => streak.hour == hour)),
     fit: found,
-    misfits: members.filter(at => is_misfit(streaks[at], speed else 0, found)),
+    misfits,
   }
+}
+
+fn speed_without(odd: Int?, members: [Int], streaks: [Streak]) -> Int? {
+  proved require every at in members { 0 <= at < streaks.size }
+  claim result == median(members.filter(at => at != odd).map(at => streaks[at].speed))
+  claim if any at in members { at != odd } {
+    any at in members { at != odd and streaks[at].speed == (result else 0) }
+  }
+
+  median(members.filter(at => at != odd).map(at => streaks[at].speed))
 }
 
 // Of an even number, it's the higher of the two in the middle.
 fn median(speeds: [Int]) -> Int? {
   claim (result is none) == speeds.is_empty()
+  claim if result is some(middle) { speeds.has(middle) }
   claim if result is some(middle) {
     speeds.count(speed => speed < middle)
       <= speeds.size / 2
@@ -79,14 +99,75 @@ spec fn is_odd(streak: Streak, found: Fit) -> Bool {
     and not leads_back_to(streak.track, estimate.source, 5.0)
 }
 
-spec fn is_suspect(streak: Streak, summary: Summary) -> Bool {
-  misses_source = summary.fit.estimate is some(estimate) and not estimate.explains(streak.track)
-  (streak.speed - (summary.speed else 0)).abs() > 5
-    or (summary.fit.verdict == :scattered and misses_source)
+// An odd track is a misfit, and so is a streak whose speed is off. With no odd track, so are the
+// other suspects, unless the suspects are half of the group or more.
+spec fn are_misfits(
+  misfits: [Int],
+  members: [Int],
+  streaks: [Streak],
+  odd: Int?,
+  speed: Int,
+  found: Fit,
+) -> Bool {
+  if odd is not none
+      or 2 * members.count(at => is_suspect(streaks[at], speed, found)) >= members.size {
+    every at in 0..streaks.size {
+      misfits.has(at) == (members.has(at) and (at == odd or (streaks[at].speed - speed).abs() > 5))
+    }
+  } else {
+    every at in 0..streaks.size {
+      misfits.has(at) == (members.has(at) and is_suspect(streaks[at], speed, found))
+    }
+  }
 }
 
-fn is_misfit(streak: Streak, speed: Int, found: Fit) -> Bool {
-  if (streak.speed - speed).abs() > speed_tolerance { return true }
+spec fn is_suspect(streak: Streak, speed: Int, found: Fit) -> Bool {
+  misses_source = found.estimate is some(estimate) and not estimate.explains(streak.track)
+  (streak.speed - speed).abs() > 5 or (found.verdict == :scattered and misses_source)
+}
+
+fn misfits_among(
+  members: [Int],
+  streaks: [Streak],
+  odd: Int?,
+  speed: Int,
+  found: Fit,
+) -> List<Int> {
+  proved require every at in members { 0 <= at < streaks.size }
+  claim are_misfits(result, members, streaks, odd, speed, found)
+  claim if any at in members { at != odd and streaks[at].speed == speed } {
+    any at in members { not result.has(at) }
+  }
+
+  if odd is none {
+    suspects = members.filter(at => seems_wrong(streaks[at], speed, found))
+    proof filter_is(members, at => seems_wrong(streaks[at], speed, found))
+    proof count_same(
+      members,
+      at => seems_wrong(streaks[at], speed, found),
+      at => is_suspect(streaks[at], speed, found),
+    )
+    prove suspects.size == members.count(at => is_suspect(streaks[at], speed, found))
+    prove every at in members { suspects.has(at) == is_suspect(streaks[at], speed, found) }
+    proof if every at in members { seems_wrong(streaks[at], speed, found) } {
+      filter_all(members, at => seems_wrong(streaks[at], speed, found))
+    }
+
+    prove suspects.size == members.size or any at in members { not suspects.has(at) }
+
+    // Two wrong tracks can drag the fit so far that the good ones miss it.
+    if 2 * suspects.size < members.size { return suspects }
+  }
+
+  members.filter(at => at == odd or is_off_speed(streaks[at], speed))
+}
+
+fn is_off_speed(streak: Streak, speed: Int) -> Bool {
+  (streak.speed - speed).abs() > speed_tolerance
+}
+
+fn seems_wrong(streak: Streak, speed: Int, found: Fit) -> Bool {
+  if is_off_speed(streak, speed) { return true }
 
   // Parallel tracks cross wherever their errors take them, so missing that place means nothing.
   found.verdict == :scattered
@@ -115,10 +196,25 @@ pub proof fn odd_speed_is_no_matter(
 
   if summarize(group, book, a) returns with_a and summarize(group, book, b) returns with_b {
     map_same(with_a.members, at => a[at].track, at => b[at].track)
-    prove identical(with_a.fit, with_b.fit) and with_a.odd == with_b.odd
+    prove identical(with_a.fit, with_b.fit) and identical(with_a.members, with_b.members)
+    prove every at in with_a.members {
+      with_a.fit.singles_out(a[at].track) == with_b.fit.singles_out(b[at].track)
+    }
+
+    prove with_a.odd == with_b.odd
     if with_a.odd == odd {
       map_same(with_a.members.filter(at => at != with_a.odd), at => a[at].speed, at => b[at].speed)
       prove with_a.speed == with_b.speed
+      spec speed = with_a.speed else 0
+      prove every at in 0..a.size {
+        with_a.misfits.has(at)
+          == (with_a.members.has(at) and (at == odd or (a[at].speed - speed).abs() > 5))
+      }
+
+      prove every at in 0..b.size {
+        with_b.misfits.has(at)
+          == (with_a.members.has(at) and (at == odd or (b[at].speed - speed).abs() > 5))
+      }
     }
   }
 }
