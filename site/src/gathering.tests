@@ -6,8 +6,10 @@ import ./helpers {
   open_game, paint_near, point_at, saved_game, settle, still_aims, verdict,
 }
 import ./rules/camera
+import ./rules/night { Month, Night }
 import ./rules/notebook
 import ./rules/sphere { Direction, GreatCircle }
+import ./sky/lens { Point }
 
 with test_tabs
 
@@ -119,4 +121,62 @@ test "before a click that would be refused, the cursor says so, and no track lig
   settle()
   expect points.all(point => paint_near(tab, point).a == 0)
   expect words_reach(tab, crossing, 10.0) and not words_reach(tab, crossing, 60.0)
+}
+
+// Two showers of Night 1040, Storm, which are 16 degrees apart, gathered into these groups.
+fn with_two_close_fits(southern: Str, northern: Str) -> BrowserTab {
+  tab = open_game(game_after(still_aims(8), number: 1040, difficulty: :storm))
+  choose_group(tab, southern)
+  gather_at(tab, on_their_line(tab, 30.6), 29, 39)
+  expect verdict(tab) == "A firm fit"
+  choose_group(tab, northern)
+  gather_at(tab, chart(tab, month: close_month()).point(sphere.place(12.383, 47.0)), 60, 70)
+  expect verdict(tab) == "A firm fit"
+  tab
+}
+
+fn close_month() -> Month { Night(1040, :storm).month }
+
+fn on_their_line(tab: BrowserTab, declination: F64) -> Point {
+  chart(tab, month: close_month()).point(sphere.place(12.35, declination))
+}
+
+test "of two firm fits that are near a click, the nearer gets the tracks, whichever is in hand" {
+  set_time_limit(2m)
+  (declination, sizes) = each((39.8, "17 27"), (38.0, "24 20"))
+  tab = with_two_close_fits("A", "B")
+  expect group_sizes(tab)[..2] == ["17", "20"]
+  choose_group(tab, each("A", "B"))
+  click_at(tab, on_their_line(tab, declination))
+  expect group_sizes(tab)[..2].join(" ") == sizes
+}
+
+// Which pixels are white, in three rows through the letter that ends the cursor's words.
+fn cursor_letter(southern: Str, northern: Str) -> List<Bool> {
+  tab = with_two_close_fits(southern, northern)
+  choose_group(tab, southern)
+  point = on_their_line(tab, 39.8)
+  point_at(tab, point)
+  settle()
+  lens = chart(tab, month: close_month())
+  height = 14.0 + notebook.ring_radius * lens.pixels_a_degree(lens.place(point))
+  pixels = List.filled_by(60, at => {
+    color = tab.color_at(
+      css("#sky"),
+      point.x + F64(24 + at % 20),
+      point.y - height + F64(at / 20 * 3 - 4),
+    )
+    color.a > 250 and min(color.r, color.b) > 250
+  })
+
+  tab.close()
+  pixels
+}
+
+test "the cursor names the nearer of two firm fits" {
+  set_time_limit(2m)
+
+  // Where the nearer fit has the earlier letter too, there's no doubt what it says.
+  (says_a, says_b) = (cursor_letter("B", "A"), cursor_letter("C", "B"))
+  expect says_a != says_b and cursor_letter("A", "B") == says_b
 }
