@@ -276,6 +276,14 @@ pub fn group_for(click: Click, streaks: [Streak], summaries: [Summary], active: 
     result == active
   }
 
+  // Of the firm fits that are there, none is nearer than the one that gets the tracks, and none
+  // that's listed before it is as near.
+  claim if has_firm_fit {
+    any chosen in 0..summaries.size {
+      result == summaries[chosen].group and is_nearest(chosen, summaries, click.place)
+    }
+  }
+
   // However the groups stand, a firm fit is never spoiled by a click that's far from it.
   claim if result is some(group) and summaries.any(summary => summary.group == active) {
     any summary in summaries {
@@ -298,6 +306,17 @@ spec fn is_firm_at(summary: Summary, place: Direction) -> Bool {
   summary.fit.verdict == :firm
     and summary.fit.estimate is some(estimate)
     and separation(estimate.source, place) < 10.0
+}
+
+spec fn is_nearest(chosen: Int, summaries: [Summary], place: Direction) -> Bool {
+  is_firm_at(summaries[chosen], place) and every at, other in summaries {
+    (least, distance) = (distance_of(summaries[chosen], place), distance_of(other, place))
+    not is_firm_at(other, place) or if at < chosen { least < distance } else { least <= distance }
+  }
+}
+
+spec fn distance_of(summary: Summary, place: Direction) -> F64 {
+  if summary.fit.estimate is some(estimate) { separation(estimate.source, place) } else { 180.0 }
 }
 
 spec fn is_spoiled(summary: Summary, place: Direction) -> Bool {

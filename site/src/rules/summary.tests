@@ -1,4 +1,5 @@
 import ./camera { Aim }
+import ./fit { Estimate }
 import ./hours { Hour }
 import ./night { Difficulty, Night, NightNumber }
 import ./sphere { GreatCircle }
@@ -197,4 +198,33 @@ test "whatever is in a group, Drop leaves some of it, and takes half only for th
   if summary.odd is none and 2 * summary.misfits.size >= streaks.size {
     expect summary.misfits.all(at => (streaks[at].speed - speed).abs() > 5)
   }
+}
+
+test "of any firm fits round a click, the nearest gets the tracks, or in a tie the earlier letter" (
+  steps: [u8; 5],
+  active: Group,
+) {
+  firm = summary_of([0.0, 45.0, 90.0, 135.0].map(angle => streak_at(angle, 0, 40)))
+  estimate = firm.fit.estimate else panic("the fit is firm")
+
+  // Fits that are equally far are in the same place, so that their tie is exact.
+  distances = steps.map(step => 1 + step % 5 * 3)
+  summaries = Group.all.map(group => {
+    distance = F64(distances[Int(group)])
+    moved = Estimate {
+      ..estimate,
+      source: GreatCircle.leaving(source, 50.0 * distance).at(0.98 * distance),
+    }
+
+    Summary { ..firm, group, members: [], fit: Fit { verdict: :firm, estimate: moved } }
+  })
+
+  least = distances.min() else panic("there are five")
+  expected = if least <= 10 {
+    Group.all.first_where(group => distances[Int(group)] == least)
+  } else {
+    active
+  }
+
+  expect group_for(click_at(source), [], summaries, active) == expected
 }
