@@ -53,10 +53,10 @@ There are just 299,997 nights, so some rules are *tried on every night*, by slow
 - Only tested: that the page offers and drops just the misfits.
 - Its limits: when Drop holds back, it leaves any wrong track that has the right speed. It can still take good tracks, if the suspects are under half of the group, or by their speeds.
 
-**Gather keeps a second shower out of a group.** A firm fit within 10° of the click gets the tracks, whatever its speed. Failing that, the group in hand gets them, unless it's passed over. It's passed over if it's known to lead elsewhere: its fit is firm or has an odd track, and is 10° or more away, or its tracks are nearly parallel, and their line passes as far off. It's also passed over if fewer than half of its streaks *agree* with the click. A streak agrees if its speed is among those shown, and its track leads back to within 10° of the click. An empty group is never passed over. When the group in hand is, the first empty group gets the tracks. If none is empty, Gather refuses: nothing changes, there's nothing to undo, and a notice says to choose another group, clear one, or use Pick. The cursor shows the refusal before the click. Pick can put any streak in any group.
-- Proved: Gather's choice of group, or its refusal, is just as given here. So it never chooses a group whose fit is firm and 10° or more away. That doesn't prove that two showers never mix, and sometimes they do (see the limits).
-- Only tested: that the 10° and the line of nearly parallel tracks are measured rightly, that the page puts the tracks in the group that was chosen, that a refusal changes nothing, and the cursor and the notice.
-- Its limits: two showers may still mix when half of the group happens to agree. Three hours into 300 simulated nights, 54 of 1,172 clicks on true sources did that with all speeds shown, and none did with just the shower's own. Sources are at least 12° apart, so a click between two close ones can be within 10° of the other's firm fit, which then gets the tracks. If two firm fits are that near, the earlier letter gets them, even if the other is nearer.
+**Gather keeps a second shower out of a group.** A firm fit within 10° of the click gets the tracks, whatever its speed. Of several, it's the nearest, whichever group is in hand, or in an exact tie the earlier letter. Failing that, the group in hand gets them, unless it's passed over. It's passed over if it's known to lead elsewhere: its fit is firm or has an odd track, and is 10° or more away, or its tracks are nearly parallel, and their line passes as far off. It's also passed over if fewer than half of its streaks *agree* with the click. A streak agrees if its speed is among those shown, and its track leads back to within 10° of the click. An empty group is never passed over. When the group in hand is, the first empty group gets the tracks. If none is empty, Gather refuses: nothing changes, there's nothing to undo, and a notice says to choose another group, clear one, or use Pick. The cursor shows the refusal before the click. Pick can put any streak in any group.
+- Proved: Gather's choice of group, or its refusal, is just as given here. So it never chooses a group whose fit is firm and 10° or more away, and of the firm fits within 10°, none is nearer than the one that it chooses. That doesn't prove that two showers never mix, and sometimes they do (see the limits).
+- Only tested: that the 10° and the line of nearly parallel tracks are measured rightly, that the page lists the groups in order of letter, that it puts the tracks in the group that was chosen, that a refusal changes nothing, and the cursor and the notice.
+- Its limits: two showers may still mix when half of the group happens to agree. Three hours into 300 simulated nights, 54 of 1,172 clicks on true sources did that with all speeds shown, and none did with just the shower's own. Sources are at least 12° apart, so a click between two close ones can be within 10° of the other's firm fit, which then gets the tracks unless their own is firm and nearer.
 
 **A cloudy night catches just what the clear one would, less the hidden meteors.** The clouds depend on the night's number alone, and take no part in the stars' turning. The wind comes from bearing 47° × the number. Six round clouds, each 40° in radius, circle a level axis that lies across the wind, at 20° an hour, rising upwind. Their middles are 60° apart round the axis, and by turns 30° left and right of the circle that passes overhead, as you face upwind. At dusk, a left one's middle is 10° × the number past rising. A meteor is *hidden* if its middle is in a cloud at the moment that it falls. It leaves no streak and no flash, but counts in its hour's tally, and is in the developed picture. Any other is seen whole, and measured as on a clear night. New players and games from an earlier version get Clear.
 - Proved: with the same aims, a cloudy night catches the clear one's meteors less the hidden ones, in the same order, and each streak is measured from its meteor alone. Every meteor of an exposed hour counts in the tally, but only those that aren't hidden get a flash. In the results, the numbers caught and hidden add up to the clear night's catch. A clear game has no clouds and hides nothing, and a cloudy one's clouds go by its number alone.

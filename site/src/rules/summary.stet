@@ -291,15 +291,46 @@ pub fn group_for(click: Click, streaks: [Streak], summaries: [Summary], active: 
     }
   }
 
-  for summary in summaries {
-    if summary.firm_source() is some(source) and separation(source, click.place) < same_source {
-      return summary.group
-    }
-  }
-
+  if nearest_firm_fit(summaries, click.place) is some(at) { return summaries[at].group }
   is_taken = summaries.any(summary => summary.group == active and summary.rejects(click, streaks))
   if not is_taken { return active }
   summaries.first_where(summary => summary.members.is_empty())?.group
+}
+
+// The position of the nearest firm fit that could have this place as its source.
+fn nearest_firm_fit(summaries: [Summary], place: Direction) -> Int? {
+  claim if result is some(at) {
+    0 <= at < summaries.size and is_nearest(at, summaries, place)
+  } else {
+    every summary in summaries { not is_firm_at(summary, place) }
+  }
+
+  var nearest: Int? = none, least = same_source
+  for at, summary in summaries {
+    invariant if nearest is some(known) {
+      0 <= known < at
+        and is_firm_at(summaries[known], place)
+        and least == distance_of(summaries[known], place)
+    } else {
+      least == same_source
+    }
+
+    invariant every other in 0..at {
+      not is_firm_at(summaries[other], place)
+        or (nearest is some(known)
+          and if other < known {
+            least < distance_of(summaries[other], place)
+          } else {
+            least <= distance_of(summaries[other], place)
+          })
+    }
+
+    source = summary.firm_source() else continue
+    distance = separation(source, place)
+    if distance < least { (nearest, least) = (at, distance) }
+  }
+
+  nearest
 }
 
 spec fn is_firm_at(summary: Summary, place: Direction) -> Bool {
