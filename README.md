@@ -112,6 +112,9 @@ There are just 299,997 nights, so some rules are *tried on every night*, by slow
 **The sky comes back by itself after the browser's graphics restart,** at any stage of a game, with the same zoom, time and chosen shower.
 - Only tested, at six stages, by test/graphics_restart.mjs. It crashes Chromium's GPU process, on a GPU that's drawn in software, and is skipped if Chromium can't do that.
 
+**From 320 pixels up, every control fits across the screen,** and nothing scrolls sideways. Below 360 pixels, the tools keep their names and lose their icons.
+- Only tested, on a touch screen of six widths, at each stage and in each dialog.
+
 **A group that's marked at its fit shows its letter once there.** That's the fit's letter, which keeps its "?" if the fit isn't firm. A mark counts as at the fit if it's drawn within 6 pixels of it.
 - Only tested, for firm fits.
 

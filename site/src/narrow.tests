@@ -68,7 +68,9 @@ fn expect_fits(tab: BrowserTab) {
       expect 0.0 <= box.x and box.x + box.width <= F64(width)
     }
 
-    expect not tab.overflows_horizontally(css("html, .desk, dialog, .toolbar button"))
+    expect not tab.overflows_horizontally(
+      css("html, .desk, dialog, [role=tablist], .toolbar button")
+    )
   }
 }
 

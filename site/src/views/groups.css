@@ -1,6 +1,14 @@
 .groups :global([role="tablist"]) { gap: 0; margin: 0; }
-.groups :global([role="tab"]) { flex: 1; justify-content: center; gap: 0.4rem; padding-inline: 0; }
 .groups :global([role="tabpanel"]) { padding: 0; margin: 0; }
+
+/* Where five marked groups have no room side by side, each one's check goes under its letter. */
+.groups :global([role="tab"]) {
+  flex: 1;
+  flex-wrap: wrap;
+  place-content: center;
+  gap: 0 0.4rem;
+  padding-inline: 0;
+}
 
 .letter {
   display: grid;

@@ -19,3 +19,8 @@
   .tools button { justify-content: center; padding-inline: 0.4rem; }
   .history button { width: 2.4rem; }
 }
+
+/* A small phone has room for the tools' names, but not for their icons too. */
+@media (width < 22.5rem) {
+  .tools :global(svg) { display: none; }
+}
