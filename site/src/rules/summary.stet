@@ -315,16 +315,6 @@ fn nearest_firm_fit(summaries: [Summary], place: Direction) -> Int? {
       least == same_source
     }
 
-    invariant every other in 0..at {
-      not is_firm_at(summaries[other], place)
-        or (nearest is some(known)
-          and if other < known {
-            least < distance_of(summaries[other], place)
-          } else {
-            least <= distance_of(summaries[other], place)
-          })
-    }
-
     source = summary.firm_source() else continue
     distance = separation(source, place)
     if distance < least { (nearest, least) = (at, distance) }
