@@ -141,13 +141,13 @@ fn misfits_among(
 
   if odd is none {
     suspects = members.filter(at => seems_wrong(streaks[at], speed, found))
-    proof filter_is(members, at => seems_wrong(streaks[at], speed, found))
+
+    // The suspects are counted as the claim counts them, and a count under the size leaves one out.
     proof count_same(
       members,
       at => seems_wrong(streaks[at], speed, found),
       at => is_suspect(streaks[at], speed, found),
     )
-    prove suspects.size == members.count(at => is_suspect(streaks[at], speed, found))
     prove every at in members { suspects.has(at) == is_suspect(streaks[at], speed, found) }
     proof if every at in members { seems_wrong(streaks[at], speed, found) } {
       filter_all(members, at => seems_wrong(streaks[at], speed, found))
@@ -155,7 +155,7 @@ fn misfits_among(
 
     prove suspects.size == members.size or any at in members { not suspects.has(at) }
 
-    // Two wrong tracks can drag the fit so far that the good ones miss it.
+    // With any more, wrong tracks may have dragged the fit so far that the good ones miss it.
     if 2 * suspects.size < members.size { return suspects }
   }
 
@@ -197,8 +197,9 @@ pub proof fn odd_speed_is_no_matter(
   if summarize(group, book, a) returns with_a and summarize(group, book, b) returns with_b {
     map_same(with_a.members, at => a[at].track, at => b[at].track)
     prove identical(with_a.fit, with_b.fit) and identical(with_a.members, with_b.members)
+    prove every at in with_a.members { identical(a[at].track, b[at].track) }
     prove every at in with_a.members {
-      with_a.fit.singles_out(a[at].track) == with_b.fit.singles_out(b[at].track)
+      with_a.fit.singles_out(a[at].track) == with_a.fit.singles_out(b[at].track)
     }
 
     prove with_a.odd == with_b.odd
