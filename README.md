@@ -42,6 +42,7 @@ There are just 299,997 nights, so some rules are *tried on every night*, by slow
 - Proved, of a firm fit: it has at least three tracks, each leads back to within 5° of the source, and the tool's own estimate of its error is 4° or less. Any fit that meets those, and has no warning or odd track, is firm. So is any group of up to 500 tracks that each lead back to within 1.25° of the fitted place, if two separate pairs of them cross at 70° or more.
 - Proved, of the words: tracks count as nearly parallel when they cross at under 20°. A track leads back to the places within 5° of it that are up to 105° behind its streak, and to no others. Both allow a few hundredths of a degree.
 - Only tested: that a fitted place is found, and that it's the best one, on which the rules for a firm fit rely. Also the ellipse's direction and its exact radii, and that a bundle with one crossing track gets this warning and not another. On 30 nights, every firm fit of a rightly sorted shower was within 4° of the truth. That's no guarantee: on 3,000 nights, one of 30,190 was 4.2° out.
+- Its limits: a firm fit can be where there's no shower, if tracks happen to cross there. On Night 15, Quiet, showing 28–38 km/s and gathering at 3h 06m, +33.0° gives one.
 
 **One wrong track in a good group is singled out.** A track is the *odd one* if its group's fit isn't firm, the fit would be firm without it, and it doesn't lead back to within 5° of that firm fit's source. The tool then says "These tracks don't all meet", and calls that track a *misfit*. Any other streak is then a misfit only if its speed is wrong. If several tracks could be the odd one, it's the one whose great circle passes farthest from the others' source, or in a tie the earliest. Meanwhile the tool shows the others' fit. A group's speed is the median of its streaks' speeds, leaving out any odd one. Of an even number, that's the higher of the middle two.
 - Proved: whenever a group has such a track, the verdict is that the tracks don't all meet, and never that they're nearly parallel. Exactly one track fails to lead back to the place that's shown, and it's one that could be the odd one. The group's misfits are then just that track, and its streaks that are over 5 km/s from its speed. A group's speed is the median that's given here, and whatever speed an odd track has, the group's speed and its other misfits are the same.
@@ -100,6 +101,7 @@ There are just 299,997 nights, so some rules are *tried on every night*, by slow
 
 **One tab never spoils another's work.** Tabs share one game. If it has moved on in a way that a tab hasn't heard of, or while that tab was asking whether to develop or to follow a link, the next step there isn't taken. The tab catches up, and says so.
 - Only tested, for each way to change the game. Two tabs that save within a few milliseconds of each other can still lose a step, since a browser has no lock on its storage.
+- Its limits: a browser that's killed can lose the last minute's play.
 
 **A double click or double tap that closes a dialog counts once.** That goes for its buttons and for a click outside it. The rest does nothing to the sky or the control that was behind, and doesn't move the focus. A press is part of the rest if it comes within half a second of the last one's release, and within 8 pixels of it, or 32 for a finger or a pen. Any other counts as usual.
 - Only tested, with a mouse and a finger: each button that closes a dialog, and a click outside one over the page's controls.
@@ -107,7 +109,7 @@ There are just 299,997 nights, so some rules are *tried on every night*, by slow
 
 **The picture has every meteor of the night.** It opens with at least the middle of each in view, on any screen and also after a reload, and the print has them all too. Only the chart at dawn, before developing, opens zoomed in on a narrow screen.
 - Only tested: the chart's room on canvases of any shape, and how the page opens it on six screens.
-- Its limits: the far end of a meteor at the edge can be cut off.
+- Its limits: the far end of a meteor at the edge can be cut off. The saved picture keeps a shower that's picked out, with the other meteors faint.
 
 **The sky comes back by itself after the browser's graphics restart,** at any stage of a game, with the same zoom, time and chosen shower.
 - Only tested, at six stages, by test/graphics_restart.mjs. It crashes Chromium's GPU process, on a GPU that's drawn in software, and is skipped if Chromium can't do that.
