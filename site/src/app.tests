@@ -1,9 +1,10 @@
 import test_tabs { BrowserTab, css }
 import vectors { vec2 }
 import ./helpers {
-  answered_game, chart, click_at, cloudy_game, dome, expose, first_night, game_after, group_sizes,
-  open_game, open_page, readout, rightly_sorted, roving_aims, settle,
+  answered_game, chart, click_at, cloudy_game, dome, first_night, game_after, group_sizes,
+  open_game, open_page, readout, rightly_sorted, settle,
 }
+import ./rules/sample_aims { roving_aims }
 
 with test_tabs
 

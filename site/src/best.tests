@@ -3,9 +3,10 @@ import json
 import test_tabs { BrowserTab, css, open_tab }
 import ./helpers {
   answered_game, begin_night, cloudy_game, develop_anyway, expose, game_after, open_game, open_page,
-  settle, still_aims,
+  settle,
 }
 import ./rules/logbook { Logbook }
+import ./rules/sample_aims { still_aims }
 
 with test_tabs
 

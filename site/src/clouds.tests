@@ -3,11 +3,12 @@ import json
 import test_tabs { BrowserTab, TestColor, css, wait }
 import ./helpers {
   chart, cloudy_game, dome, expose, first_night, game_after, has_ring, open_game, paint_near,
-  readout, settle, still_aims,
+  readout, settle,
 }
 import ./rules/camera
 import ./rules/game { Game }
 import ./rules/horizon { Bearing }
+import ./rules/sample_aims { starting_aim, still_aims }
 import ./rules/sphere { Direction, GreatCircle, separation }
 import ./rules/weather { Clouds }
 import ./sky/atlas
@@ -89,7 +90,7 @@ test "a cloud dims the stars, but not the ring or a streak" {
   behind =
     streaks.map(it => it.track.at(-it.length / 4.0)).filter(it => from_edge(it, lens, 2.0) < 0.0)
   expect not behind.is_empty() and behind.all(place => paint_near(tab, lens.point(place)).a > 200)
-  expect has_ring(tab, lens, still_aims(1)[0].center(:december, 2.0))
+  expect has_ring(tab, lens, starting_aim.center(:december, 2.0))
 
   stars = atlas.constellations.flat_map(figure => figure.stars).filter(star => {
     lens.horizon.altitude(star.place) > 10.0 and from_edge(star.place, lens, 2.0) < -3.0

@@ -3,10 +3,11 @@ import json
 import test_tabs { BrowserTab, css, open_tab }
 import ./helpers {
   begin_night, chart, click_at, cloudy_game, develop_anyway, expose, first_night, game_after,
-  gap_aims, group_sizes, open_game, open_page, rightly_sorted, settle, still_aims,
+  group_sizes, open_game, open_page, rightly_sorted, settle,
 }
 import ./rules/camera { Aim }
 import ./rules/night { Month }
+import ./rules/sample_aims { gap_aims, still_aims }
 import ./rules/weather { Clouds }
 
 with test_tabs

@@ -2,9 +2,10 @@
 import test_tabs { BrowserTab, css }
 import vectors { vec2 }
 import ./helpers {
-  chart, choose_group, click_at, develop_anyway, expose, game_after, gap_aims, open_game,
-  paint_near, readout, rightly_sorted, roving_aims, saved_game, settle,
+  chart, choose_group, click_at, develop_anyway, expose, game_after, open_game, paint_near, readout,
+  rightly_sorted, saved_game, settle,
 }
+import ./rules/sample_aims { gap_aims, roving_aims }
 import ./rules/sphere
 import ./sky/lens { Point }
 

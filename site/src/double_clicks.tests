@@ -3,8 +3,9 @@ import test_tabs { BoundingBox, BrowserTab, css, wait }
 import vectors { vec2 }
 import ./helpers {
   RefusingCopier, chart, click_at, expose, game_after, open_game, open_page, readout, saved_game,
-  settle, still_aims,
+  settle,
 }
+import ./rules/sample_aims { still_aims }
 import ./rules/sphere
 import ./sky/lens { Point }
 import ./state/copying { Copier }

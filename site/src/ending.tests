@@ -3,12 +3,12 @@ import test_tabs { BrowserTab, css, wait }
 import vectors { vec2 }
 import ./helpers {
   answered_game, chart, click_at, dome, expose, first_night, game_after, offers, open_game,
-  open_page, paint_near, roving_aims, settle, verdict,
+  open_page, paint_near, settle, verdict,
 }
 import ./rules/camera
-import ./rules/horizon
 import ./rules/hours
 import ./rules/night { Meteor, Origin }
+import ./rules/sample_aims { roving_aims }
 
 with test_tabs
 

@@ -4,10 +4,11 @@ import test_tabs { BrowserTab, css }
 import ./rules/fit
 import ./helpers {
   chart, choose_group, click_at, dome, first_night, game_after, group_sizes, open_game, paint_near,
-  rightly_sorted, roving_aims, settle, verdict,
+  rightly_sorted, settle, verdict,
 }
-import ./rules/camera { Aim }
+import ./rules/camera
 import ./rules/hours
+import ./rules/sample_aims { roving_aims, still_aims }
 import ./rules/sphere { Direction }
 
 with test_tabs
@@ -50,7 +51,7 @@ test "turning the sky doesn't move a fitted source among the stars" {
 }
 
 test "one hour's tracks from far off get the warning, and hours from other sides lift it" {
-  aims = [Aim { azimuth: 150.0, altitude: 55.0 }] + roving_aims(8)[1..]
+  aims = still_aims(1) + roving_aims(8)[1..]
   index =
     first_night().showers.find_where(shower => shower.busiest == 0) else panic("none is early")
   tab = open_game(rightly_sorted(game_after(aims[..1])))
@@ -75,7 +76,7 @@ test "a stray spoils a fit until it's dropped" {
 }
 
 test "an uncertain source is told and drawn with the whole length of its doubt" {
-  aims = [Aim { azimuth: 150.0, altitude: 55.0 }]
+  aims = still_aims(1)
   tab = open_game(rightly_sorted(game_after(aims)))
   choose_group(tab, "C")
   settle()

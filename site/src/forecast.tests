@@ -1,9 +1,10 @@
 // The clear shares, while aiming and once an hour is exposed.
 import test_tabs { BrowserTab, css, wait }
 import ./helpers {
-  click_at, cloudy_game, dome, expose, game_after, gap_aims, open_game, point_at, readout, settle,
+  click_at, cloudy_game, dome, expose, game_after, open_game, point_at, readout, settle,
 }
 import ./rules/camera { Aim }
+import ./rules/sample_aims { gap_aims }
 import ./sky/lens { Point }
 
 with test_tabs

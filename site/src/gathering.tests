@@ -3,11 +3,12 @@ import test_tabs { BrowserTab, css }
 import vectors { vec2 }
 import ./helpers {
   chart, choose_group, click_at, dome, expose, first_night, game_after, gather_at, group_sizes,
-  open_game, paint_near, point_at, saved_game, settle, still_aims, verdict,
+  open_game, paint_near, point_at, saved_game, settle, verdict,
 }
 import ./rules/camera
 import ./rules/night { Month, Night }
 import ./rules/notebook
+import ./rules/sample_aims { still_aims }
 import ./rules/sphere { Direction, GreatCircle }
 import ./sky/lens { Point }
 

@@ -7,6 +7,7 @@ import ./rules/game { Game }
 import ./rules/hours
 import ./rules/night { Difficulty, Month, Night, NightNumber }
 import ./rules/notebook { Group }
+import ./rules/sample_aims { gap_aims, roving_aims, still_aims }
 import ./rules/sphere { Direction, GreatCircle }
 import ./rules/weather { Weather }
 import ./sky/lens { Lens, Point }
@@ -83,22 +84,6 @@ pub fn paint_near(tab: BrowserTab, point: Point) -> TestColor {
   around = [vec2(0.0, 0.0), vec2(-0.7, 0.0), vec2(0.7, 0.0), vec2(0.0, -0.7), vec2(0.0, 0.7)]
   colors = around.map(step => tab.color_at(css("#sky"), point.x + step.x, point.y + step.y))
   colors.max_by(color => color.a) else panic("there are five colors")
-}
-
-// Aims that catch each of the first night's showers from several sides.
-pub fn roving_aims(hour_count: Size) -> List<Aim> {
-  List.filled_by(hour_count, hour => Aim { azimuth: F64(hour * 135 % 360), altitude: 55.0 })
-}
-
-// Aims that follow the gaps in the first night's cloud.
-pub const gap_aims: List<Aim> = [
-  (35.0, 60.0), (185.0, 50.0), (210.0, 60.0), (110.0, 35.0),
-  (90.0, 55.0), (70.0, 60.0), (175.0, 35.0), (5.0, 50.0),
-].map(((azimuth, altitude)) => Aim { azimuth, altitude })
-
-// The camera is left where it starts.
-pub fn still_aims(hour_count: Size) -> List<Aim> {
-  List.filled(hour_count, Aim { azimuth: 150.0, altitude: 55.0 })
 }
 
 pub fn game_after(

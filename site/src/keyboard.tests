@@ -1,7 +1,8 @@
 // The arrow keys have no mouse pointer, so the page has to show where they are.
 import test_tabs { BrowserTab, css }
 import vectors { vec2 }
-import ./helpers { game_after, open_game, paint_near, roving_aims, settle }
+import ./helpers { game_after, open_game, paint_near, settle }
+import ./rules/sample_aims { roving_aims }
 import ./sky/lens { Point }
 import ./state/sorting { Tool }
 

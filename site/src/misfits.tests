@@ -3,13 +3,14 @@ import test_tabs { BrowserTab, css }
 import vectors { vec2 }
 import ./helpers {
   chart, choose_group, click_at, dome, first_night, game_after, gather_at, group_sizes, offers,
-  open_game, paint_near, point_at, saved_game, settle, still_aims, verdict,
+  open_game, paint_near, point_at, saved_game, settle, verdict,
 }
 import ./rules/camera { Streak }
 import ./rules/fit
 import ./rules/hours
 import ./rules/night { Night }
 import ./rules/notebook { Group }
+import ./rules/sample_aims { still_aims }
 import ./rules/sphere { Direction }
 import ./sky/lens { Lens }
 

@@ -1,9 +1,10 @@
 // The page fits across a small phone.
 import json
 import test_tabs { BrowserTab, css, open_blank_tab }
-import ./helpers { RefusingCopier, develop_anyway, expose, game_after, settle, still_aims }
+import ./helpers { RefusingCopier, develop_anyway, expose, game_after, settle }
 import ./rules/game { Game }
 import ./rules/notebook { Group }
+import ./rules/sample_aims { still_aims }
 import ./rules/sphere
 import ./rules/weather { Weather }
 import ./state/copying { Copier }

@@ -3,14 +3,12 @@ import json
 import test_tabs { BrowserTab, css, wait }
 import ./helpers {
   answered_game, begin_night, choose_group, click_at, cloudy_game, dome, expose, game_after,
-  gap_aims, group_sizes, open_game, open_page, readout, rightly_sorted, roving_aims, saved_game,
-  settle, still_aims,
+  group_sizes, open_game, open_page, readout, rightly_sorted, saved_game, settle,
 }
 import ./rules/camera { Aim }
+import ./rules/sample_aims { gap_aims, roving_aims, still_aims }
 
 with test_tabs
-
-const first_aim = Aim { azimuth: 150.0, altitude: 55.0 }
 
 test "a new night starts at dusk, with nothing left of the old one" {
   tab = open_game(rightly_sorted(game_after(roving_aims(5))))
@@ -46,7 +44,7 @@ test "however the old night was left, a new one opens as it would in a fresh pag
   for (sky, number) in [("Busy", "3"), ("Quiet", "4"), ("Quiet", "3")] {
     // At its own dusk, beginning the same night again only puts the camera back.
     if (hours, sky, number) == (0, "Quiet", "3") { continue }
-    tab.store(:local, "game", json.encode(game_after(List.filled(hours, first_aim))))
+    tab.store(:local, "game", json.encode(game_after(still_aims(hours))))
     tab.reload()
     tab.click("Pick")
     tab.type("Turn the sky", "30")

@@ -3,9 +3,10 @@ import json
 import test_tabs { BrowserTab, css, open_tab }
 import ./helpers {
   answered_game, begin_night, cloudy_game, develop_anyway, expose, game_after, open_game, open_page,
-  readout, roving_aims, saved_game, settle, still_aims,
+  readout, saved_game, settle,
 }
 import ./rules/game { Game }
+import ./rules/sample_aims { roving_aims, still_aims }
 
 with test_tabs
 

@@ -3,9 +3,9 @@ import json
 import test_tabs { BrowserTab, css }
 import ./helpers {
   chart, cloudy_game, develop_anyway, first_night, game_after, open_game, paint_near, settle,
-  still_aims,
 }
 import ./rules/night { Difficulty, Night }
+import ./rules/sample_aims { still_aims }
 import ./rules/weather { Clouds, is_hidden }
 
 with test_tabs

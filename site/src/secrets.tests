@@ -5,10 +5,11 @@ import test_tabs { BrowserTab, css, open_tab, wait }
 import vectors { vec2 }
 import ./helpers {
   answered_game, chart, expose, first_night, game_after, open_game, open_page, paint_near, readout,
-  roving_aims, settle,
+  settle,
 }
 import ./rules/camera
 import ./rules/night { Meteor }
+import ./rules/sample_aims { roving_aims }
 import ./sky/lens { Lens, Point }
 
 with test_tabs

@@ -3,9 +3,10 @@ import test_tabs { css, open_tab }
 import vectors { vec2 }
 import ./helpers {
   chart, choose_group, click_at, dome, first_night, game_after, group_sizes, open_game, paint_near,
-  point_at, rightly_sorted, roving_aims, saved_game, settle,
+  point_at, rightly_sorted, saved_game, settle,
 }
 import ./rules/camera
+import ./rules/sample_aims { roving_aims }
 import ./rules/sphere { separation }
 
 with test_tabs

@@ -1,9 +1,10 @@
 // The chart of speeds, and narrowing the sky to some of them.
 import test_tabs { css }
 import ./helpers {
-  chart, click_at, first_night, game_after, group_sizes, open_game, paint_near, roving_aims, settle,
+  chart, click_at, first_night, game_after, group_sizes, open_game, paint_near, settle,
 }
 import ./rules/camera
+import ./rules/sample_aims { roving_aims }
 
 with test_tabs
 

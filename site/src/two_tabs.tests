@@ -4,10 +4,11 @@ import json
 import test_tabs { BrowserTab, css, wait }
 import ./helpers {
   answered_game, chart, click_at, expose, first_night, game_after, group_sizes, open_game,
-  rightly_sorted, roving_aims, saved_game, settle,
+  rightly_sorted, saved_game, settle,
 }
 import ./rules/camera
 import ./rules/game { Game }
+import ./rules/sample_aims { roving_aims }
 
 with test_tabs
 

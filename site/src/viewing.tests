@@ -2,10 +2,11 @@
 import test_tabs { BrowserTab, css, wait }
 import vectors { vec2 }
 import ./helpers {
-  chart, click_at, dome, expose, first_night, game_after, has_ring, open_game, roving_aims,
-  open_page, paint_near, readout, settle,
+  chart, click_at, dome, expose, first_night, game_after, has_ring, open_game, open_page,
+  paint_near, readout, settle,
 }
 import ./rules/camera { Aim }
+import ./rules/sample_aims { roving_aims }
 import ./rules/sphere
 import ./sky/lens { Lens }
 

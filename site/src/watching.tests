@@ -4,12 +4,10 @@ import vectors { vec2 }
 import ./helpers {
   click_at, dome, drag, expose, first_night, open_page, paint_near, point_at, readout, settle,
 }
-import ./rules/camera { Aim }
-import ./rules/sphere
+import ./rules/camera
+import ./rules/sample_aims { starting_aim, still_aims }
 
 with test_tabs
-
-const first_aim = Aim { azimuth: 150.0, altitude: 55.0 }
 
 test "a click or a drag aims the camera, though never into the trees" {
   tab = open_page()
@@ -72,7 +70,7 @@ test "each streak is drawn among the stars, with a track that goes backward alon
   expose(tab, 1)
   settle()
   lens = dome(tab, 2.0)
-  streaks = camera.catches(first_night(), [first_aim, first_aim]).map(camera.measure)
+  streaks = camera.catches(first_night(), still_aims(2)).map(camera.measure)
   expect streaks.size >= 3
   for streak in streaks {
     expect paint_near(tab, lens.point(streak.track.at(-streak.length / 4.0))).a > 200
@@ -88,7 +86,7 @@ test "the ring can be dragged while another tool is in hand, but a drag elsewher
   tab.click("Gather")
   drag(tab, lens.center + vec2(100.0, -100.0), lens.center)
   expect readout(tab)[1] == "Camera: south-east, 55° up"
-  drag(tab, lens.point(first_aim.center(:december, 0.0)), lens.center)
+  drag(tab, lens.point(starting_aim.center(:december, 0.0)), lens.center)
   expect readout(tab)[1] == "Camera: overhead"
 }
 
@@ -123,7 +121,7 @@ test "the night goes on when the browser won't save it" {
 
 test "a streak shows only once its meteor has fallen" {
   tab = open_page(is_still: false)
-  times = camera.catches(first_night(), [first_aim]).map(meteor => meteor.time)
+  times = camera.catches(first_night(), still_aims(1)).map(meteor => meteor.time)
   expose(tab, 0)
   wait(2s)
   expect times.count(time => time < 0.4)
@@ -136,8 +134,9 @@ test "slow tracks are red, and fast ones blue" {
   tab = open_page()
   expose(tab, 0)
   settle()
-  streaks =
-    camera.catches(first_night(), [first_aim]).map(camera.measure).sorted_by(streak => streak.speed)
+  streaks = camera.catches(first_night(), still_aims(1))
+    .map(camera.measure)
+    .sorted_by(streak => streak.speed)
   [slow, .., fast] = streaks.map(
     streak => paint_near(tab, dome(tab, 1.0).point(streak.track.at(50.0)))
   ) else panic("there are several streaks")

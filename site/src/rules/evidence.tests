@@ -1,5 +1,6 @@
 import ./night { Difficulty, NightNumber }
 import ./notebook { Group, Notebook }
+import ./sample_aims { gap_aims, still_aims }
 import ./summary { summarize }
 
 test "the evidence has each caught streak, and the flashes of just the exposed hours" (
@@ -43,14 +44,6 @@ test "cloud takes away the hidden meteors' streaks and flashes, and changes noth
   expect cloudy.streaks == clear.streaks.filter(streak => seen.any(it => it.time == streak.time))
 }
 
-const still: List<Aim> = List.filled(8, Aim { azimuth: 150.0, altitude: 55.0 })
-
-// These follow the gaps of night 3.
-const following: List<Aim> = [
-  (35.0, 60.0), (185.0, 50.0), (210.0, 60.0), (110.0, 35.0),
-  (90.0, 55.0), (70.0, 60.0), (175.0, 35.0), (5.0, 50.0),
-].map(((azimuth, altitude)) => Aim { azimuth, altitude })
-
 fn truth_after(take game: Game, aims: [Aim]) -> Truth {
   for aim in aims { game.expose(aim) }
   game.develop()
@@ -62,15 +55,15 @@ fn hourly(meteors: [Meteor]) -> List<Size> {
 }
 
 test "under cloud, a camera that's never moved catches little" {
-  quiet = truth_after(Game(3, :quiet, weather: :cloudy), still)
+  quiet = truth_after(Game(3, :quiet, weather: :cloudy), still_aims(8))
   expect hourly(quiet.caught) == [1, 3, 1, 0, 1, 2, 0, 1] and quiet.hidden == 48
-  expect Evidence(quiet.sky, still[..1], Clouds(3)).flashes.size == 26
-  storm = truth_after(Game(40, :storm, weather: :cloudy), still)
+  expect Evidence(quiet.sky, still_aims(1), Clouds(3)).flashes.size == 26
+  storm = truth_after(Game(40, :storm, weather: :cloudy), still_aims(8))
   expect hourly(storm.caught) == [2, 9, 6, 1, 0, 0, 3, 10] and storm.hidden == 77
 }
 
 test "a camera that follows the gaps catches enough to fit each shower firmly" {
-  truth = truth_after(Game(3, :quiet, weather: :cloudy), following)
+  truth = truth_after(Game(3, :quiet, weather: :cloudy), gap_aims)
   expect hourly(truth.caught) == [8, 6, 5, 7, 9, 5, 3, 2] and truth.hidden == 12
   expect truth.outcomes.map(outcome => outcome.caught) == [13, 6, 14]
   var book = Notebook()
@@ -78,18 +71,18 @@ test "a camera that follows the gaps catches enough to fit each shower firmly" {
     if meteor.origin is :shower(index) { book.put([streak], Group.all[index]) }
   }
 
-  streaks = Evidence(truth.sky, following, Clouds(3)).streaks
+  streaks = Evidence(truth.sky, gap_aims, Clouds(3)).streaks
   expect Group.all[..3].all(group => summarize(group, book, streaks).fit.verdict == :firm)
 }
 
 // The meteor that a clear night 3 catches at this speed and time, and whether a cloudy one does.
 fn meteor_at(name: Str) -> (Meteor, Bool) {
-  clear = truth_after(Game(3, :quiet), following)
+  clear = truth_after(Game(3, :quiet), gap_aims)
   expect clear.caught.size == 57 and clear.hidden == 0
   [meteor] = clear.caught.filter(
     it => "{camera.measure(it).speed} at {hours.clock(it.time)}" == name
   ) else panic("there should be one such meteor")
-  (meteor, Evidence(clear.sky, following, Clouds(3)).streaks.has(camera.measure(meteor)))
+  (meteor, Evidence(clear.sky, gap_aims, Clouds(3)).streaks.has(camera.measure(meteor)))
 }
 
 test "a meteor is hidden by the clouds of the moment that it falls" {

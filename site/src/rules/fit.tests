@@ -1,5 +1,6 @@
 import ./camera { Aim }
 import ./night { Night }
+import ./sample_aims { roving_aims }
 import ./sphere { separation }
 
 const source = sphere.place(3.2, 58.0)
@@ -138,7 +139,7 @@ fn true_fits(sky: Night, aims: [Aim]) -> List<(Fit, Direction)> {
 }
 
 test "on real nights, a firm fit is as near the truth as it says, and moving the camera earns it" {
-  roving = List.filled_by(8, hour => Aim { azimuth: F64(hour * 135 % 360), altitude: 55.0 })
+  roving = roving_aims(8)
   fixed = List.filled(8, Aim { azimuth: 0.0, altitude: 50.0 })
   var firm_roving = 0, firm_fixed = 0
   for number in 1..=30 {

@@ -1,4 +1,5 @@
 import ./night { Month, NightNumber }
+import ./sample_aims { gap_aims, starting_aim }
 import ./sphere { GreatCircle }
 
 fn share_of(number: NightNumber, hour: Hour, azimuth: Int, altitude: Int) -> Percent {
@@ -7,15 +8,16 @@ fn share_of(number: NightNumber, hour: Hour, azimuth: Int, altitude: Int) -> Per
 }
 
 test "the shares of night 3 are low where the camera starts, and about 70 in the gaps" {
-  expect hours.all.map(hour => share_of(3, hour, 150, 55)) == [29, 36, 21, 14, 11, 16, 29, 36]
-  aims = [(35, 60), (185, 50), (210, 60), (110, 35), (90, 55), (70, 60), (175, 35), (5, 50)]
-  expect hours.all.map(hour => share_of(3, hour, aims[hour].0, aims[hour].1))
+  expect hours.all.map(hour => clear_share(Clouds(3), starting_aim, hour))
+    == [29, 36, 21, 14, 11, 16, 29, 36]
+  expect hours.all.map(hour => clear_share(Clouds(3), gap_aims[hour], hour))
     == [70, 70, 70, 69, 66, 70, 70, 70]
 }
 
 test "a ring that's in cloud all hour is 0% clear" {
   expect share_of(3, 0, 231, 60) == 0
-  expect share_of(40, 4, 150, 55) == 0 and share_of(40, 5, 150, 55) == 0
+  expect clear_share(Clouds(40), starting_aim, 4) == 0
+  expect clear_share(Clouds(40), starting_aim, 5) == 0
 }
 
 test "a cloud that just touches the ring's edge covers all of it or none" {

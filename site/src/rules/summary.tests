@@ -2,6 +2,7 @@ import ./camera { Aim }
 import ./fit { Estimate }
 import ./hours { Hour }
 import ./night { Difficulty, Night, NightNumber }
+import ./sample_aims { still_aims }
 import ./sphere { GreatCircle }
 
 const source = sphere.place(7.5, 33.0)
@@ -106,7 +107,7 @@ test "a shower's group, however few its tracks, never gets a far shower of anoth
   has_empty_group: Bool,
 ) {
   sky = Night(number, difficulty)
-  caught = camera.catches(sky, List.filled(last_hour + 1, Aim { azimuth: 150.0, altitude: 55.0 }))
+  caught = camera.catches(sky, still_aims(last_hour + 1))
   streaks = caught.map(camera.measure)
   for index, own in sky.showers {
     var book = Notebook()
