@@ -2,8 +2,8 @@
 import json
 import test_tabs { BrowserTab, css, open_tab }
 import ./helpers {
-  answered_game, begin_night, cloudy_game, develop_anyway, expose, game_after, open_game, open_page,
-  settle,
+  answered_game, begin_night, cloudy_game, develop_anyway, developed, expose, game_after, open_game,
+  open_page, save_elsewhere, score_of, settle,
 }
 import ./rules/logbook { Logbook }
 import ./rules/sample_aims { still_aims }
@@ -12,10 +12,10 @@ with test_tabs
 
 // Takes the first night from dusk to its picture, with every answer right.
 fn play_perfectly(tab: BrowserTab) {
-  tab.store(:local, "game", json.encode(answered_game(0.0)))
+  save_elsewhere(tab, answered_game(0.0))
   settle()
   tab.click("Develop the night")
-  expect tab.texts(css(".score b")) == ["100"]
+  expect score_of(tab) == ["100"]
 }
 
 fn is_called_replay(tab: BrowserTab) -> Bool {
@@ -43,8 +43,7 @@ fn bests(tab: BrowserTab, weather: Str? = none) -> List<Text> {
 test "a night that's played again is scored, but doesn't count toward Best" {
   tab = open_game(game_after(still_aims(8)))
   expect not is_warned_of(tab, "Quiet", "3")
-  tab.click("Develop the night")
-  tab.click("Develop anyway")
+  develop_anyway(tab)
   expect bests(tab) == ["Best 0"] and not is_called_replay(tab)
   tab.reload()
   begin_night(tab, "Quiet", "3")
@@ -75,9 +74,7 @@ test "giving a night up doesn't use up its first time" {
 }
 
 test "a night that an earlier version developed is remembered, and its best score stays" {
-  var game = answered_game(3.5)
-  game.develop()
-  tab = open_game(game)
+  tab = open_game(developed(answered_game(3.5)))
   tab.store(:local, "best", `[["quiet",90]]`)
   tab.reload()
   expect is_warned_of(tab, "Quiet", "3") and not is_called_replay(tab)
@@ -117,7 +114,7 @@ test "a tab that never heard of a night's first time doesn't count its second" {
 test "a tab that catches up with the game learns which nights were developed meanwhile" {
   tab = open_game(game_after(still_aims(2)))
   enter_unheard(tab)
-  tab.store(:local, "game", json.encode(game_after([], number: 9)), is_heard: false)
+  save_elsewhere(tab, game_after([], number: 9), is_heard: false)
   begin_night(tab, "Quiet", "3")
   expect tab.has_text(css("dialog"), "won't count toward Best")
 }
@@ -128,8 +125,7 @@ test "a replay doesn't count while the browser won't save" {
   tab.click("Develop the night")
   begin_night(tab, "Quiet", "3")
   for hour in 0..8 { expose(tab, hour) }
-  tab.click("Develop the night")
-  tab.click("Develop anyway")
+  develop_anyway(tab)
   expect bests(tab) == ["Best 90"] and is_called_replay(tab)
 }
 
@@ -152,10 +148,10 @@ test "a cloudy night has a best of its own, and uses up its first time in both w
 test "a night that was developed clear is a replay under cloud" {
   tab = open_game(answered_game(3.5))
   tab.click("Develop the night")
-  tab.store(:local, "game", json.encode(answered_game(0.0, weather: :cloudy)))
+  save_elsewhere(tab, answered_game(0.0, weather: :cloudy))
   settle()
   tab.click("Develop the night")
-  expect tab.texts(css(".score b")) == ["100"] and is_called_replay(tab)
+  expect score_of(tab) == ["100"] and is_called_replay(tab)
   expect bests(tab, weather: "Clear") == ["Best 90"] and bests(tab, weather: "Cloudy") == []
 }
 

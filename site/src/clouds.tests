@@ -1,9 +1,8 @@
 // Where the clouds are drawn. Each test compares a cloudy sky with the same one, clear.
-import json
 import test_tabs { BrowserTab, TestColor, css, wait }
 import ./helpers {
   chart, cloudy_game, dome, expose, first_night, game_after, has_ring, open_game, paint_near,
-  readout, settle,
+  readout, save_elsewhere, settle,
 }
 import ./rules/camera
 import ./rules/game { Game }
@@ -39,7 +38,7 @@ fn in_both_weathers(
 ) -> List<(TestColor, TestColor)> {
   look()
   cloudy = colors_at(tab, points)
-  tab.store(:local, "game", json.encode(clear))
+  save_elsewhere(tab, clear)
   tab.reload()
   look()
   plain = colors_at(tab, points)

@@ -1,9 +1,8 @@
 // Choosing the weather, and what a cloudy night catches and tells.
-import json
 import test_tabs { BrowserTab, css, open_tab }
 import ./helpers {
   begin_night, chart, click_at, cloudy_game, develop_anyway, expose, first_night, game_after,
-  group_sizes, open_game, open_page, rightly_sorted, settle,
+  group_sizes, open_game, open_page, rightly_sorted, save_elsewhere, settle,
 }
 import ./rules/camera { Aim }
 import ./rules/night { Month }
@@ -90,10 +89,10 @@ test "the hints teach the gaps and the low bars, on a cloudy night alone" {
     (gap_aims[..7], "watch for each busiest hour. A low bar may just mean cloud."),
     (gap_aims[..8], "its busiest hour. A low bar may just mean cloud."),
   ] {
-    tab.store(:local, "game", json.encode(rightly_sorted(game_after(aims, weather: :cloudy))))
+    save_elsewhere(tab, rightly_sorted(game_after(aims, weather: :cloudy)))
     settle()
     expect tab.has_text(css(".desk"), words)
-    tab.store(:local, "game", json.encode(rightly_sorted(game_after(aims))))
+    save_elsewhere(tab, rightly_sorted(game_after(aims)))
     settle()
     expect not tab.has_text(css(".desk"), "gap") and not tab.has_text(css(".desk"), "cloud")
   }

@@ -2,11 +2,10 @@
 import test_tabs { BoundingBox, BrowserTab, css, wait }
 import vectors { vec2 }
 import ./helpers {
-  RefusingCopier, chart, click_at, expose, game_after, open_game, open_page, readout, saved_game,
-  settle,
+  FirstShower, RefusingCopier, chart, click_at, develop_anyway, expose, game_after, open_game,
+  open_page, readout, saved_game, settle,
 }
 import ./rules/sample_aims { still_aims }
-import ./rules/sphere
 import ./sky/lens { Point }
 import ./state/copying { Copier }
 
@@ -42,7 +41,7 @@ fn press_twice(tab: BrowserTab, pointer: Pointer, point: Point, gap: Duration) {
 // The first night at dawn, with one shower answered and Mark in hand.
 fn with_one_answer() -> BrowserTab {
   tab = open_game(game_after(still_aims(8)))
-  click_at(tab, chart(tab).point(sphere.place(5.667, 52.6)))
+  click_at(tab, chart(tab).point(FirstShower.blue.place()))
   tab.click("Mark at the fit")
   tab.click("Busiest at 02:00")
   tab.click("Mark")
@@ -65,8 +64,7 @@ test "a double click on Keep working or Cancel leaves the answer alone" {
   press_twice(tab, pointer, middle_of(tab, closer), gap)
   wait(1s)
   expect tab.count(css("dialog")) == 0 and tab.texts(css(".answer b"))[0] == "5h 43m, +53.0°"
-  tab.click("Develop the night")
-  tab.click("Develop anyway")
+  develop_anyway(tab)
   expect tab.texts(css(".figure b")) == ["32"]
 }
 

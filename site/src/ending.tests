@@ -2,8 +2,8 @@
 import test_tabs { BrowserTab, css, wait }
 import vectors { vec2 }
 import ./helpers {
-  answered_game, chart, click_at, dome, expose, first_night, game_after, offers, open_game,
-  open_page, paint_near, settle, verdict,
+  answered_game, chart, click_at, develop_anyway, dome, expose, first_night, game_after, head_of,
+  offers, open_game, open_page, paint_near, score_of, settle, verdict,
 }
 import ./rules/camera
 import ./rules/hours
@@ -11,8 +11,6 @@ import ./rules/night { Meteor, Origin }
 import ./rules/sample_aims { roving_aims }
 
 with test_tabs
-
-fn score_of(tab: BrowserTab) -> List<Text> { tab.texts(css(".score b")) }
 
 fn caught_of(origin: Origin) -> Size {
   camera.catches(first_night(), roving_aims(8)).count(meteor => meteor.origin == origin)
@@ -56,8 +54,7 @@ test "the report gives each shower's truth, and the points for each part of the 
   book.clear(:c)
   game.write(book)
   tab = open_game(game)
-  tab.click("Develop the night")
-  tab.click("Develop anyway")
+  develop_anyway(tab)
   expect first_night().showers.map(shower => shower.busiest) == [4, 3, 0]
   expect tab.texts(css("h3")) == ["Camelopardalids", "Cepheids", "Ursae Majorids", "Strays"]
   expect tab.texts(css(".what")) == [
@@ -83,8 +80,7 @@ test "developing with answers missing asks first, and afterward nothing can be c
   expect tab.has_text(css("dialog"), "missing from A, B, C.")
   tab.click("Keep working")
   expect score_of(tab) == [] and tab.is_visible("Gather")
-  tab.click("Develop the night")
-  tab.click("Develop anyway")
+  develop_anyway(tab)
   saved = tab.stored(:local, "game")
   click_at(tab, chart(tab).point(first_night().showers[0].source))
   tab.reload()
@@ -97,7 +93,7 @@ test "developing with answers missing asks first, and afterward nothing can be c
 fn showing(tab: BrowserTab, is_wanted: fn(Meteor) -> Bool) -> Size {
   (lens, sky) = (chart(tab), first_night())
   bright = sky.meteors.filter(meteor => meteor.brightness > 0.25 and is_wanted(meteor))
-  probes = bright.map(meteor => lens.point(meteor.path.start).mix(lens.point(meteor.path.end), 0.8))
+  probes = bright.map(meteor => head_of(meteor, lens))
   clear = probes.filter(probe => {
     sky.showers.all(shower => (lens.point(shower.source) - probe).length() > 80.0)
       and sky.meteors.count(meteor => lens.pixels_from(meteor.path, probe) < 4.0) == 1

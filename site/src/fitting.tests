@@ -1,10 +1,9 @@
 // What the page says of a group.
-import json
 import test_tabs { BrowserTab, css }
 import ./rules/fit
 import ./helpers {
   chart, choose_group, click_at, dome, first_night, game_after, group_sizes, open_game, paint_near,
-  rightly_sorted, settle, verdict,
+  rightly_sorted, save_elsewhere, settle, verdict,
 }
 import ./rules/camera
 import ./rules/hours
@@ -57,7 +56,7 @@ test "one hour's tracks from far off get the warning, and hours from other sides
   tab = open_game(rightly_sorted(game_after(aims[..1])))
   choose_group(tab, ["A", "B", "C"][index])
   expect verdict(tab) == "Nearly parallel tracks: the source is uncertain"
-  tab.store(:local, "game", json.encode(rightly_sorted(game_after(aims))))
+  save_elsewhere(tab, rightly_sorted(game_after(aims)))
   settle()
   expect verdict(tab) == "A firm fit"
 }

@@ -2,8 +2,8 @@
 import test_tabs { BrowserTab, css }
 import vectors { vec2 }
 import ./helpers {
-  chart, choose_group, click_at, dome, expose, first_night, game_after, gather_at, group_sizes,
-  open_game, paint_near, point_at, saved_game, settle, verdict,
+  FirstShower, chart, choose_group, click_at, dome, expose, first_night, game_after, gather_at,
+  gather_shower, group_sizes, open_game, paint_near, point_at, saved_game, settle, verdict,
 }
 import ./rules/camera
 import ./rules/night { Month, Night }
@@ -14,31 +14,33 @@ import ./sky/lens { Point }
 
 with test_tabs
 
-// The first night's showers, and a place far from them where two loose tracks cross.
-const green = sphere.place(12.2, 48.5)
-const blue = sphere.place(5.667, 52.6)
-const red = sphere.place(22.65, 61.3)
+// A place far from the first night's showers, where two loose tracks cross.
 const crossing = sphere.place(9.0, 30.0)
 
 fn with_five_blue_tracks() -> BrowserTab {
   tab = open_game(game_after(still_aims(4)))
   expect tab.is_visible("35 of 35 loose")
-  gather_at(tab, dome(tab, 4.0).point(blue), 51, 59)
+  gather_shower(tab, dome(tab, 4.0), :blue)
   expect group_sizes(tab) == ["5", "0", "0"] and verdict(tab) == "Too few tracks to be sure"
   tab
 }
 
 test "a second shower doesn't go into a group that isn't firm yet" {
   tab = with_five_blue_tracks()
-  point = dome(tab, 4.0).point(red)
-  if each(true, false) { gather_at(tab, point, 18, 26) } else { click_at(tab, point) }
+  (lens, red) = (dome(tab, 4.0), FirstShower.red)
+  if each(true, false) {
+    gather_shower(tab, lens, red)
+  } else {
+    click_at(tab, lens.point(red.place()))
+  }
+
   expect group_sizes(tab) == ["5", "10", "0"]
 }
 
 test "a group that isn't firm yet still gets more of its own shower" {
   tab = with_five_blue_tracks()
   expose(tab, 4)
-  gather_at(tab, dome(tab, 5.0).point(blue), 51, 59)
+  gather_shower(tab, dome(tab, 5.0), :blue)
   expect group_sizes(tab) == ["13", "0", "0"] and verdict(tab) == "A firm fit"
 }
 
@@ -54,8 +56,8 @@ test "nearly parallel tracks don't take in a shower of another speed that's on t
 
 fn with_three_firm_groups() -> BrowserTab {
   tab = open_game(game_after(still_aims(8)))
-  for (place, slowest, fastest) in [(green, 39, 47), (blue, 51, 59), (red, 18, 26)] {
-    gather_at(tab, chart(tab).point(place), slowest, fastest)
+  for shower in FirstShower.all {
+    gather_shower(tab, chart(tab), shower)
     expect verdict(tab) == "A firm fit"
   }
 

@@ -5,7 +5,7 @@ import vectors { vec2 }
 import ./rules/camera { Aim }
 import ./rules/game { Game }
 import ./rules/hours
-import ./rules/night { Difficulty, Month, Night, NightNumber }
+import ./rules/night { Difficulty, Meteor, Month, Night, NightNumber }
 import ./rules/notebook { Group }
 import ./rules/sample_aims { gap_aims, roving_aims, still_aims }
 import ./rules/sphere { Direction, GreatCircle }
@@ -16,10 +16,22 @@ import ./state/copying { Copier }
 // The night that a new player gets.
 pub fn first_night() -> Night { Night(3, :quiet) }
 
-// With `is_still`, nothing is animated, so an hour passes at once.
-pub fn open_page(is_still: Bool = true, saved: Text? = none, address: Str = "/") -> BrowserTab {
+// With `is_still`, nothing is animated, so an hour passes at once. A phone has the narrowest screen
+// that's allowed for, and a touch screen's larger controls.
+pub fn open_page(
+  is_still: Bool = true,
+  is_phone: Bool = false,
+  saved: Text? = none,
+  address: Str = "/",
+) -> BrowserTab {
   tab = open_blank_tab()
-  tab.resize(1280, 800)
+  if is_phone {
+    tab.add_touch_screen()
+    tab.resize(320, 640)
+  } else {
+    tab.resize(1280, 800)
+  }
+
   tab.set_reduced_motion(is_still)
   tab.set_frame_rate(10)
   tab.store(:local, "game", saved)
@@ -76,6 +88,8 @@ pub fn develop_anyway(tab: BrowserTab) {
   tab.click("Develop anyway")
 }
 
+pub fn score_of(tab: BrowserTab) -> List<Text> { tab.texts(css(".score b")) }
+
 pub fn readout(tab: BrowserTab) -> List<Text> { tab.texts(css(".readout > *")) }
 
 // The brightest pixel of the overlay that's next to a point, since a thin line may not cover the
@@ -102,8 +116,20 @@ pub fn cloudy_game(hour_count: Size) -> Game {
   game_after(still_aims(hour_count), weather: :cloudy)
 }
 
+pub fn developed(take game: Game) -> Game {
+  game.develop()
+  game
+}
+
 // Opens the page with a game already saved.
-pub fn open_game(game: Game) -> BrowserTab { open_page(saved: json.encode(game)) }
+pub fn open_game(game: Game, is_phone: Bool = false, address: Str = "/") -> BrowserTab {
+  open_page(is_phone: is_phone, saved: json.encode(game), address: address)
+}
+
+// Saves a game as another tab would. A tab that's frozen doesn't hear of that.
+pub fn save_elsewhere(tab: BrowserTab, game: Game, is_heard: Bool = true) {
+  tab.store(:local, "game", json.encode(game), is_heard: is_heard)
+}
 
 pub fn saved_game(tab: BrowserTab) -> Game {
   json.try_decode<Game>(tab.stored(:local, "game") else "") else panic("no game is saved")
@@ -120,6 +146,20 @@ pub fn gather_at(tab: BrowserTab, point: Point, slowest: Int, fastest: Int) {
   click_at(tab, point)
   tab.click("All speeds")
   settle()
+}
+
+// The first night's showers, by the color of their tracks: the speeds that a player would show, and
+// where they'd gather if they never moved the camera.
+pub table FirstShower | slowest: Int | fastest: Int | hours: F64 | declination: F64 {
+  green               | 39           | 47           | 12.2       | 48.5
+  blue                | 51           | 59           | 5.667      | 52.6
+  red                 | 18           | 26           | 22.65      | 61.3
+}
+
+pub fn FirstShower.place(self) -> Direction { sphere.place(@hours, @declination) }
+
+pub fn gather_shower(tab: BrowserTab, lens: Lens, shower: FirstShower) {
+  gather_at(tab, lens.point(shower.place()), shower.slowest, shower.fastest)
 }
 
 // How many streaks each group has, as its tab says.
@@ -156,6 +196,11 @@ pub fn answered_game(error: F64, weather: Weather = :clear) -> Game {
 
   game.write(book)
   game
+}
+
+// A point near the head of a meteor, where it's drawn brightest.
+pub fn head_of(meteor: Meteor, lens: Lens) -> Point {
+  lens.point(meteor.path.start).mix(lens.point(meteor.path.end), 0.8)
 }
 
 // Whether the camera's ring is drawn 20 degrees round a place, all the way.

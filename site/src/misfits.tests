@@ -2,8 +2,8 @@
 import test_tabs { BrowserTab, css }
 import vectors { vec2 }
 import ./helpers {
-  chart, choose_group, click_at, dome, first_night, game_after, gather_at, group_sizes, offers,
-  open_game, paint_near, point_at, saved_game, settle, verdict,
+  FirstShower, chart, choose_group, click_at, dome, first_night, game_after, gather_at,
+  gather_shower, group_sizes, offers, open_game, paint_near, point_at, saved_game, settle, verdict,
 }
 import ./rules/camera { Streak }
 import ./rules/fit
@@ -16,16 +16,11 @@ import ./sky/lens { Lens }
 
 with test_tabs
 
-// The first night's showers, as a player who never moves the camera gathers them.
-table Shower | slowest: Int | fastest: Int | hours: F64 | declination: F64 | size: Int | fit: Str {
-  green      | 39           | 47           | 12.2       | 48.5             | 15        | "12h 11m, +48.8°, give or take 2.7°"
-  blue       | 51           | 59           | 5.667      | 52.6             | 18        | "5h 35m, +53.0°, give or take 2.0°"
-  red        | 18           | 26           | 22.65      | 61.3             | 12        | "22h 26m, +58.7°, give or take 3.6°"
-}
-
-fn gather(tab: BrowserTab, lens: Lens, shower: Shower) {
-  point = lens.point(sphere.place(shower.hours, shower.declination))
-  gather_at(tab, point, shower.slowest, shower.fastest)
+// How many streaks each of the first night's showers has once it's gathered, and its fit.
+table gathered(shower: FirstShower) -> (Int, Str) {
+  :green => (15, "12h 11m, +48.8°, give or take 2.7°")
+  :blue  => (18, "5h 35m, +53.0°, give or take 2.0°")
+  :red   => (12, "22h 26m, +58.7°, give or take 3.6°")
 }
 
 // A streak's number, and the streak.
@@ -47,22 +42,23 @@ fn members(tab: BrowserTab, group: Group) -> List<Int> {
 
 // Gathers all three showers, and picks one more streak into one of them. The tool should then give
 // this verdict, and offer to drop just that streak.
-fn expect_sole_misfit(shower: Shower, speed: Int, clock: Str, expected: Str) {
+fn expect_sole_misfit(shower: FirstShower, speed: Int, clock: Str, expected: Str) {
   tab = open_game(game_after(still_aims(8)))
   expect tab.is_visible("57 of 57 loose")
-  for each_shower in Shower.all { gather(tab, chart(tab), each_shower) }
+  for each_shower in FirstShower.all { gather_shower(tab, chart(tab), each_shower) }
   group = Group.all[Int(shower)]
   choose_group(tab, group.letter)
+  (size, place) = gathered(shower)
   good = members(tab, group)
-  expect good.size == shower.size and tab.texts(css(".place")) == [shower.fit]
+  expect good.size == size and tab.texts(css(".place")) == [place]
 
   pick(tab, chart(tab), speed, clock)
-  expect members(tab, group).size == shower.size + 1
+  expect members(tab, group).size == size + 1
   expect verdict(tab) == expected
   expect offers(tab) == ["Drop 1 misfit"]
   tab.click("Drop 1 misfit")
   expect members(tab, group) == good
-  expect verdict(tab) == "A firm fit" and tab.texts(css(".place")) == [shower.fit]
+  expect verdict(tab) == "A firm fit" and tab.texts(css(".place")) == [place]
 }
 
 test "a stray that passes far from the source isn't taken for nearly parallel tracks" {
@@ -104,7 +100,7 @@ test "a wrong streak's speed doesn't cost the group one of its own" {
 
 test "a stray across nearly parallel tracks leaves the warning, and is no misfit" {
   tab = open_game(game_after(still_aims(1)))
-  gather(tab, dome(tab, 1.0), :green)
+  gather_shower(tab, dome(tab, 1.0), :green)
   expect members(tab, :a).size == 7
   expect verdict(tab) == "Nearly parallel tracks: the source is uncertain"
   pick(tab, dome(tab, 1.0), 45, "22:04")
@@ -114,9 +110,9 @@ test "a stray across nearly parallel tracks leaves the warning, and is no misfit
 
 test "a stray in a group doesn't let Gather mix a second shower into it" {
   tab = open_game(game_after(still_aims(8)))
-  gather(tab, chart(tab), :green)
+  gather_shower(tab, chart(tab), :green)
   pick(tab, chart(tab), 45, "22:04")
-  gather(tab, chart(tab), :red)
+  gather_shower(tab, chart(tab), :red)
   expect group_sizes(tab) == ["16", "12", "0"]
 }
 
@@ -131,7 +127,7 @@ fn icon_of_fit(tab: BrowserTab) -> Text? { tab.attribute(css(".fit svg path"), "
 
 test "while a group has an odd track, the others' fit isn't shown as one to trust" {
   tab = open_game(game_after(still_aims(8)))
-  gather(tab, chart(tab), :green)
+  gather_shower(tab, chart(tab), :green)
   streaks = camera.catches(first_night(), still_aims(8)).map(camera.measure)
   source = fit.fit(members(tab, :a).map(at => streaks[at].track)).estimate?.source
     else panic("there's no fit")
@@ -139,7 +135,7 @@ test "while a group has an odd track, the others' fit isn't shown as one to trus
   expect is_drawn_firm(tab, source) and firm_icon is not none
   pick(tab, chart(tab), 45, "22:04")
   expect not is_drawn_firm(tab, source) and icon_of_fit(tab) != firm_icon
-  expect tab.texts(css(".place")) == [Shower.green.fit]
+  expect tab.texts(css(".place")) == [gathered(:green).1]
 }
 
 test "two wrong streaks whose speeds are plainly off are dropped without the rest of their group" {
@@ -170,7 +166,7 @@ test "with two wrong streaks, Drop goes by speed alone if it would take half of 
     ([(24, "22:23"), (57, "03:55")], true),  // Only these two would go.
   )
   tab = open_game(game_after(still_aims(8)))
-  gather(tab, chart(tab), :blue)
+  gather_shower(tab, chart(tab), :blue)
   good = members(tab, :a)
   for (speed, clock) in pair { pick(tab, chart(tab), speed, clock) }
   expect members(tab, :a).size == 20 and verdict(tab) == "These tracks don't all meet"

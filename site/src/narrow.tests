@@ -1,7 +1,6 @@
 // The page fits across a small phone.
-import json
-import test_tabs { BrowserTab, css, open_blank_tab }
-import ./helpers { RefusingCopier, develop_anyway, expose, game_after, settle }
+import test_tabs { BrowserTab, css }
+import ./helpers { RefusingCopier, develop_anyway, expose, game_after, open_game, settle }
 import ./rules/game { Game }
 import ./rules/notebook { Group }
 import ./rules/sample_aims { still_aims }
@@ -11,22 +10,9 @@ import ./state/copying { Copier }
 
 with test_tabs
 
-// A touch screen has larger controls.
-fn open_on_phone(game: Game) -> BrowserTab {
-  tab = open_blank_tab()
-  tab.add_touch_screen()
-  tab.resize(320, 640)
-  tab.set_reduced_motion(true)
-  tab.set_frame_rate(10)
-  tab.store(:local, "game", json.encode(game))
-  tab.visit("/")
-  settle()
-  tab
-}
-
 test "on a touch screen 320 pixels wide, the tools, Undo and Redo fit all night" {
   set_time_limit(2m)
-  tab = open_on_phone(game_after([], weather: each(Weather.all)))
+  tab = open_game(game_after([], weather: each(Weather.all)), is_phone: true)
   for hour in 0..=8 {
     if hour is 0 | 3 | 8 {
       names = if hour == 8 { "Gather Pick Mark" } else { "Aim Gather Pick" }
@@ -79,7 +65,7 @@ test "from 320 pixels up, every control fits across the screen, at every stage a
     with Copier = RefusingCopier {} {
   set_time_limit(3m)
   hour_count = each(0, 3, 8)
-  tab = open_on_phone(crowded_game(hour_count))
+  tab = open_game(crowded_game(hour_count), is_phone: true)
   expect_fits(tab)
   if hour_count == 3 {
     for opener in ["New night", "How to play", "Copy link"] {

@@ -1,9 +1,9 @@
 // Starting another night.
-import json
 import test_tabs { BrowserTab, css, wait }
 import ./helpers {
-  answered_game, begin_night, choose_group, click_at, cloudy_game, dome, expose, game_after,
-  group_sizes, open_game, open_page, readout, rightly_sorted, saved_game, settle,
+  answered_game, begin_night, choose_group, click_at, cloudy_game, develop_anyway, dome, expose,
+  game_after, group_sizes, open_game, open_page, readout, rightly_sorted, save_elsewhere,
+  saved_game, settle,
 }
 import ./rules/camera { Aim }
 import ./rules/sample_aims { gap_aims, roving_aims, still_aims }
@@ -44,7 +44,7 @@ test "however the old night was left, a new one opens as it would in a fresh pag
   for (sky, number) in [("Busy", "3"), ("Quiet", "4"), ("Quiet", "3")] {
     // At its own dusk, beginning the same night again only puts the camera back.
     if (hours, sky, number) == (0, "Quiet", "3") { continue }
-    tab.store(:local, "game", json.encode(game_after(still_aims(hours))))
+    save_elsewhere(tab, game_after(still_aims(hours)))
     tab.reload()
     tab.click("Pick")
     tab.type("Turn the sky", "30")
@@ -78,7 +78,7 @@ test "nor does it carry over into a night that another tab has begun" {
     each((0, cloudy_game(0)), (1, game_after([])), (1, game_after(still_aims(1), number: 4)))
   tab = open_game(game_after(still_aims(exposed)))
   aim_away(tab, exposed)
-  tab.store(:local, "game", json.encode(begun))
+  save_elsewhere(tab, begun)
   settle()
   expect readout(tab)[1] == "Camera: south-east, 55° up"
 }
@@ -120,8 +120,7 @@ test "the best score for each sky is kept" {
   tab.click("Develop the night")
   begin_night(tab, "Quiet", "9")
   for hour in 0..8 { expose(tab, hour) }
-  tab.click("Develop the night")
-  tab.click("Develop anyway")
+  develop_anyway(tab)
   tab.click("Watch another night")
   expect tab.texts(css(".badge")) == ["Best 90"]
 }

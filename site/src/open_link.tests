@@ -1,9 +1,8 @@
 // Opening the page by a link to a night.
-import json
 import test_tabs { BrowserTab, css, open_tab }
 import ./helpers {
-  answered_game, begin_night, cloudy_game, develop_anyway, expose, game_after, open_game, open_page,
-  readout, saved_game, settle,
+  answered_game, begin_night, cloudy_game, develop_anyway, developed, expose, game_after, open_game,
+  open_page, readout, saved_game, score_of, settle,
 }
 import ./rules/game { Game }
 import ./rules/sample_aims { roving_aims, still_aims }
@@ -16,10 +15,6 @@ const first_title = "Night 3 · December · Quiet"
 
 fn storm_game(hour_count: Size) -> Game {
   game_after(still_aims(hour_count), number: 40, difficulty: :storm, weather: :cloudy)
-}
-
-fn open_over(game: Game, address: Str) -> BrowserTab {
-  open_page(saved: json.encode(game), address: address)
 }
 
 fn title(tab: BrowserTab) -> Text { tab.texts(css(".masthead p")).join("") }
@@ -62,7 +57,7 @@ test "a bad link opens the first night with a notice, and no link gets none" {
 }
 
 test "a bad link leaves a saved game alone, and is complained of once" {
-  tab = open_over(cloudy_game(2), "/?night=40&sky=hail")
+  tab = open_game(cloudy_game(2), address: "/?night=40&sky=hail")
   expect has_notice(tab) and not is_asking(tab) and saved_game(tab) == cloudy_game(2)
   tab.reload()
   expect not has_notice(tab) and readout(tab)[0] == "00:00"
@@ -76,7 +71,7 @@ test "a linked night is scored like any other" {
   expect tab.texts(css(".tally"))[0] == "3 of 170"
   develop_anyway(tab)
   tab.reload()
-  expect tab.texts(css(".score b")) == ["0"]
+  expect score_of(tab) == ["0"]
   tab.click("New night")
   expect tab.is_checked("Cloudy") and tab.texts(css(".badge")) == ["Best 0"]
   expect tab.has_text(css("label:has([aria-label=Busy])"), "Best 0")
@@ -94,19 +89,14 @@ test "a reload takes back no hour of a linked night, and doesn't bring it back o
   expect title(tab) == first_title and not is_asking(tab)
 }
 
-fn developed(take game: Game) -> Game {
-  game.develop()
-  game
-}
-
 test "a link to the night that's saved carries on with it" {
   game = each(game_after(roving_aims(3)), answered_game(1.0), developed(answered_game(1.0)))
-  tab = open_over(game, "/?night=3&sky=quiet&weather=clear")
+  tab = open_game(game, address: "/?night=3&sky=quiet&weather=clear")
   expect saved_game(tab) == game and not is_asking(tab) and not has_notice(tab)
 }
 
 test "a link takes the place of a night that's unstarted or developed, and puts the camera back" {
-  tab = open_over(each(cloudy_game(0), developed(answered_game(1.0))), storm_link)
+  tab = open_game(each(cloudy_game(0), developed(answered_game(1.0))), address: storm_link)
   expect saved_game(tab) == storm_game(0) and not is_asking(tab) and not has_notice(tab)
   expect readout(tab) == ["22:00", "Camera: south-east, 55° up", "20% clear"]
 }
@@ -115,7 +105,7 @@ test "a link asks before it gives up a night that's under way" {
   set_time_limit(2m)
   game = each(game_after(roving_aims(1)), answered_game(1.0))
   cloudy_link = "/?night=3&weather=cloudy"
-  tab = open_over(game, cloudy_link)
+  tab = open_game(game, address: cloudy_link)
   expect tab.is_visible("Begin Night 3, Quiet, Cloudy?") and saved_game(tab) == game
   tab.click("Keep my night")
   tab.reload()
@@ -142,7 +132,7 @@ test "a link in a second tab doesn't spoil what the first does while it's asking
 
 // This game is developed but not in the logbook, as an earlier version would have left it.
 test "a link to a night that has been developed says that it won't count" {
-  tab = open_over(developed(answered_game(1.0)), "/?night=3&weather=cloudy")
+  tab = open_game(developed(answered_game(1.0)), address: "/?night=3&weather=cloudy")
   expect saved_game(tab) == cloudy_game(0)
   expect tab.is_visible("You've developed this night before, so it won't count toward Best.")
 }

@@ -1,8 +1,8 @@
 // The developed picture opens with every meteor in view.
-import json
 import test_tabs { BrowserTab, css }
 import ./helpers {
-  chart, cloudy_game, develop_anyway, first_night, game_after, open_game, paint_near, settle,
+  chart, cloudy_game, develop_anyway, first_night, game_after, head_of, open_game, paint_near,
+  save_elsewhere, settle,
 }
 import ./rules/night { Difficulty, Night }
 import ./rules/sample_aims { still_aims }
@@ -51,11 +51,11 @@ test "on any screen, the picture opens whole, however the sky was being looked a
   expect shows_every_meteor(tab, first_night())
 
   // Another tab goes back to dawn, and then develops the night.
-  tab.store(:local, "game", json.encode(game))
+  save_elsewhere(tab, game)
   settle()
   tab.click("Zoom in")
   game.develop()
-  tab.store(:local, "game", json.encode(game))
+  save_elsewhere(tab, game)
   expect shows_every_meteor(tab, first_night())
 }
 
@@ -67,7 +67,6 @@ test "the picture of a cloudy night has its hidden meteors too" {
   hidden = first_night().meteors.filter(meteor => is_hidden(meteor, Clouds(3), :december))
   expect hidden.size > 400 and shows_every_meteor(tab, first_night())
   for meteor in hidden.chunks(20).map(chunk => chunk[0]) {
-    expect paint_near(tab, lens.point(meteor.path.start).mix(lens.point(meteor.path.end), 0.8)).a
-      > 20
+    expect paint_near(tab, head_of(meteor, lens)).a > 20
   }
 }

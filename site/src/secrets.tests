@@ -1,24 +1,18 @@
 // The page gives nothing away until the night is developed. Each probe is also tried where it
 // should find something, so that none can pass by looking in the wrong place.
-import json
 import test_tabs { BrowserTab, css, open_tab, wait }
 import vectors { vec2 }
 import ./helpers {
-  answered_game, chart, expose, first_night, game_after, open_game, open_page, paint_near, readout,
-  settle,
+  answered_game, chart, expose, first_night, game_after, head_of, open_game, open_page, paint_near,
+  readout, save_elsewhere, settle,
 }
 import ./rules/camera
-import ./rules/night { Meteor }
 import ./rules/sample_aims { roving_aims }
-import ./sky/lens { Lens, Point }
+import ./sky/lens { Point }
 
 with test_tabs
 
 fn is_painted(tab: BrowserTab, point: Point) -> Bool { paint_near(tab, point).a > 0 }
-
-fn head_of(meteor: Meteor, lens: Lens) -> Point {
-  lens.point(meteor.path.start).mix(lens.point(meteor.path.end), 0.8)
-}
 
 // How many of the answers are told in words, or drawn on the chart. The drawing is probed on each
 // source's ring, and at the head of 12 meteors that no caught streak is near.
@@ -47,7 +41,7 @@ test "no name, source, busiest hour or uncaught meteor shows until the night is 
   // No streak is this slow, so this puts all of the tracks away.
   tab.type("Fastest", "10")
   expect answers_showing(tab, 7) == (0, 0, 0)
-  tab.store(:local, "game", json.encode(game_after(roving_aims(8))))
+  save_elsewhere(tab, game_after(roving_aims(8)))
   expect answers_showing(tab, 8) == (0, 0, 0)
   tab.click("Develop the night")
   expect tab.is_visible("Keep working") and answers_showing(tab, 8) == (0, 0, 0)

@@ -1,10 +1,9 @@
 // The game may have moved on in another tab. One that was frozen, or that's come back to with the
 // Back button, may not have heard of that.
-import json
 import test_tabs { BrowserTab, css, wait }
 import ./helpers {
   answered_game, chart, click_at, expose, first_night, game_after, group_sizes, open_game,
-  rightly_sorted, saved_game, settle,
+  rightly_sorted, save_elsewhere, saved_game, settle,
 }
 import ./rules/camera
 import ./rules/game { Game }
@@ -12,13 +11,9 @@ import ./rules/sample_aims { roving_aims }
 
 with test_tabs
 
-fn save_unheard(tab: BrowserTab, game: Game) {
-  tab.store(:local, "game", json.encode(game), is_heard: false)
-}
-
 test "a tab that has fallen behind doesn't wipe out the groups and marks of another" {
   tab = open_game(game_after(roving_aims(8)))
-  save_unheard(tab, answered_game(0.0))
+  save_elsewhere(tab, answered_game(0.0), is_heard: false)
   tab.click("Busiest at 22:00")
   expect saved_game(tab) == answered_game(0.0) and group_sizes(tab) == ["16", "18", "15"]
 }
@@ -27,9 +22,9 @@ test "Develop anyway doesn't develop a night that was begun after the question w
   tab = open_game(game_after(roving_aims(8)))
   tab.click("Develop the night")
   var other = Game(9, :busy)
-  tab.store(:local, "game", json.encode(other))
+  save_elsewhere(tab, other)
   for aim in roving_aims(8) { other.expose(aim) }
-  tab.store(:local, "game", json.encode(other))
+  save_elsewhere(tab, other)
   settle()
   tab.click("Develop anyway")
   expect saved_game(tab).phase() == :dawn and tab.count(css(".score")) == 0
@@ -57,7 +52,7 @@ fn prepare(tab: BrowserTab, deed: Deed) {
     else => answered_game(3.0)
   }
 
-  tab.store(:local, "game", json.encode(game))
+  save_elsewhere(tab, game)
   settle()
   match deed {
     :gather => tab.click("Gather")
@@ -114,7 +109,7 @@ test "whatever a player does, it's done to the game that they can see, or not at
     prepare(tab, deed)
     other = moved_on(saved_game(tab), is_same_night)
     best = tab.stored(:local, "best")
-    save_unheard(tab, other)
+    save_elsewhere(tab, other, is_heard: false)
     perform(tab, deed)
     expect (deed, saved_game(tab) == other, tab.stored(:local, "best")) == (deed, true, best)
 
@@ -129,7 +124,7 @@ test "whatever a player does, it's done to the game that they can see, or not at
 test "a tab doesn't expose an hour of a night whose weather another tab has changed" {
   tab = open_game(game_after(roving_aims(2)))
   cloudy = game_after(roving_aims(2), weather: :cloudy)
-  save_unheard(tab, cloudy)
+  save_elsewhere(tab, cloudy, is_heard: false)
   expose(tab, 2)
   expect saved_game(tab) == cloudy and tab.is_visible("Night 3 · December · Quiet · Cloudy")
 }
