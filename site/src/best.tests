@@ -1,4 +1,4 @@
-// Which nights count toward the best scores.
+// The best scores, and which nights count toward them.
 import json
 import test_tabs { BrowserTab, css, open_tab }
 import ./helpers {
@@ -163,4 +163,24 @@ test "a best score from before there was weather is Clear's, and a cloudy night 
   tab.click("Develop the night")
   expect bests(tab, weather: "Clear") == ["Best 90"]
     and bests(tab, weather: "Cloudy") == ["Best 100"]
+}
+
+test "the best score for each sky is kept" {
+  tab = open_game(answered_game(3.5))
+  tab.click("Develop the night")
+  begin_night(tab, "Quiet", "9")
+  for hour in 0..8 { expose(tab, hour) }
+  develop_anyway(tab)
+  tab.click("Watch another night")
+  expect tab.texts(css(".badge")) == ["Best 90"]
+}
+
+const busy_game: Str = embed "old_games/busy.json"
+
+test "a score counts only toward the best for its own sky" {
+  tab = open_page(saved: busy_game)
+  develop_anyway(tab)
+  tab.click("Watch another night")
+  expect tab.texts(css(".badge")) == ["Best 25"]
+  expect tab.texts(css("label:nth-of-type(2) .badge")) == ["Best 25"]
 }

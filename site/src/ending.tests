@@ -1,13 +1,12 @@
-// Developing the night: the score, the report and the picture.
-import test_tabs { BrowserTab, css, wait }
-import vectors { vec2 }
+// Developing the night: the question, the score and the report.
+import test_tabs { css }
 import ./helpers {
-  answered_game, chart, click_at, develop_anyway, dome, expose, first_night, game_after, head_of,
-  offers, open_game, open_page, paint_near, score_of, settle, verdict,
+  answered_game, chart, click_at, develop_anyway, dome, expose, first_night, game_after, offers,
+  open_game, open_page, score_of, settle, verdict,
 }
 import ./rules/camera
 import ./rules/hours
-import ./rules/night { Meteor, Origin }
+import ./rules/night { Origin }
 import ./rules/sample_aims { roving_aims }
 
 with test_tabs
@@ -86,69 +85,4 @@ test "developing with answers missing asks first, and afterward nothing can be c
   tab.reload()
   expect score_of(tab) == ["0"] and not tab.is_visible("Gather")
   expect tab.stored(:local, "game") == saved
-}
-
-// How many of five bright meteors that pass a test show plainly in the picture. Each is probed near
-// its head, so it's left out if a label or another meteor could be there.
-fn showing(tab: BrowserTab, is_wanted: fn(Meteor) -> Bool) -> Size {
-  (lens, sky) = (chart(tab), first_night())
-  bright = sky.meteors.filter(meteor => meteor.brightness > 0.25 and is_wanted(meteor))
-  probes = bright.map(meteor => head_of(meteor, lens))
-  clear = probes.filter(probe => {
-    sky.showers.all(shower => (lens.point(shower.source) - probe).length() > 80.0)
-      and sky.meteors.count(meteor => lens.pixels_from(meteor.path, probe) < 4.0) == 1
-  })
-
-  clear[..5].count(probe => paint_near(tab, probe).a > 90)
-}
-
-test "the picture builds up to hold the whole night, and one shower can be picked out" {
-  set_time_limit(2m)
-  tab = open_game(answered_game(0.0))
-  tab.set_reduced_motion(false)
-  tab.click("Develop the night")
-  wait(2s)
-  expect showing(tab, meteor => meteor.time < 2.0) == 5
-  expect showing(tab, meteor => meteor.time > 5.0) == 0
-  wait(4s)
-  expect showing(tab, meteor => meteor.time > 5.0) == 5 and score_of(tab) == ["100"]
-  tab.click("Camelopardalids")
-  settle()
-  expect showing(tab, meteor => meteor.origin == :shower(0)) == 5
-  expect showing(tab, meteor => meteor.origin == :shower(1)) == 0
-}
-
-test "the picture is saved as a large PNG" {
-  set_time_limit(2m)
-  tab = open_game(answered_game(0.0))
-  tab.click("Develop the night")
-  tab.click("Save the picture")
-
-  // The browser encodes it in real time, which a wait skips and a screenshot doesn't.
-  for _ in 0..200 {
-    if not tab.downloads().is_empty() { break }
-    tab.screenshot("saving")
-    settle()
-  }
-
-  [file] = tab.downloads() else panic("there should be one download")
-  expect file.name == "meteors-night-3.png" and file.body[1..].starts_with("PNG")
-  expect (file.body.be32(16), file.body.be32(20)) == (2400, 1720) and file.body.size > 500_000
-}
-
-test "each true source is ringed in the picture, and its card counts its meteors hour by hour" {
-  tab = open_game(answered_game(10.0))
-  tab.click("Develop the night")
-  tab.click("Strays")
-  settle()
-  for index, shower in first_night().showers {
-    center = chart(tab).point(shower.source)
-    expect [vec2(7.0, 0.0), vec2(-7.0, 0.0), vec2(0.0, 7.0)].all(
-      step => paint_near(tab, center + step).a > 230
-    )
-    own = first_night().meteors.filter(meteor => meteor.origin == :shower(index))
-    counts = hours.all.map(hour => "{own.count(meteor => meteor.time.floor() == F64(hour))}")
-    spark = css("article:nth-of-type({index + 1}) .spark")
-    expect tab.attribute(spark, "aria-label") == "Meteors each hour: {counts.join(", ")}"
-  }
 }

@@ -2,7 +2,7 @@
 import json
 import test_tabs { BrowserTab, TestColor, css, open_blank_tab, wait }
 import vectors { vec2 }
-import ./rules/camera { Aim }
+import ./rules/camera { Aim, Streak }
 import ./rules/game { Game }
 import ./rules/hours
 import ./rules/night { Difficulty, Meteor, Month, Night, NightNumber }
@@ -80,6 +80,14 @@ pub fn begin_night(tab: BrowserTab, sky: Str, number: Str, weather: Str? = none)
   if weather is some(choice) { tab.click(choice) }
   tab.type("Night number", number)
   tab.click("Begin")
+}
+
+// The weather that the New night form starts at.
+pub fn offered_weather(tab: BrowserTab) -> List<Text> {
+  tab.click("New night")
+  offered = ["Clear", "Cloudy"].filter(choice => tab.is_checked(choice)).map(choice => "{choice}")
+  tab.click("Cancel")
+  offered
 }
 
 // Develops a night that has answers missing.
@@ -160,6 +168,20 @@ pub fn FirstShower.place(self) -> Direction { sphere.place(@hours, @declination)
 
 pub fn gather_shower(tab: BrowserTab, lens: Lens, shower: FirstShower) {
   gather_at(tab, lens.point(shower.place()), shower.slowest, shower.fastest)
+}
+
+// A streak's number, and the streak.
+pub fn caught_streak(sky: Night, speed: Int, clock: Str) -> (Int, Streak) {
+  streaks = camera.catches(sky, still_aims(8)).map(camera.measure)
+  at = streaks.find_where(streak => streak.speed == speed and hours.clock(streak.time) == clock)
+    else panic("no such streak was caught")
+  (at, streaks[at])
+}
+
+// Picks the streak of the first night that has this speed and time.
+pub fn pick(tab: BrowserTab, lens: Lens, speed: Int, clock: Str) {
+  tab.click("Pick")
+  click_at(tab, lens.point(caught_streak(first_night(), speed, clock).1.track.origin))
 }
 
 // How many streaks each group has, as its tab says.

@@ -1,7 +1,11 @@
-// The arrow keys have no mouse pointer, so the page has to show where they are.
+// Playing by the keyboard. The arrow keys have no mouse pointer, so the page has to show where they
+// are.
 import test_tabs { BrowserTab, css }
 import vectors { vec2 }
-import ./helpers { game_after, open_game, paint_near, settle }
+import ./helpers {
+  chart, click_at, dome, first_night, game_after, group_sizes, open_game, open_page, paint_near,
+  readout, settle,
+}
 import ./rules/sample_aims { roving_aims }
 import ./sky/lens { Point }
 import ./state/sorting { Tool }
@@ -46,4 +50,42 @@ test "every tool is drawn round the place where Enter would use it" {
     settle()
     expect marked_sides(tab, point) == 0
   }
+}
+
+test "the keys aim the camera, expose an hour and open the help" {
+  tab = open_page()
+  click_at(tab, dome(tab, 0.0).center)
+  for _ in 0..10 { tab.press("left") }
+  expect readout(tab)[1] == "Camera: east, 50° up"  // That's 120 of the horizon's 332 pixels.
+  tab.press("e")
+  expect readout(tab)[0] == "23:00"
+  tab.press("?")
+  expect tab.has_text(css("dialog"), "How to play")
+  tab.press("e")
+  tab.press("escape")
+  expect readout(tab)[0] == "23:00" and tab.count(css("dialog")) == 0
+}
+
+fn press_times(tab: BrowserTab, pixels: F64, backward: Str, forward: Str) {
+  for _ in 0..(pixels.abs() / 12.0).round().to_int_clamped() {
+    tab.press(if pixels < 0.0 { backward } else { forward })
+  }
+}
+
+test "the keys gather a shower, mark it and undo that" {
+  tab = open_game(game_after(roving_aims(8)))
+  box = tab.bounding_box(css("#sky"))
+  way = chart(tab).point(first_night().showers[0].source) - vec2(box.width, box.height) / 2.0
+  tab.focus(css("#sky"))
+  press_times(tab, way.x, "left", "right")
+  press_times(tab, way.y, "up", "down")
+  tab.press("2")
+  tab.press("enter")
+  expect tab.is_visible("A firm fit") and tab.is_visible("Clear B")
+  tab.press("m")
+  tab.press("enter")
+  expect tab.count(css(".answer b")) == 1
+  tab.press("ctrl+z")
+  tab.press("ctrl+z")
+  expect group_sizes(tab) == ["0", "0", "0"] and tab.count(css(".answer b")) == 0
 }

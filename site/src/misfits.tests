@@ -2,17 +2,16 @@
 import test_tabs { BrowserTab, css }
 import vectors { vec2 }
 import ./helpers {
-  FirstShower, chart, choose_group, click_at, dome, first_night, game_after, gather_at,
-  gather_shower, group_sizes, offers, open_game, paint_near, point_at, saved_game, settle, verdict,
+  FirstShower, caught_streak, chart, choose_group, click_at, dome, first_night, game_after,
+  gather_at, gather_shower, group_sizes, offers, open_game, paint_near, pick, point_at, saved_game,
+  settle, verdict,
 }
-import ./rules/camera { Streak }
+import ./rules/camera
 import ./rules/fit
-import ./rules/hours
 import ./rules/night { Night }
 import ./rules/notebook { Group }
 import ./rules/sample_aims { still_aims }
 import ./rules/sphere { Direction }
-import ./sky/lens { Lens }
 
 with test_tabs
 
@@ -21,19 +20,6 @@ table gathered(shower: FirstShower) -> (Int, Str) {
   :green => (15, "12h 11m, +48.8°, give or take 2.7°")
   :blue  => (18, "5h 35m, +53.0°, give or take 2.0°")
   :red   => (12, "22h 26m, +58.7°, give or take 3.6°")
-}
-
-// A streak's number, and the streak.
-fn caught_streak(sky: Night, speed: Int, clock: Str) -> (Int, Streak) {
-  streaks = camera.catches(sky, still_aims(8)).map(camera.measure)
-  at = streaks.find_where(streak => streak.speed == speed and hours.clock(streak.time) == clock)
-    else panic("no such streak was caught")
-  (at, streaks[at])
-}
-
-fn pick(tab: BrowserTab, lens: Lens, speed: Int, clock: Str) {
-  tab.click("Pick")
-  click_at(tab, lens.point(caught_streak(first_night(), speed, clock).1.track.origin))
 }
 
 fn members(tab: BrowserTab, group: Group) -> List<Int> {
@@ -106,14 +92,6 @@ test "a stray across nearly parallel tracks leaves the warning, and is no misfit
   pick(tab, dome(tab, 1.0), 45, "22:04")
   expect members(tab, :a).size == 8 and offers(tab).is_empty()
   expect verdict(tab) == "Nearly parallel tracks: the source is uncertain"
-}
-
-test "a stray in a group doesn't let Gather mix a second shower into it" {
-  tab = open_game(game_after(still_aims(8)))
-  gather_shower(tab, chart(tab), :green)
-  pick(tab, chart(tab), 45, "22:04")
-  gather_shower(tab, chart(tab), :red)
-  expect group_sizes(tab) == ["16", "12", "0"]
 }
 
 // A firm fit is drawn in white, and any other in orange.

@@ -1,9 +1,12 @@
 // The page fits across a small phone.
 import test_tabs { BrowserTab, css }
-import ./helpers { RefusingCopier, develop_anyway, expose, game_after, open_game, settle }
+import ./helpers {
+  RefusingCopier, answered_game, develop_anyway, expose, game_after, open_game, rightly_sorted,
+  settle,
+}
 import ./rules/game { Game }
 import ./rules/notebook { Group }
-import ./rules/sample_aims { still_aims }
+import ./rules/sample_aims { roving_aims, still_aims }
 import ./rules/sphere
 import ./rules/weather { Weather }
 import ./state/copying { Copier }
@@ -82,4 +85,16 @@ test "from 320 pixels up, every control fits across the screen, at every stage a
     tab.click("Develop anyway")
     expect_fits(tab)
   }
+}
+
+test "every stage of the night fits a phone" {
+  set_time_limit(2m)
+  tab = open_game(
+    each(game_after([]), rightly_sorted(game_after(roving_aims(3))), answered_game(1.0))
+  )
+  tab.resize(360, 740)
+  settle()
+  expect not tab.overflows_horizontally(css("html"))
+  sky = tab.bounding_box(css("#sky"))
+  expect sky.width == 360.0 and not sky.overlaps(tab.bounding_box(css(".toolbar")))
 }

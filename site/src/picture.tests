@@ -1,10 +1,12 @@
-// The developed picture opens with every meteor in view.
-import test_tabs { BrowserTab, css }
+// The developed picture: how it opens and builds up, what it shows, and saving it.
+import test_tabs { BrowserTab, css, wait }
+import vectors { vec2 }
 import ./helpers {
-  chart, cloudy_game, develop_anyway, first_night, game_after, head_of, open_game, paint_near,
-  save_elsewhere, settle,
+  answered_game, chart, cloudy_game, develop_anyway, first_night, game_after, head_of, open_game,
+  paint_near, save_elsewhere, score_of, settle,
 }
-import ./rules/night { Difficulty, Night }
+import ./rules/hours
+import ./rules/night { Meteor, Difficulty, Night }
 import ./rules/sample_aims { still_aims }
 import ./rules/weather { Clouds, is_hidden }
 
@@ -68,5 +70,70 @@ test "the picture of a cloudy night has its hidden meteors too" {
   expect hidden.size > 400 and shows_every_meteor(tab, first_night())
   for meteor in hidden.chunks(20).map(chunk => chunk[0]) {
     expect paint_near(tab, head_of(meteor, lens)).a > 20
+  }
+}
+
+// How many of five bright meteors that pass a test show plainly in the picture. Each is probed near
+// its head, so it's left out if a label or another meteor could be there.
+fn showing(tab: BrowserTab, is_wanted: fn(Meteor) -> Bool) -> Size {
+  (lens, sky) = (chart(tab), first_night())
+  bright = sky.meteors.filter(meteor => meteor.brightness > 0.25 and is_wanted(meteor))
+  probes = bright.map(meteor => head_of(meteor, lens))
+  clear = probes.filter(probe => {
+    sky.showers.all(shower => (lens.point(shower.source) - probe).length() > 80.0)
+      and sky.meteors.count(meteor => lens.pixels_from(meteor.path, probe) < 4.0) == 1
+  })
+
+  clear[..5].count(probe => paint_near(tab, probe).a > 90)
+}
+
+test "the picture builds up to hold the whole night, and one shower can be picked out" {
+  set_time_limit(2m)
+  tab = open_game(answered_game(0.0))
+  tab.set_reduced_motion(false)
+  tab.click("Develop the night")
+  wait(2s)
+  expect showing(tab, meteor => meteor.time < 2.0) == 5
+  expect showing(tab, meteor => meteor.time > 5.0) == 0
+  wait(4s)
+  expect showing(tab, meteor => meteor.time > 5.0) == 5 and score_of(tab) == ["100"]
+  tab.click("Camelopardalids")
+  settle()
+  expect showing(tab, meteor => meteor.origin == :shower(0)) == 5
+  expect showing(tab, meteor => meteor.origin == :shower(1)) == 0
+}
+
+test "the picture is saved as a large PNG" {
+  set_time_limit(2m)
+  tab = open_game(answered_game(0.0))
+  tab.click("Develop the night")
+  tab.click("Save the picture")
+
+  // The browser encodes it in real time, which a wait skips and a screenshot doesn't.
+  for _ in 0..200 {
+    if not tab.downloads().is_empty() { break }
+    tab.screenshot("saving")
+    settle()
+  }
+
+  [file] = tab.downloads() else panic("there should be one download")
+  expect file.name == "meteors-night-3.png" and file.body[1..].starts_with("PNG")
+  expect (file.body.be32(16), file.body.be32(20)) == (2400, 1720) and file.body.size > 500_000
+}
+
+test "each true source is ringed in the picture, and its card counts its meteors hour by hour" {
+  tab = open_game(answered_game(10.0))
+  tab.click("Develop the night")
+  tab.click("Strays")
+  settle()
+  for index, shower in first_night().showers {
+    center = chart(tab).point(shower.source)
+    expect [vec2(7.0, 0.0), vec2(-7.0, 0.0), vec2(0.0, 7.0)].all(
+      step => paint_near(tab, center + step).a > 230
+    )
+    own = first_night().meteors.filter(meteor => meteor.origin == :shower(index))
+    counts = hours.all.map(hour => "{own.count(meteor => meteor.time.floor() == F64(hour))}")
+    spark = css("article:nth-of-type({index + 1}) .spark")
+    expect tab.attribute(spark, "aria-label") == "Meteors each hour: {counts.join(", ")}"
   }
 }

@@ -1,13 +1,12 @@
 // Sorting streaks into groups.
-import test_tabs { css, open_tab }
+import test_tabs { css }
 import vectors { vec2 }
 import ./helpers {
   chart, choose_group, click_at, dome, first_night, game_after, group_sizes, open_game, paint_near,
-  point_at, rightly_sorted, saved_game, settle,
+  point_at, saved_game, settle,
 }
 import ./rules/camera
 import ./rules/sample_aims { roving_aims }
-import ./rules/sphere { separation }
 
 with test_tabs
 
@@ -91,27 +90,6 @@ test "Undo and Redo take back a gathering and a clearing" {
   expect group_sizes(tab) == gathered
 }
 
-test "two tabs share one notebook, and neither's Undo erases the other's work" {
-  first = open_game(game_after(roving_aims(8)))
-  second = open_tab("/")
-  second.resize(1280, 800)
-  settle()
-  click_at(first, chart(first).point(first_night().showers[0].source))
-  choose_group(second, "B")
-  click_at(second, chart(second).point(first_night().showers[1].source))
-  settle()
-  expect group_sizes(first) == group_sizes(second) and not group_sizes(first)[..2].has("0")
-  expect first.is_disabled("Undo") and second.is_enabled("Undo")
-}
-
-test "gathering at a second source starts a new group, and doesn't spoil the first" {
-  tab = open_game(game_after(roving_aims(8)))
-  click_at(tab, chart(tab).point(first_night().showers[0].source))
-  first = group_sizes(tab)[0]
-  click_at(tab, chart(tab).point(first_night().showers[1].source))
-  expect group_sizes(tab)[0] == first and group_sizes(tab)[1] != "0" and tab.is_visible("Clear B")
-}
-
 test "hovering lights up the tracks that a click would gather" {
   tab = open_game(game_after(roving_aims(8)))
   caught = camera.catches(first_night(), roving_aims(8))
@@ -121,22 +99,4 @@ test "hovering lights up the tracks that a click would gather" {
   point_at(tab, chart(tab).point(first_night().showers[1].source))
   settle()
   expect points.all(point => paint_near(tab, point).a > 230) and group_sizes(tab) == ["0", "0", "0"]
-}
-
-// Each group can mark one source, so a spare group would be a spare guess.
-test "neither a key nor Gather reaches a group that the night has no shower for" {
-  tab = open_game(rightly_sorted(game_after(roving_aims(8))))
-  tab.focus(css("#sky"))
-  tab.press("3")
-  tab.press("4")
-  expect tab.is_visible("Clear C")
-  caught = camera.catches(first_night(), roving_aims(8))
-  before = saved_game(tab)
-  loose = before.notebook.members(none, caught.size)
-  far = loose.map(at => camera.measure(caught[at]).track.at(10.0)).first_where(place => {
-    first_night().showers.all(shower => separation(shower.source, place) > 20.0)
-  })
-
-  click_at(tab, chart(tab).point(far else panic("every stray is near a source")))
-  expect tab.has_text(css(".toasts"), "no group is empty") and saved_game(tab) == before
 }

@@ -1,9 +1,9 @@
 // The game may have moved on in another tab. One that was frozen, or that's come back to with the
 // Back button, may not have heard of that.
-import test_tabs { BrowserTab, css, wait }
+import test_tabs { BrowserTab, css, open_tab, wait }
 import ./helpers {
-  answered_game, chart, click_at, expose, first_night, game_after, group_sizes, open_game,
-  rightly_sorted, save_elsewhere, saved_game, settle,
+  answered_game, begin_night, chart, choose_group, click_at, cloudy_game, expose, first_night,
+  game_after, group_sizes, open_game, rightly_sorted, save_elsewhere, saved_game, settle,
 }
 import ./rules/camera
 import ./rules/game { Game }
@@ -139,4 +139,32 @@ test "a game that the browser won't save isn't taken for another tab's" {
   tab.click("New night")
   tab.click("Begin")
   expect tab.is_visible("Expose 22:00–23:00")
+}
+
+test "a tab follows another from a cloudy night to the same one, clear" {
+  first = open_game(cloudy_game(0))
+  for hour in 0..2 { expose(first, hour) }
+  expect first.texts(css(".tally"))[..2] == ["1 of 117", "3 of 71"]
+    and first.is_visible("21% clear")
+  second = open_tab("/")
+  second.set_reduced_motion(true)
+  begin_night(second, "Quiet", "3", weather: "Clear")
+  for hour in 0..2 { expose(second, hour) }
+  settle()
+  expect first.is_visible("Night 3 · December · Quiet")
+  expect first.texts(css(".tally"))[..2] == ["10 of 117", "7 of 71"]
+    and not first.screen().contains("%")
+}
+
+test "two tabs share one notebook, and neither's Undo erases the other's work" {
+  first = open_game(game_after(roving_aims(8)))
+  second = open_tab("/")
+  second.resize(1280, 800)
+  settle()
+  click_at(first, chart(first).point(first_night().showers[0].source))
+  choose_group(second, "B")
+  click_at(second, chart(second).point(first_night().showers[1].source))
+  settle()
+  expect group_sizes(first) == group_sizes(second) and not group_sizes(first)[..2].has("0")
+  expect first.is_disabled("Undo") and second.is_enabled("Undo")
 }

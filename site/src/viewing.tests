@@ -78,3 +78,14 @@ test "the sky can be turned to five past two" {
   tab.type("Turn the sky", "49")
   expect readout(tab)[0] == "02:05"
 }
+
+test "two fingers zoom the sky, and leave the camera where it is" {
+  tab = open_page()
+  tab.finger_down(css("#sky"), 400.0, 300.0)
+  tab.finger_down(css("#sky"), 460.0, 300.0, finger: 2)
+  tab.finger_move(css("#sky"), 560.0, 300.0, finger: 2)
+  tab.finger_up(finger: 2)
+  tab.finger_move(css("#sky"), 380.0, 320.0)
+  tab.finger_up()
+  expect tab.is_enabled("Zoom out") and readout(tab)[1] == "Camera: south-east, 55° up"
+}

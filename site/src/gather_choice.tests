@@ -3,13 +3,14 @@ import test_tabs { BrowserTab, css }
 import vectors { vec2 }
 import ./helpers {
   FirstShower, chart, choose_group, click_at, dome, expose, first_night, game_after, gather_at,
-  gather_shower, group_sizes, open_game, paint_near, point_at, saved_game, settle, verdict,
+  gather_shower, group_sizes, open_game, paint_near, pick, point_at, rightly_sorted, saved_game,
+  settle, verdict,
 }
 import ./rules/camera
 import ./rules/night { Month, Night }
 import ./rules/notebook
-import ./rules/sample_aims { still_aims }
-import ./rules/sphere { Direction, GreatCircle }
+import ./rules/sample_aims { roving_aims, still_aims }
+import ./rules/sphere { Direction, GreatCircle, separation }
 import ./sky/lens { Point }
 
 with test_tabs
@@ -182,4 +183,38 @@ test "the cursor names the nearer of two firm fits" {
   // Where the nearer fit has the earlier letter too, there's no doubt what it says.
   (says_a, says_b) = (cursor_letter("B", "A"), cursor_letter("C", "B"))
   expect says_a != says_b and cursor_letter("A", "B") == says_b
+}
+
+test "gathering at a second source starts a new group, and doesn't spoil the first" {
+  tab = open_game(game_after(roving_aims(8)))
+  click_at(tab, chart(tab).point(first_night().showers[0].source))
+  first = group_sizes(tab)[0]
+  click_at(tab, chart(tab).point(first_night().showers[1].source))
+  expect group_sizes(tab)[0] == first and group_sizes(tab)[1] != "0" and tab.is_visible("Clear B")
+}
+
+// Each group can mark one source, so a spare group would be a spare guess.
+test "neither a key nor Gather reaches a group that the night has no shower for" {
+  tab = open_game(rightly_sorted(game_after(roving_aims(8))))
+  tab.focus(css("#sky"))
+  tab.press("3")
+  tab.press("4")
+  expect tab.is_visible("Clear C")
+  caught = camera.catches(first_night(), roving_aims(8))
+  before = saved_game(tab)
+  loose = before.notebook.members(none, caught.size)
+  far = loose.map(at => camera.measure(caught[at]).track.at(10.0)).first_where(place => {
+    first_night().showers.all(shower => separation(shower.source, place) > 20.0)
+  })
+
+  click_at(tab, chart(tab).point(far else panic("every stray is near a source")))
+  expect tab.has_text(css(".toasts"), "no group is empty") and saved_game(tab) == before
+}
+
+test "a stray in a group doesn't let Gather mix a second shower into it" {
+  tab = open_game(game_after(still_aims(8)))
+  gather_shower(tab, chart(tab), :green)
+  pick(tab, chart(tab), 45, "22:04")
+  gather_shower(tab, chart(tab), :red)
+  expect group_sizes(tab) == ["16", "12", "0"]
 }
