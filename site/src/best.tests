@@ -184,3 +184,29 @@ test "a score counts only toward the best for its own sky" {
   expect tab.texts(css(".badge")) == ["Best 25"]
   expect tab.texts(css("label:nth-of-type(2) .badge")) == ["Best 25"]
 }
+
+// What the form shows by Quiet, Busy and Storm.
+fn bests_by_sky(tab: BrowserTab, weather: Str) -> List<Text> {
+  tab.click("New night")
+  tab.click(weather)
+  badges = ["Quiet", "Busy", "Storm"].map(sky => {
+    tab.texts(css("label:has([aria-label={sky}]) .badge")).join("")
+  })
+
+  tab.click("Cancel")
+  badges
+}
+
+test "each weather's bests are stored under a key of their own" {
+  tab = open_game(answered_game(3.5, weather: :cloudy))
+  tab.store(:local, "best", `[["quiet",95],["storm",40]]`)
+  tab.store(:local, "cloudy_best", `[["quiet",70],["busy",55]]`)
+  tab.reload()
+  expect bests_by_sky(tab, "Clear") == ["Best 95", "", "Best 40"]
+  expect bests_by_sky(tab, "Cloudy") == ["Best 70", "Best 55", ""]
+  tab.click("Develop the night")
+  expect score_of(tab) == ["90"]
+  tab.reload()
+  expect tab.stored(:local, "cloudy_best") == `[["quiet",90],["busy",55]]`
+  expect tab.stored(:local, "best") == `[["quiet",95],["storm",40]]`
+}

@@ -1,9 +1,10 @@
 // What the coach and the hints say at each step of a night.
-import test_tabs { css }
+import test_tabs { css, wait }
 import ./helpers {
-  answered_game, game_after, open_game, open_page, rightly_sorted, save_elsewhere, settle,
+  answered_game, expose, game_after, open_game, open_page, rightly_sorted, save_elsewhere, settle,
 }
 import ./rules/sample_aims { gap_aims, roving_aims, still_aims }
+import ./rules/weather { Weather }
 
 with test_tabs
 
@@ -40,4 +41,22 @@ test "the hints teach the gaps and the low bars, on a cloudy night alone" {
   tab.click("How to play")
   expect tab.has_text(css("dialog"), "The best gaps are about 70% clear.")
   expect tab.has_text(css("dialog"), "A low bar may just mean cloud")
+}
+
+test "while the shutter is open, the coach says which meteors are kept" {
+  (weather, words) = each(
+    (
+      Weather.clear,
+      "The shutter is open. Meteors flash all over the sky, but only those in the ring are kept.",
+    ),
+    (
+      Weather.cloudy,
+      "The shutter is open. Only meteors in the ring are kept, and cloud hides any that fall behind it.",
+    ),
+  )
+  tab = open_game(game_after([], weather: weather))
+  tab.set_reduced_motion(false)
+  expose(tab, 0)
+  wait(1s)
+  expect tab.texts(css(".coach")) == [words]
 }

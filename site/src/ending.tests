@@ -1,8 +1,8 @@
 // Developing the night: the question, the score and the report.
-import test_tabs { css }
+import test_tabs { BrowserTab, css }
 import ./helpers {
-  answered_game, chart, click_at, develop_anyway, dome, expose, first_night, game_after, offers,
-  open_game, open_page, score_of, settle, verdict,
+  FirstShower, answered_game, chart, click_at, develop_anyway, dome, expose, first_night,
+  game_after, gather_shower, group_sizes, offers, open_game, open_page, score_of, settle, verdict,
 }
 import ./rules/camera
 import ./rules/hours
@@ -13,6 +13,12 @@ with test_tabs
 
 fn caught_of(origin: Origin) -> Size {
   camera.catches(first_night(), roving_aims(8)).count(meteor => meteor.origin == origin)
+}
+
+// The hour in which the chosen group has the most streaks.
+fn tallest_bar(tab: BrowserTab) -> Text {
+  counts = tab.texts(css(".count")).filter_map(count => count.to_int())
+  hours.clock(F64(counts.find(counts.max() else 0) else 0))
 }
 
 test "a whole night can be played by hand, and scores well" {
@@ -35,8 +41,7 @@ test "a whole night can be played by hand, and scores well" {
 
     expect verdict(tab) == "A firm fit" and offers(tab).is_empty()
     tab.click("Mark at the fit")
-    counts = tab.texts(css(".count")).filter_map(count => count.to_int())
-    tab.click("Busiest at {hours.clock(F64(counts.find(counts.max() else 0) else 0))}")
+    tab.click("Busiest at {tallest_bar(tab)}")
   }
 
   expect dropped == ["Drop 3 misfits"]
@@ -85,4 +90,28 @@ test "developing with answers missing asks first, and afterward nothing can be c
   tab.reload()
   expect score_of(tab) == ["0"] and not tab.is_visible("Gather")
   expect tab.stored(:local, "game") == saved
+}
+
+// README.md gives these steps as its example.
+test "a first night that's played with the camera left alone scores 97" {
+  set_time_limit(2m)
+  tab = open_page()
+  for hour in 0..8 { expose(tab, hour) }
+  for (shower, sizes, tallest) in [
+    (FirstShower.blue, "18 0 0", "02:00"),
+    (FirstShower.green, "18 15 0", "22:00"),
+    (FirstShower.red, "18 15 12", "01:00"),
+  ] {
+    gather_shower(tab, chart(tab), shower)
+    expect group_sizes(tab).join(" ") == sizes and verdict(tab) == "A firm fit"
+    expect tallest_bar(tab) == tallest
+    tab.click("Mark at the fit")
+    tab.click("Busiest at {tallest}")
+  }
+
+  tab.click("Develop the night")
+  expect tab.count(css("dialog")) == 0
+  expect score_of(tab) == ["97"] and tab.is_visible("A night for the atlas")
+  expect tab.texts(css(".points:not(.full)")) == ["42/50"]
+  expect tab.texts(css("li:has(.points:not(.full)) .what")) == ["Your mark C was 3.0° away"]
 }

@@ -2,11 +2,12 @@
 import test_tabs { BrowserTab, css }
 import ./rules/fit
 import ./helpers {
-  chart, choose_group, click_at, dome, first_night, game_after, group_sizes, open_game, paint_near,
-  rightly_sorted, save_elsewhere, settle, verdict,
+  chart, choose_group, click_at, develop_anyway, dome, first_night, game_after, gather_at,
+  group_sizes, open_game, paint_near, rightly_sorted, save_elsewhere, score_of, settle, verdict,
 }
 import ./rules/camera
 import ./rules/hours
+import ./rules/night { Night }
 import ./rules/sample_aims { roving_aims, still_aims }
 import ./rules/sphere { Direction }
 
@@ -97,4 +98,15 @@ test "each hour's bar is as tall as its count" {
   for hour in 0..8 {
     expect (heights[hour] / heights[4]).is_near(counts[hour] / counts[4], 0.02)
   }
+}
+
+test "a firm fit can be where there's no shower" {
+  tab = open_game(game_after(still_aims(8), number: 15))
+  gather_at(tab, chart(tab, month: Night(15, :quiet).month).point(sphere.place(3.1, 33.0)), 28, 38)
+  expect group_sizes(tab) == ["5", "0", "0"] and verdict(tab) == "A firm fit"
+  expect tab.texts(css(".place")) == ["3h 17m, +34.0°, give or take 3.7°"]
+  tab.click("Mark at the fit")
+  develop_anyway(tab)
+  expect tab.texts(css(".what")).map(line => line.starts_with("Not found")) == [true, true, true]
+  expect score_of(tab) == ["0"]
 }

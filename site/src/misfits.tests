@@ -156,3 +156,17 @@ test "with two wrong streaks, Drop goes by speed alone if it would take half of 
     expect offers(tab).is_empty()
   }
 }
+
+test "Drop can take most of a mixed group by speed alone" {
+  var game = game_after(still_aims(8), number: 40, difficulty: :storm), book = copy game.notebook
+  book.put(List.filled_by(108, at => at), :a)
+  game.write(book)
+  tab = open_game(game)
+  expect tab.is_visible("0 of 108 loose")
+  expect tab.has_text(css(".details figcaption"), "at about 39 km/s")
+  expect verdict(tab) == "These tracks don't all meet" and offers(tab) == ["Drop 90 misfits"]
+  tab.click("Drop 90 misfits")
+  streaks = camera.catches(Night(40, :storm), still_aims(8)).map(camera.measure)
+  left = saved_game(tab).notebook.members(:a, 108)
+  expect left.size == 18 and left.all(at => 34 <= streaks[at].speed <= 44)
+}

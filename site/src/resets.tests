@@ -1,8 +1,8 @@
 // What's put back when a night is begun, and what's left as it was.
 import test_tabs { BrowserTab, css, wait }
 import ./helpers {
-  begin_night, choose_group, click_at, cloudy_game, dome, expose, game_after, group_sizes,
-  open_game, open_page, readout, rightly_sorted, save_elsewhere, saved_game, settle,
+  begin_night, choose_group, click_at, cloudy_game, develop_anyway, dome, expose, game_after,
+  group_sizes, open_game, open_page, readout, rightly_sorted, save_elsewhere, saved_game, settle,
 }
 import ./rules/sample_aims { gap_aims, roving_aims, still_aims }
 
@@ -98,4 +98,60 @@ test "a night that's begun during an exposure stops it" {
   wait(1s)
   begin_night(tab, "Quiet", "3")
   expect tab.is_visible("Expose 22:00–23:00") and readout(tab)[0] == "22:00"
+}
+
+// What the readout says of the camera, the tool that's in hand, and whether the sky is zoomed in.
+fn camera_tool_and_zoom(tab: BrowserTab) -> (Text, Text, Bool) {
+  settle()
+  tool = tab.texts(css(".tools [aria-pressed=true]")).join("")
+  (readout(tab)[1], tool, tab.is_enabled("Zoom out"))
+}
+
+// The first night, with the camera overhead, Pick in hand and the sky zoomed in.
+fn with_everything_moved(hour_count: Size) -> BrowserTab {
+  tab = open_game(game_after(still_aims(hour_count)))
+  click_at(tab, dome(tab, F64(hour_count)).center)
+  tab.click("Pick")
+  tab.click("Zoom in")
+  expect camera_tool_and_zoom(tab) == ("Camera: overhead", "Pick", true)
+  tab
+}
+
+test "at dusk, the same night only puts the camera back, and another resets the tool and zoom too" {
+  set_time_limit(2m)
+  (number, weather, tool, is_zoomed) =
+    each(("3", "Clear", "Pick", true), ("3", "Cloudy", "Aim", false), ("4", "Clear", "Aim", false))
+  tab = with_everything_moved(0)
+  begin_night(tab, "Quiet", number, weather: weather)
+  expect camera_tool_and_zoom(tab) == ("Camera: south-east, 55° up", tool, is_zoomed)
+}
+
+test "what another tab's game resets depends on whether it's another night, and is at dusk" {
+  set_time_limit(2m)
+  (game, expected) = each(
+    (game_after(roving_aims(2)), ("Camera: overhead", "Pick", true)),
+    (game_after(roving_aims(1), number: 4), ("Camera: north, 55° up", "Pick", false)),
+    (game_after(roving_aims(3), weather: :cloudy), ("Camera: west, 55° up", "Pick", false)),
+    (game_after([]), ("Camera: south-east, 55° up", "Aim", false)),
+  )
+  tab = with_everything_moved(1)
+  save_elsewhere(tab, game)
+  expect camera_tool_and_zoom(tab) == expected
+}
+
+test "a developed night that's begun again keeps no zoom, and no shower picked out" {
+  set_time_limit(2m)
+  tab = open_game(game_after(still_aims(8)))
+  develop_anyway(tab)
+  tab.click("Cepheids")
+  tab.click("Zoom in")
+  picked_out = css(".results [aria-pressed=true]")
+  expect tab.texts(picked_out) == ["Cepheids"] and tab.is_enabled("Zoom out")
+  begin_night(tab, "Quiet", "3")
+  expect readout(tab)[0] == "22:00"
+  expect camera_tool_and_zoom(tab) == ("Camera: south-east, 55° up", "Aim", false)
+  for hour in 0..8 { expose(tab, hour) }
+  develop_anyway(tab)
+  expect tab.texts(picked_out) == [] and tab.is_disabled("Zoom out")
+  expect tab.is_visible("This was a replay, so it doesn't count toward Best.")
 }

@@ -79,3 +79,16 @@ test "the whole truth scores 100" {
 
   expect total(judge(sky.showers, meteors, book)) == 100
 }
+
+test rank {
+  0   => "The sky kept its secrets"
+  24  => "The sky kept its secrets"
+  25  => "A promising start"
+  54  => "A promising start"
+  55  => "A useful night"
+  79  => "A useful night"
+  80  => "A fine night's work"
+  94  => "A fine night's work"
+  95  => "A night for the atlas"
+  100 => "A night for the atlas"
+}
