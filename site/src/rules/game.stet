@@ -7,6 +7,9 @@ import ./night { Difficulty, NightNumber }
 import ./notebook { Group, Notebook }
 import ./weather { Clouds, Weather }
 
+// Which night is played: its number, its sky and its weather. The form and a link each choose one.
+pub data NightChoice { number: NightNumber, difficulty: Difficulty, weather: Weather }
+
 pub type Phase = watching | dawn | developed
 
 // `aims` has the camera's aim for each hour that has been exposed.
@@ -26,6 +29,10 @@ pub Game is Json
 
 pub fn Game.new(number: NightNumber, difficulty: Difficulty, weather: Weather = :clear) -> Game {
   Game { number, difficulty, weather }
+}
+
+pub fn Game.choice(self) -> NightChoice {
+  NightChoice { number: @number, difficulty: @difficulty, weather: @weather }
 }
 
 pub fn Game.clouds(self) -> Clouds? {

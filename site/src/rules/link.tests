@@ -1,5 +1,5 @@
 fn good(number: NightNumber, difficulty: Difficulty, weather: Weather) -> Reading {
-  :good(Link { number, difficulty, weather })
+  :good(NightChoice { number, difficulty, weather })
 }
 
 test "a link is spelled as it's promised, and reads back" (
@@ -7,7 +7,7 @@ test "a link is spelled as it's promised, and reads back" (
   difficulty: Difficulty,
   weather: Weather,
 ) {
-  address = Link.to(Game(number, difficulty, weather: weather)).address("https://a.test/sky/")
+  address = write(Game(number, difficulty, weather: weather).choice(), "https://a.test/sky/")
   (sky_word, weather_word) = (difficulty.title.lower_ascii(), weather.title.lower_ascii())
   expect address == "https://a.test/sky/?night={number}&sky={sky_word}&weather={weather_word}"
   expect read(address) == good(number, difficulty, weather)

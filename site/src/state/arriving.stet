@@ -3,7 +3,8 @@ import browser
 import router
 import widgets/dialog
 import widgets/toasts
-import ../rules/link { Link }
+import ../rules/game { NightChoice }
+import ../rules/link
 import ./session
 
 task follow_link {
@@ -18,21 +19,21 @@ task follow_link {
   router.replace(Href.on_this_site(window.location.pathname) else "?")
 }
 
-fn follow(wanted: Link) {
+fn follow(wanted: NightChoice) {
   seen = copy session.game
-  match wanted.opening(seen) {
+  match link.opening(wanted, seen) {
     :carry_on => return
     :ask => if not await may_give_up(wanted) { return }
     :begin => {}
   }
 
-  if not session.start(seen, wanted.number, wanted.difficulty, wanted.weather) { return }
+  if not session.start(seen, wanted) { return }
   if session.was_developed((wanted.number, wanted.difficulty)) {
     toasts.show("You've developed this night before, so it won't count toward Best.")
   }
 }
 
-fn may_give_up(wanted: Link) -> Bool {
+fn may_give_up(wanted: NightChoice) -> Bool {
   await dialog.confirm(
     "Begin Night {wanted.number}, {wanted.difficulty.title}, {wanted.weather.title}?",
     detail: "This link gives up the night that you're in the middle of, which is {session.title}.",

@@ -1,7 +1,7 @@
 // Copying the link to the night that's being played.
 import browser
 import widgets/toasts
-import ../rules/link { Link }
+import ../rules/link
 import ./session
 
 // This stands before the clipboard, so that a test can have the browser refuse.
@@ -23,7 +23,7 @@ pub var uncopied: Text? = none
 pub fn put_away() { @uncopied = none }
 
 pub fn copy_link() {
-  address = Link.to(session.game).address("{window.location.origin}{window.location.pathname}")
+  address = link.write(session.choice, "{window.location.origin}{window.location.pathname}")
   if await Copier.write(address) is :copied {
     toasts.show("Link copied")
   } else {

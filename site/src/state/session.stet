@@ -5,9 +5,9 @@ import widgets/toasts
 import ../rules/camera { Aim }
 import ../rules/evidence { Evidence, Truth }
 import ../rules/forecast { Percent }
-import ../rules/game { Game }
+import ../rules/game { Game, NightChoice }
 import ../rules/logbook { BestScores, Logbook, NightName }
-import ../rules/night { Difficulty, Night, NightNumber }
+import ../rules/night { Difficulty, Night }
 import ../rules/notebook { Notebook }
 import ../rules/weather { Weather }
 
@@ -18,6 +18,9 @@ live saved = storage.slot("game", Game(3, :quiet), on.outside_change: @history.c
 var history = History<Notebook>.new()
 
 pub live game = @saved.value
+
+// Which night this is.
+pub live choice = @game.choice()
 
 // Making a night takes a moment, so it follows just these, and not the whole game.
 live number = @game.number
@@ -105,9 +108,10 @@ pub fn develop(seen: Game) -> Bool {
 // else.
 pub var starts = 0
 
-pub fn start(seen: Game, number: NightNumber, difficulty: Difficulty, weather: Weather) -> Bool {
+pub fn start(seen: Game, wanted: NightChoice) -> Bool {
   @history.clear()
-  if not change_game(seen, it => it = Game(number, difficulty, weather: weather)) { return false }
+  fresh = Game(wanted.number, wanted.difficulty, weather: wanted.weather)
+  if not change_game(seen, it => it = copy fresh) { return false }
   @starts += 1
   true
 }

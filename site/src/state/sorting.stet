@@ -46,7 +46,7 @@ pub live tool: Tool? = if @tools.is_empty() or watch.is_exposing {
 
 task tidy_up_at_dusk {
   run while session.game.aims.is_empty()
-  restart on session.title
+  restart on session.choice
 
   @chosen_tool = :aim
   @chosen_group = :a

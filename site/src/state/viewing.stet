@@ -64,7 +64,7 @@ pub fn zoom_by(factor: F64) {
 live is_narrow = @size.x < 560.0
 
 task start_each_phase_afresh {
-  restart on watch.phase, session.title, @is_narrow
+  restart on watch.phase, session.choice, @is_narrow
 
   start_afresh()
 }

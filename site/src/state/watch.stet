@@ -85,7 +85,7 @@ task reset_at_dusk {
 
 // Another tab's night may be past its dusk by the time that this one hears of it.
 task leave_old_aim_behind {
-  restart on session.title
+  restart on session.choice
 
   @aim = saved_aim()
 }

@@ -1,5 +1,6 @@
 // The form that starts another night.
 import widgets/dialog
+import ../rules/game { NightChoice }
 import ../rules/night { Difficulty, NightNumber }
 import ../rules/weather { Weather }
 import ../state/session
@@ -19,9 +20,11 @@ pub view NewNight(on.close) {
   var difficulty = session.game.difficulty
   var weather = session.game.weather
   var number: NightNumber? = NightNumber.of(1 + Random.below(99_999))
+  live wanted =
+    @number.map(number => NightChoice { number, difficulty: @difficulty, weather: @weather })
 
   fn begin() {
-    if session.start(session.game, @number else return, @difficulty, @weather) { on.close() }
+    if session.start(session.game, @wanted else return) { on.close() }
   }
 
   <dialog.Dialog aria-label="A new night" on.close={on.close()}>
