@@ -5,6 +5,7 @@ import widgets/dialog
 import widgets/toasts
 import ../rules/game { NightChoice }
 import ../rules/link
+import ./resets
 import ./session
 
 task follow_link {
@@ -27,7 +28,7 @@ fn follow(wanted: NightChoice) {
     :begin => {}
   }
 
-  if not session.start(seen, wanted) { return }
+  if not resets.begin_night(seen, wanted) { return }
   if session.was_developed((wanted.number, wanted.difficulty)) {
     toasts.show("You've developed this night before, so it won't count toward Best.")
   }

@@ -27,9 +27,7 @@ pub fn toggle_spotlight(origin: Origin) {
   @spotlight = if @spotlight == origin { none } else { origin }
 }
 
-task put_picture_away {
-  run while not session.game.is_developed
-
+pub fn put_picture_away() {
   develop.stop()
   @developed_until = hours.dawn
   @spotlight = none

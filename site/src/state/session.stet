@@ -104,16 +104,11 @@ pub fn develop(seen: Game) -> Bool {
   true
 }
 
-// How many nights this tab has begun. Beginning the same one again at its dusk changes nothing
-// else.
-pub var starts = 0
-
+// The form and links call resets.begin_night, which calls this.
 pub fn start(seen: Game, wanted: NightChoice) -> Bool {
   @history.clear()
   fresh = Game(wanted.number, wanted.difficulty, weather: wanted.weather)
-  if not change_game(seen, it => it = copy fresh) { return false }
-  @starts += 1
-  true
+  change_game(seen, it => it = copy fresh)
 }
 
 pub live book = @game.notebook

@@ -44,10 +44,7 @@ pub live tool: Tool? = if @tools.is_empty() or watch.is_exposing {
   @chosen_tool
 }
 
-task tidy_up_at_dusk {
-  run while session.game.aims.is_empty()
-  restart on session.choice
-
+pub fn reset_tool_and_group() {
   @chosen_tool = :aim
   @chosen_group = :a
 }

@@ -61,22 +61,9 @@ pub fn zoom_by(factor: F64) {
   follow(Motion { x: @size.x / 2.0, y: @size.y / 2.0, scale: factor })
 }
 
-live is_narrow = @size.x < 560.0
+pub live is_narrow = @size.x < 560.0
 
-task start_each_phase_afresh {
-  restart on watch.phase, session.choice, @is_narrow
-
-  start_afresh()
-}
-
-// The same night may be begun again, with no change of phase.
-task start_afresh_at_dusk {
-  run while session.game.aims.is_empty()
-
-  start_afresh()
-}
-
-fn start_afresh() {
+pub fn reset_view() {
   @outlook = usual_outlook()
 
   // A phone would show the whole chart too small, and its far edges are nearly empty until the

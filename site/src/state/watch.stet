@@ -42,6 +42,9 @@ pub fn point_camera(to: Aim) {
   if not @is_exposing { @aim = to }
 }
 
+// Puts the camera back where it was for the last exposed hour, or at dusk where every night begins.
+pub fn reset_aim() { @aim = saved_aim() }
+
 pub fn prefers_stillness() -> Bool { Window.matches_media("(prefers-reduced-motion: reduce)") }
 
 pub action expose() {
@@ -72,20 +75,4 @@ pub action expose() {
 pub fn skip_ahead() {
   expose.stop()
   @playhead = none
-}
-
-// A new night may be started while an hour of the old one is playing.
-task reset_at_dusk {
-  run while session.game.aims.is_empty()
-  restart on session.starts
-
-  skip_ahead()
-  @aim = first_aim
-}
-
-// Another tab's night may be past its dusk by the time that this one hears of it.
-task leave_old_aim_behind {
-  restart on session.choice
-
-  @aim = saved_aim()
 }

@@ -3,6 +3,7 @@ import widgets/dialog
 import ../rules/game { NightChoice }
 import ../rules/night { Difficulty, NightNumber }
 import ../rules/weather { Weather }
+import ../state/resets
 import ../state/session
 
 table outline(difficulty: Difficulty) -> Str {
@@ -24,7 +25,7 @@ pub view NewNight(on.close) {
     @number.map(number => NightChoice { number, difficulty: @difficulty, weather: @weather })
 
   fn begin() {
-    if session.start(session.game, @wanted else return) { on.close() }
+    if resets.begin_night(session.game, @wanted else return) { on.close() }
   }
 
   <dialog.Dialog aria-label="A new night" on.close={on.close()}>
