@@ -1,10 +1,14 @@
 // The nights that have been developed in this browser. Developing one shows its answers, so only
 // its first time counts toward a best score.
 import json { Json }
+import ./game { NightChoice }
 import ./night { Difficulty, NightNumber }
 
 // The weather is no part of a night's name, since the answers are the same in both.
 pub type NightName = (NightNumber, Difficulty)
+
+pub fn name_of(choice: NightChoice) -> NightName { (choice.number, choice.difficulty) }
+
 pub type BestScores = Map<Difficulty, Int>
 
 pub type Logbook { developed: Map<NightName, Size> = Map() }
@@ -51,8 +55,9 @@ pub fn Logbook.count_score(self, edit best: BestScores, name: NightName, points:
   if not @is_replay(name) { best[name.1] = max(points, best.get(name.1) else 0) }
 }
 
-// Developing a night again never changes a best score, whatever was developed in between.
-pub fn replay_changes_no_best(
+// Nothing calls this. It's here for its claim, which is that developing a night again never changes
+// a best score, whatever was developed in between. It's ordinary code since it has to edit a book.
+fn replay_changes_no_best(
   take book: Logbook,
   best: BestScores,
   name: NightName,

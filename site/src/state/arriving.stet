@@ -5,6 +5,7 @@ import widgets/dialog
 import widgets/toasts
 import ../rules/game { NightChoice }
 import ../rules/link
+import ./records
 import ./resets
 import ./session
 
@@ -29,7 +30,7 @@ fn follow(wanted: NightChoice) {
   }
 
   if not resets.begin_night(seen, wanted) { return }
-  if session.was_developed((wanted.number, wanted.difficulty)) {
+  if records.was_developed(wanted) {
     toasts.show("You've developed this night before, so it won't count toward Best.")
   }
 }

@@ -6,10 +6,9 @@ import ../rules/camera { Aim }
 import ../rules/evidence { Evidence, Truth }
 import ../rules/forecast { Percent }
 import ../rules/game { Game, NightChoice }
-import ../rules/logbook { BestScores, Logbook, NightName }
-import ../rules/night { Difficulty, Night }
+import ../rules/night { Night }
 import ../rules/notebook { Notebook }
-import ../rules/weather { Weather }
+import ./records
 
 // The first night has a December sky, for the sake of Orion.
 live saved = storage.slot("game", Game(3, :quiet), on.outside_change: @history.clear())
@@ -47,29 +46,12 @@ pub live month = @evidence.month
 pub live title = "Night {@number} · {@month.title} · {@difficulty.title}"
   + if @is_cloudy { " · Cloudy" } else { "" }
 
-live clear_best = storage.slot("best", Map<Difficulty, Int>())
-live cloudy_best = storage.slot("cloudy_best", Map<Difficulty, Int>())
-
-pub fn best_scores(weather: Weather) -> BestScores {
-  match weather {
-    :clear => @clear_best.value
-    :cloudy => @cloudy_best.value
-  }
-}
-
-live log = storage.slot("logbook", Logbook())
-live name: NightName = (@number, @difficulty)
-pub live is_replay = @game.is_developed and @log.value.is_replay(@name)
-
-pub fn was_developed(name: NightName) -> Bool { @log.value.has(name) }
-
 // The saved game may have been developed by a version of the page that kept no logbook.
 task remember_earlier_night {
-  run while @game.is_developed and not was_developed(@name)
-  restart on @name
+  run while @game.is_developed and not records.was_developed(@choice)
+  restart on @choice
 
-  developed = @name
-  @log.change(it => it.remember(developed))
+  records.remember(@choice)
 }
 
 // Every change to the game goes through here. Another tab may have moved it on from what the player
@@ -82,7 +64,7 @@ fn change_game(seen: Game, make_change: pure fn(edit Game)) -> Bool {
   })
 
   if not is_changed {
-    @log.read_again()
+    records.catch_up()
     toasts.show("The game has moved on in another tab, so that wasn't done.")
   }
 
@@ -93,14 +75,7 @@ pub fn expose(aim: Aim) -> Bool { change_game(@game, it => it.expose(aim)) }
 
 pub fn develop(seen: Game) -> Bool {
   if not change_game(seen, it => it.develop()) { return false }
-  (developed, points) = (@name, @truth?.score else return false)
-  @log.change(it => it.enter(developed))
-  entries = @log.value
-  match @game.weather {
-    :clear => @clear_best.change(it => entries.count_score(edit it, developed, points))
-    :cloudy => @cloudy_best.change(it => entries.count_score(edit it, developed, points))
-  }
-
+  records.enter(@choice, @truth?.score else return false)
   true
 }
 

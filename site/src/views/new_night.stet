@@ -3,6 +3,7 @@ import widgets/dialog
 import ../rules/game { NightChoice }
 import ../rules/night { Difficulty, NightNumber }
 import ../rules/weather { Weather }
+import ../state/records
 import ../state/resets
 import ../state/session
 
@@ -44,7 +45,7 @@ pub view NewNight(on.close) {
             />
             <span>
               <b>{choice.title}</b>
-              if session.best_scores(@weather).get(choice) is some(best) {
+              if records.best_scores(@weather).get(choice) is some(best) {
                 <span class="badge">"Best {best}"</span>
               }
               <small>{outline(choice)}</small>
@@ -74,7 +75,7 @@ pub view NewNight(on.close) {
           "From 1 to 99999. A friend who picks the same sky and number gets the same meteors."
         </small>
       </label>
-      if @number is some(number) and session.was_developed((number, @difficulty)) {
+      if @wanted is some(wanted) and records.was_developed(wanted) {
         <p class="warning" role="status">
           "You've developed this night before, so it won't count toward Best in either weather."
         </p>

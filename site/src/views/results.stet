@@ -5,6 +5,7 @@ import ../rules/hours
 import ../rules/night { Night, Origin }
 import ../rules/score { Outcome }
 import ../state/ending
+import ../state/records
 import ../state/session
 import ./save_button { SaveButton }
 
@@ -22,7 +23,7 @@ pub view Results(truth: Truth) {
         }
       </div>
     </div>
-    if session.is_replay {
+    if records.is_replay(session.choice) {
       <p class="warning">"This was a replay, so it doesn't count toward Best."</p>
     }
     <p class="hint">"Choose a shower to pick it out in the picture."</p>
