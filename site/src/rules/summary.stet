@@ -2,8 +2,8 @@
 import ./camera { Streak, leads_back_to }
 import ./fit { Fit }
 import ./hours
-import ./notebook { Band, Group, Notebook }
-import ./sphere { Direction, separation }
+import ./notebook { Group, Notebook }
+import ./sphere { Direction }
 
 // A streak is suspect if its speed is more than this from its group's, in km/s.
 const speed_tolerance = 5
@@ -222,150 +222,4 @@ pub proof fn odd_speed_is_no_matter(
 
 pub fn Summary.firm_source(self) -> Direction? {
   if @fit.verdict == :firm { @fit.estimate?.source } else { none }
-}
-
-// Two sources are always farther apart than this.
-const same_source = 10.0
-
-// Nearly parallel tracks don't say where their source is, but they do say what line it's on.
-fn Summary.rules_out(self, place: Direction) -> Bool {
-  estimate = @fit.estimate else return false
-  match @fit.verdict {
-    :firm => separation(estimate.source, place) >= same_source
-    :scattered => @fit.has_odd_track and separation(estimate.source, place) >= same_source
-    :parallel => estimate.doubt.axis.miss(place) >= same_source
-    :too_few => false
-  }
-}
-
-// Where the player gathers, and the speeds that they're looking at.
-pub data Click { place: Direction, band: Band }
-
-fn Click.agrees_with(self, streak: Streak) -> Bool {
-  @band.has(streak.speed) and leads_back_to(streak.track, @place, same_source)
-}
-
-// A group may have too few tracks to say where it leads, so each of its streaks is asked too.
-fn Summary.rejects(self, click: Click, streaks: [Streak]) -> Bool {
-  if @members.is_empty() { return false }
-  @rules_out(click.place)
-    or 2 * @members.count(at => click.agrees_with(streaks[at])) < @members.size
-}
-
-// The group that should get the tracks which cross at a click, or none if they're refused. It's
-// easy to forget to change groups, and that shouldn't mix a second shower into the one in hand.
-pub fn group_for(click: Click, streaks: [Streak], summaries: [Summary], active: Group) -> Group? {
-  require summaries.all(summary => summary.members.all(at => 0 <= at < streaks.size))
-
-  spec has_firm_fit = any summary in summaries { is_firm_at(summary, click.place) }
-  spec is_passed_over = any summary in summaries {
-    summary.group == active and is_another_shower(summary, click, streaks)
-  }
-
-  // It's never a group that the game doesn't have.
-  claim if result is some(group) {
-    group == active or any summary in summaries { summary.group == group }
-  }
-
-  // A firm fit that's there gets the tracks. Failing that, the group in hand does, unless it has to
-  // be passed over. Then it's the first empty group, and if there's none, they're refused.
-  claim if has_firm_fit {
-    any summary in summaries { result == summary.group and is_firm_at(summary, click.place) }
-  } else if is_passed_over {
-    result == summaries.first_where(summary => summary.members.is_empty())?.group
-  } else {
-    result == active
-  }
-
-  // Of the firm fits that are there, none is nearer than the one that gets the tracks, and none
-  // that's listed before it is as near.
-  claim if has_firm_fit {
-    any chosen in 0..summaries.size {
-      result == summaries[chosen].group and is_nearest(chosen, summaries, click.place)
-    }
-  }
-
-  // However the groups stand, a firm fit is never spoiled by a click that's far from it.
-  claim if result is some(group) and summaries.any(summary => summary.group == active) {
-    any summary in summaries {
-      summary.group == group and not is_spoiled(summary, click.place)
-    }
-  }
-
-  if nearest_firm_fit(summaries, click.place) is some(at) { return summaries[at].group }
-  is_taken = summaries.any(summary => summary.group == active and summary.rejects(click, streaks))
-  if not is_taken { return active }
-  summaries.first_where(summary => summary.members.is_empty())?.group
-}
-
-// The position of the nearest firm fit that could have this place as its source.
-fn nearest_firm_fit(summaries: [Summary], place: Direction) -> Int? {
-  claim if result is some(at) {
-    0 <= at < summaries.size and is_nearest(at, summaries, place)
-  } else {
-    every summary in summaries { not is_firm_at(summary, place) }
-  }
-
-  var nearest: Int? = none, least = same_source
-  for at, summary in summaries {
-    invariant if nearest is some(known) {
-      0 <= known < at
-        and is_firm_at(summaries[known], place)
-        and least == distance_of(summaries[known], place)
-    } else {
-      least == same_source
-    }
-
-    source = summary.firm_source() else continue
-    distance = separation(source, place)
-    if distance < least { (nearest, least) = (at, distance) }
-  }
-
-  nearest
-}
-
-spec fn is_firm_at(summary: Summary, place: Direction) -> Bool {
-  summary.fit.verdict == :firm
-    and summary.fit.estimate is some(estimate)
-    and separation(estimate.source, place) < 10.0
-}
-
-spec fn is_nearest(chosen: Int, summaries: [Summary], place: Direction) -> Bool {
-  is_firm_at(summaries[chosen], place) and every at, other in summaries {
-    (least, distance) = (distance_of(summaries[chosen], place), distance_of(other, place))
-    not is_firm_at(other, place) or if at < chosen { least < distance } else { least <= distance }
-  }
-}
-
-spec fn distance_of(summary: Summary, place: Direction) -> F64 {
-  if summary.fit.estimate is some(estimate) { separation(estimate.source, place) } else { 180.0 }
-}
-
-spec fn is_spoiled(summary: Summary, place: Direction) -> Bool {
-  not summary.members.is_empty()
-    and summary.firm_source() is some(source)
-    and separation(source, place) >= 10.0
-}
-
-spec fn is_another_shower(summary: Summary, click: Click, streaks: [Streak]) -> Bool {
-  agreeing = summary.members.count(at => {
-    click.band.low <= streaks[at].speed <= click.band.high
-      and leads_back_to(streaks[at].track, click.place, 10.0)
-  })
-
-  not summary.members.is_empty()
-    and (leads_elsewhere(summary, click.place) or 2 * agreeing < summary.members.size)
-}
-
-// The group's fit is firm, or would be without its odd track, and is 10 degrees or more away. Or
-// its tracks are nearly parallel, and their line passes as far off.
-spec fn leads_elsewhere(summary: Summary, place: Direction) -> Bool {
-  (verdict, has_odd_track) = (summary.fit.verdict, summary.fit.has_odd_track)
-  summary.fit.estimate is some(estimate)
-    and if verdict == :parallel {
-      estimate.doubt.axis.miss(place) >= 10.0
-    } else {
-      (verdict == :firm or (verdict == :scattered and has_odd_track))
-        and separation(estimate.source, place) >= 10.0
-    }
 }

@@ -1,9 +1,10 @@
 // Sorting streaks into groups, and the tool that's in hand.
 import widgets/toasts
+import ../rules/gather_choice { Click, group_for }
 import ../rules/hours { Hour }
 import ../rules/notebook { Band, Group }
 import ../rules/sphere { Direction }
-import ../rules/summary { Click, Summary, group_for, summarize }
+import ../rules/summary { Summary, summarize }
 import ./session
 import ./viewing
 import ./watch
