@@ -20,25 +20,25 @@ data Report { digest: u64 = 0, faults: List<Text> = [] }
 fn mixed(digest: u64, word: u64) -> u64 { (digest ^ (digest >> 29) ^ word) *% 0x100000001b3 }
 
 // A night that breaks one of the checks in the rules' own code panics here.
-fn inspect(sky: Night) -> Report {
+fn inspect(night: Night) -> Report {
   var report = Report {}
-  for index, shower in sky.showers {
-    if sky.showers[..index].any(other => separation(other.source, shower.source) < 12.0) {
+  for index, shower in night.showers {
+    if night.showers[..index].any(other => separation(other.source, shower.source) < 12.0) {
       report.faults.push("two sources are under 12 degrees apart")
     }
 
-    counts = sky.hourly_counts(:shower(index))
+    counts = night.hourly_counts(:shower(index))
     if hours.all.any(hour => hour != shower.busiest and 2 * counts[hour] > counts[shower.busiest]) {
       report.faults.push("a busiest hour hasn't twice the meteors of every other")
     }
   }
 
-  for meteor in sky.meteors {
+  for meteor in night.meteors {
     streak = camera.measure(meteor)
     report.digest = mixed(mixed(report.digest, meteor.time.bits()), u64(streak.speed))
     :shower(index) = meteor.origin else continue
     report.digest = mixed(report.digest, u64(index))
-    if not camera.leads_back_to(streak.track, sky.showers[index].source, 3.26) {
+    if not camera.leads_back_to(streak.track, night.showers[index].source, 3.26) {
       report.faults.push("a shower's streak doesn't lead back to its source")
     }
   }

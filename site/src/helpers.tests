@@ -171,8 +171,8 @@ pub fn gather_shower(tab: BrowserTab, lens: Lens, shower: FirstShower) {
 }
 
 // A streak's number, and the streak.
-pub fn caught_streak(sky: Night, speed: Int, clock: Str) -> (Int, Streak) {
-  streaks = camera.catches(sky, still_aims(8)).map(camera.measure)
+pub fn caught_streak(night: Night, speed: Int, clock: Str) -> (Int, Streak) {
+  streaks = camera.catches(night, still_aims(8)).map(camera.measure)
   at = streaks.find_where(streak => streak.speed == speed and hours.clock(streak.time) == clock)
     else panic("no such streak was caught")
   (at, streaks[at])

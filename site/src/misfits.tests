@@ -69,19 +69,20 @@ test "a streak that's wrong only in speed is a misfit, and leaves the fit firm" 
 
 test "a wrong streak's speed doesn't cost the group one of its own" {
   tab = open_game(game_after(still_aims(8), number: 145, difficulty: :busy))
-  (lens, sky) = (chart(tab, month: :february), Night(145, :busy))
+  (lens, night) = (chart(tab, month: :february), Night(145, :busy))
   gather_at(tab, lens.point(sphere.place(18.3, 52.1)), 39, 49)
   good = saved_game(tab)
   expect group_sizes(tab)[0] == "11" and verdict(tab) == "A firm fit"
   expect tab.has_text(css(".details figcaption"), "at about 45 km/s")
 
   tab.click("Pick")
-  click_at(tab, lens.point(caught_streak(sky, 53, "22:41").1.track.origin))
+  click_at(tab, lens.point(caught_streak(night, 53, "22:41").1.track.origin))
   expect group_sizes(tab)[0] == "12" and verdict(tab) == "These tracks don't all meet"
   expect offers(tab) == ["Drop 1 misfit"]
   expect tab.has_text(css(".details figcaption"), "at about 45 km/s")
   tab.click("Drop 1 misfit")
-  expect saved_game(tab) == good and good.notebook.group_of(caught_streak(sky, 40, "01:21").0) == :a
+  expect saved_game(tab) == good
+    and good.notebook.group_of(caught_streak(night, 40, "01:21").0) == :a
 }
 
 test "a stray across nearly parallel tracks leaves the warning, and is no misfit" {
@@ -118,15 +119,15 @@ test "while a group has an odd track, the others' fit isn't shown as one to trus
 
 test "two wrong streaks whose speeds are plainly off are dropped without the rest of their group" {
   tab = open_game(game_after(still_aims(8), number: 82))
-  sky = Night(82, :quiet)
-  lens = chart(tab, month: sky.month)
+  night = Night(82, :quiet)
+  lens = chart(tab, month: night.month)
   gather_at(tab, lens.point(sphere.place(23.9, 55.6)), 61, 71)
   good = saved_game(tab)
   expect group_sizes(tab)[0] == "11"
 
   tab.click("Pick")
   for (speed, clock) in [(56, "02:28"), (55, "05:27")] {
-    click_at(tab, lens.point(caught_streak(sky, speed, clock).1.track.origin))
+    click_at(tab, lens.point(caught_streak(night, speed, clock).1.track.origin))
   }
 
   expect group_sizes(tab)[0] == "13" and verdict(tab) == "These tracks don't all meet"

@@ -95,6 +95,6 @@ test "every stage of the night fits a phone" {
   tab.resize(360, 740)
   settle()
   expect not tab.overflows_horizontally(css("html"))
-  sky = tab.bounding_box(css("#sky"))
-  expect sky.width == 360.0 and not sky.overlaps(tab.bounding_box(css(".toolbar")))
+  canvas = tab.bounding_box(css("#sky"))
+  expect canvas.width == 360.0 and not canvas.overlaps(tab.bounding_box(css(".toolbar")))
 }

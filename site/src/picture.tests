@@ -13,10 +13,10 @@ import ./rules/weather { Clouds, is_hidden }
 with test_tabs
 
 // Whether the meteors that are farthest to each side are painted, with their middles on the canvas.
-fn shows_every_meteor(tab: BrowserTab, sky: Night) -> Bool {
+fn shows_every_meteor(tab: BrowserTab, night: Night) -> Bool {
   settle()
-  (box, lens) = (tab.bounding_box(css("#sky")), chart(tab, month: sky.month))
-  middles = sky.meteors.map(meteor => lens.point(meteor.path.middle()))
+  (box, lens) = (tab.bounding_box(css("#sky")), chart(tab, month: night.month))
+  middles = night.meteors.map(meteor => lens.point(meteor.path.middle()))
   [middles.sorted_by(point => point.x), middles.sorted_by(point => point.y)].all(sorted => {
     [sorted[0], sorted[sorted.size - 1]].all(point => {
       0.0 < point.x < box.width and 0.0 < point.y < box.height and paint_near(tab, point).a > 20
@@ -76,12 +76,12 @@ test "the picture of a cloudy night has its hidden meteors too" {
 // How many of five bright meteors that pass a test show plainly in the picture. Each is probed near
 // its head, so it's left out if a label or another meteor could be there.
 fn showing(tab: BrowserTab, is_wanted: fn(Meteor) -> Bool) -> Size {
-  (lens, sky) = (chart(tab), first_night())
-  bright = sky.meteors.filter(meteor => meteor.brightness > 0.25 and is_wanted(meteor))
+  (lens, night) = (chart(tab), first_night())
+  bright = night.meteors.filter(meteor => meteor.brightness > 0.25 and is_wanted(meteor))
   probes = bright.map(meteor => head_of(meteor, lens))
   clear = probes.filter(probe => {
-    sky.showers.all(shower => (lens.point(shower.source) - probe).length() > 80.0)
-      and sky.meteors.count(meteor => lens.pixels_from(meteor.path, probe) < 4.0) == 1
+    night.showers.all(shower => (lens.point(shower.source) - probe).length() > 80.0)
+      and night.meteors.count(meteor => lens.pixels_from(meteor.path, probe) < 4.0) == 1
   })
 
   clear[..5].count(probe => paint_near(tab, probe).a > 90)

@@ -18,11 +18,11 @@ fn is_painted(tab: BrowserTab, point: Point) -> Bool { paint_near(tab, point).a 
 // source's ring, and at the head of 12 meteors that no caught streak is near.
 fn answers_showing(tab: BrowserTab, exposed: Size) -> (Size, Size, Size) {
   settle()
-  (lens, sky) = (chart(tab), first_night())
+  (lens, night) = (chart(tab), first_night())
   words = ["Camelopardalids", "Cepheids", "Ursae Majorids", "busiest 02:00–03:00", "750 meteors"]
-  rings = sky.showers.map(shower => lens.point(shower.source) + vec2(7.0, 0.0))
-  caught = camera.catches(sky, roving_aims(exposed))
-  heads = sky.meteors.map(meteor => head_of(meteor, lens)).filter(head => {
+  rings = night.showers.map(shower => lens.point(shower.source) + vec2(7.0, 0.0))
+  caught = camera.catches(night, roving_aims(exposed))
+  heads = night.meteors.map(meteor => head_of(meteor, lens)).filter(head => {
     caught.all(meteor => lens.pixels_from(meteor.path, head) > 12.0)
   })
 

@@ -29,11 +29,12 @@ test "an hour's tally counts what fell in the frame, out of all that fell" {
   click_at(tab, dome(tab, 0.0).center)
   expose(tab, 0)
   expose(tab, 1)
-  sky = first_night()
+  night = first_night()
   expected = [0, 1].map(hour => {
-    fallen = sky.meteors.filter(meteor => meteor.hour == hour)
-    high =
-      fallen.count(meteor => sky.month.horizon(meteor.time).altitude(meteor.path.middle()) >= 70.0)
+    fallen = night.meteors.filter(meteor => meteor.hour == hour)
+    high = fallen.count(
+      meteor => night.month.horizon(meteor.time).altitude(meteor.path.middle()) >= 70.0
+    )
     "{high} of {fallen.size}"
   })
 

@@ -57,10 +57,10 @@ fn is_caught(meteor: Meteor, aims: [Aim], clouds: Clouds?, month: Month) -> Bool
     and not is_hidden(meteor, clouds, month)
 }
 
-pub fn catches(sky: Night, aims: [Aim], clouds: Clouds? = none) -> List<Meteor> {
-  claim identical(result, caught_among(sky.meteors, aims, clouds, sky.month))
+pub fn catches(night: Night, aims: [Aim], clouds: Clouds? = none) -> List<Meteor> {
+  claim identical(result, caught_among(night.meteors, aims, clouds, night.month))
 
-  sky.meteors.filter(meteor => is_caught(meteor, aims, clouds, sky.month))
+  night.meteors.filter(meteor => is_caught(meteor, aims, clouds, night.month))
 }
 
 pub spec fn caught_among(
@@ -88,16 +88,16 @@ pub proof fn cloud_only_takes_away(meteors: [Meteor], aims: [Aim], clouds: Cloud
 }
 
 // How many meteors crossed the ring behind cloud.
-pub fn count_hidden(sky: Night, aims: [Aim], clouds: Clouds?) -> Size {
-  claim result + caught_among(sky.meteors, aims, clouds, sky.month).size
-    == caught_among(sky.meteors, aims, none, sky.month).size
+pub fn count_hidden(night: Night, aims: [Aim], clouds: Clouds?) -> Size {
+  claim result + caught_among(night.meteors, aims, clouds, night.month).size
+    == caught_among(night.meteors, aims, none, night.month).size
 
   var hidden = 0
-  for at, meteor in sky.meteors {
-    invariant hidden + caught_among(sky.meteors[..at], aims, clouds, sky.month).size
-      == caught_among(sky.meteors[..at], aims, none, sky.month).size
+  for at, meteor in night.meteors {
+    invariant hidden + caught_among(night.meteors[..at], aims, clouds, night.month).size
+      == caught_among(night.meteors[..at], aims, none, night.month).size
 
-    if is_caught(meteor, aims, none, sky.month) and is_hidden(meteor, clouds, sky.month) {
+    if is_caught(meteor, aims, none, night.month) and is_hidden(meteor, clouds, night.month) {
       hidden += 1
     }
   }
@@ -107,18 +107,18 @@ pub fn count_hidden(sky: Night, aims: [Aim], clouds: Clouds?) -> Size {
 
 // The notebook names a streak by its position, so exposing an hour must only add to the end.
 pub proof fn streaks_keep_their_numbers(
-  sky: Night,
+  night: Night,
   aims: [Aim],
   more_aims: [Aim],
   clouds: Clouds?,
 ) {
   require aims.size <= more_aims.size and identical(more_aims[..aims.size], aims)
-  claim if catches(sky, aims, clouds) returns before
-      and catches(sky, more_aims, clouds) returns after {
+  claim if catches(night, aims, clouds) returns before
+      and catches(night, more_aims, clouds) returns after {
     before.size <= after.size and identical(after[..before.size], before)
   }
 
-  later_catches_go_last(sky.meteors, aims, more_aims, clouds, sky.month)
+  later_catches_go_last(night.meteors, aims, more_aims, clouds, night.month)
 }
 
 proof fn later_catches_go_last(
@@ -209,10 +209,10 @@ spec fn follows(track: GreatCircle, path: Path) -> Bool {
 }
 
 // At any hour, the track of a shower's meteor passes within 3.27 degrees of that shower's source.
-pub proof fn track_passes_its_source(sky: Night, at: Size, shower: Size) {
-  require at < sky.meteors.size and sky.meteors[at].origin == :shower(shower)
-  claim if measure(sky.meteors[at]) returns streak {
-    streak.track.offset(sky.showers[shower].source) <= 0.057
+pub proof fn track_passes_its_source(night: Night, at: Size, shower: Size) {
+  require at < night.meteors.size and night.meteors[at].origin == :shower(shower)
+  claim if measure(night.meteors[at]) returns streak {
+    streak.track.offset(night.showers[shower].source) <= 0.057
   }
 }
 

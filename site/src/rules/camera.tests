@@ -14,31 +14,31 @@ test "an aim is told by the nearest compass point" {
 }
 
 test "aimed overhead, the camera catches just the meteors above 70 degrees, in the hours that it ran" {
-  sky = Night(3, :busy)
-  high = sky.meteors.filter(meteor => {
-    meteor.time < 5.0 and sky.month.horizon(meteor.time).altitude(meteor.path.middle()) >= 70.0
+  night = Night(3, :busy)
+  high = night.meteors.filter(meteor => {
+    meteor.time < 5.0 and night.month.horizon(meteor.time).altitude(meteor.path.middle()) >= 70.0
   })
 
   expect high.size > 20
-  expect catches(sky, List.filled(5, Aim { azimuth: 0.0, altitude: 90.0 })) == high
+  expect catches(night, List.filled(5, Aim { azimuth: 0.0, altitude: 90.0 })) == high
 }
 
 test "each hour goes by its own aim, and leaves the earlier catches as they were" {
-  sky = Night(3, :busy)
-  (first, both) = (catches(sky, [south]), catches(sky, [south, east]))
-  expect catches(sky, []).is_empty() and not first.is_empty()
-  expect both == first + catches(sky, [east, east]).filter(meteor => meteor.hour == 1)
+  night = Night(3, :busy)
+  (first, both) = (catches(night, [south]), catches(night, [south, east]))
+  expect catches(night, []).is_empty() and not first.is_empty()
+  expect both == first + catches(night, [east, east]).filter(meteor => meteor.hour == 1)
 }
 
 test "at any hour, a shower's streak leads back to its source, give or take the camera's error" {
-  sky = Night(each(1..6), :storm)
-  for meteor in sky.meteors {
+  night = Night(each(1..6), :storm)
+  for meteor in night.meteors {
     streak = measure(meteor)
     widest_swing = streak.length / 2.0 * 3.25.to_radians()
     expect separation(streak.path().start, meteor.path.start) <= widest_swing
     expect (F64(streak.speed) - meteor.speed).abs() <= 4.25
     :shower(index) = meteor.origin else continue
-    expect leads_back_to(streak.track, sky.showers[index].source, 3.26)
+    expect leads_back_to(streak.track, night.showers[index].source, 3.26)
   }
 }
 
@@ -68,9 +68,9 @@ test "a roving camera catches the most of a shower in its busiest hour, nine tim
   aims = List.filled_by(8, hour => Aim { azimuth: F64(hour * 135 % 360), altitude: 65.0 })
   var plain = 0
   for number in 1..=20 {
-    sky = Night(number, :storm)
-    caught = catches(sky, aims)
-    for index, shower in sky.showers {
+    night = Night(number, :storm)
+    caught = catches(night, aims)
+    for index, shower in night.showers {
       own = caught.filter(meteor => meteor.origin == :shower(index))
       counts = hours.all.map(hour => own.count(meteor => meteor.hour == hour))
       if counts.count(count => count >= counts[shower.busiest]) == 1 { plain += 1 }

@@ -19,24 +19,24 @@ pub data Fall { hour: Hour, time: F64 }
 // hidden.
 pub data Evidence { month: Month, streaks: List<Streak>, flashes: List<Flash>, falls: List<Fall> }
 
-pub fn Evidence.new(sky: Night, aims: [Aim], clouds: Clouds?) -> Evidence {
-  claim result.month == sky.month
-  claim are_measured(result.streaks, camera.caught_among(sky.meteors, aims, clouds, sky.month))
-  claim identical(result.flashes, flashes_among(sky.meteors, aims.size, clouds, sky.month))
-  claim identical(result.falls, falls_among(sky.meteors, aims.size))
+pub fn Evidence.new(night: Night, aims: [Aim], clouds: Clouds?) -> Evidence {
+  claim result.month == night.month
+  claim are_measured(result.streaks, camera.caught_among(night.meteors, aims, clouds, night.month))
+  claim identical(result.flashes, flashes_among(night.meteors, aims.size, clouds, night.month))
+  claim identical(result.falls, falls_among(night.meteors, aims.size))
 
   var flashes = List<Flash>(), falls = List<Fall>()
-  for meteor in sky.meteors {
+  for meteor in night.meteors {
     if meteor.hour >= aims.size { continue }
     falls.push(Fall { hour: meteor.hour, time: meteor.time })
-    if not is_hidden(meteor, clouds, sky.month) { flashes.push(flash_of(meteor)) }
+    if not is_hidden(meteor, clouds, night.month) { flashes.push(flash_of(meteor)) }
   }
 
   var streaks = List<Streak>()
-  caught = camera.catches(sky, aims, clouds: clouds)
+  caught = camera.catches(night, aims, clouds: clouds)
   for meteor in caught { streaks.push(camera.measure(meteor)) }
 
-  Evidence { month: sky.month, streaks, flashes, falls }
+  Evidence { month: night.month, streaks, flashes, falls }
 }
 
 spec fn are_measured(streaks: [Streak], caught: [Meteor]) -> Bool {
@@ -85,34 +85,37 @@ spec fn differ_only_in_origin(a: Meteor, b: Meteor) -> Bool {
 // What really happened, and how the player's notebook compares. `caught` has the meteor behind each
 // streak, and `hidden` counts those that crossed the camera's ring behind cloud.
 pub data Truth {
-  sky: Night,
+  night: Night,
   caught: List<Meteor>,
   hidden: Size,
   outcomes: List<Outcome>,
   score: Int,
 }
 
-pub fn Truth.of(sky: Night, game: Game) -> Truth? {
+pub fn Truth.of(night: Night, game: Game) -> Truth? {
   // The truth comes out only after the eighth hour, and once the notebook can't be changed.
   claim (result is not none) == (game.is_developed and game.aims.size == hours.hour_count)
 
   // The notebook is judged against the very meteors that its streaks were measured from.
   claim if result is some(truth) {
-    identical(truth.caught, camera.caught_among(sky.meteors, game.aims, game.clouds(), sky.month))
-      and identical(truth.outcomes, score.judge(sky.showers, truth.caught, game.notebook))
+    identical(
+      truth.caught,
+      camera.caught_among(night.meteors, game.aims, game.clouds(), night.month),
+    )
+      and identical(truth.outcomes, score.judge(night.showers, truth.caught, game.notebook))
       and truth.score == score.total(truth.outcomes)
   }
 
   // Every meteor that a clear night would have caught is either caught or counted as hidden.
   claim if result is some(truth) {
     truth.caught.size + truth.hidden
-      == camera.caught_among(sky.meteors, game.aims, none, sky.month).size
+      == camera.caught_among(night.meteors, game.aims, none, night.month).size
   }
 
   if not game.is_developed { return none }
   clouds = game.clouds()
-  caught = camera.catches(sky, game.aims, clouds: clouds)
-  hidden = camera.count_hidden(sky, game.aims, clouds)
-  outcomes = score.judge(sky.showers, caught, game.notebook)
-  Truth { sky, caught, hidden, outcomes, score: score.total(outcomes) }
+  caught = camera.catches(night, game.aims, clouds: clouds)
+  hidden = camera.count_hidden(night, game.aims, clouds)
+  outcomes = score.judge(night.showers, caught, game.notebook)
+  Truth { night, caught, hidden, outcomes, score: score.total(outcomes) }
 }

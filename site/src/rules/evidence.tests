@@ -8,27 +8,27 @@ test "the evidence has each caught streak, and the flashes of just the exposed h
   difficulty: Difficulty,
   exposed: u8,
 ) {
-  sky = Night(number, difficulty)
+  night = Night(number, difficulty)
   aims = List.filled(exposed % 9, Aim { azimuth: 200.0, altitude: 60.0 })
-  evidence = Evidence(sky, aims, none)
-  fallen = sky.meteors.filter(meteor => meteor.time < F64(aims.size))
-  expect evidence.streaks == camera.catches(sky, aims).map(camera.measure)
+  evidence = Evidence(night, aims, none)
+  fallen = night.meteors.filter(meteor => meteor.time < F64(aims.size))
+  expect evidence.streaks == camera.catches(night, aims).map(camera.measure)
   expect evidence.falls.map(it => (it.hour, it.time)) == fallen.map(it => (it.hour, it.time))
   expect evidence.flashes.map(it => (it.time, it.path, it.speed, it.brightness))
     == fallen.map(it => (it.time, it.path, it.speed, it.brightness))
 }
 
 test "there's no truth to be had until the night is developed" {
-  sky = Night(12, :busy)
+  night = Night(12, :busy)
   var game = Game(12, :busy, weather: each(:clear, :cloudy))
   for _ in 0..8 {
     game.develop()
     game.expose(Aim { azimuth: 0.0, altitude: 90.0 })
-    expect Truth.of(sky, game) is none
+    expect Truth.of(night, game) is none
   }
 
   game.develop()
-  expect Truth.of(sky, game)?.outcomes.size == 4
+  expect Truth.of(night, game)?.outcomes.size == 4
 }
 
 test "cloud takes away the hidden meteors' streaks and flashes, and changes nothing else" (
@@ -36,10 +36,10 @@ test "cloud takes away the hidden meteors' streaks and flashes, and changes noth
   difficulty: Difficulty,
   azimuths: List<u16>,
 ) {
-  (sky, clouds) = (Night(number, difficulty), Clouds(number))
+  (night, clouds) = (Night(number, difficulty), Clouds(number))
   aims = azimuths[..min(azimuths.size, 8)].map(it => Aim { azimuth: F64(it % 360), altitude: 50.0 })
-  (clear, cloudy) = (Evidence(sky, aims, none), Evidence(sky, aims, clouds))
-  seen = clear.flashes.filter(it => not clouds.cover(it.path.middle(), sky.month, it.time))
+  (clear, cloudy) = (Evidence(night, aims, none), Evidence(night, aims, clouds))
+  seen = clear.flashes.filter(it => not clouds.cover(it.path.middle(), night.month, it.time))
   expect cloudy.flashes == seen and cloudy.falls == clear.falls
   expect cloudy.streaks == clear.streaks.filter(streak => seen.any(it => it.time == streak.time))
 }
@@ -57,7 +57,7 @@ fn hourly(meteors: [Meteor]) -> List<Size> {
 test "under cloud, a camera that's never moved catches little" {
   quiet = truth_after(Game(3, :quiet, weather: :cloudy), still_aims(8))
   expect hourly(quiet.caught) == [1, 3, 1, 0, 1, 2, 0, 1] and quiet.hidden == 48
-  expect Evidence(quiet.sky, still_aims(1), Clouds(3)).flashes.size == 26
+  expect Evidence(quiet.night, still_aims(1), Clouds(3)).flashes.size == 26
   storm = truth_after(Game(40, :storm, weather: :cloudy), still_aims(8))
   expect hourly(storm.caught) == [2, 9, 6, 1, 0, 0, 3, 10] and storm.hidden == 77
 }
@@ -71,7 +71,7 @@ test "a camera that follows the gaps catches enough to fit each shower firmly" {
     if meteor.origin is :shower(index) { book.put([streak], Group.all[index]) }
   }
 
-  streaks = Evidence(truth.sky, gap_aims, Clouds(3)).streaks
+  streaks = Evidence(truth.night, gap_aims, Clouds(3)).streaks
   expect Group.all[..3].all(group => summarize(group, book, streaks).fit.verdict == :firm)
 }
 
@@ -82,7 +82,7 @@ fn meteor_at(name: Str) -> (Meteor, Bool) {
   [meteor] = clear.caught.filter(
     it => "{camera.measure(it).speed} at {hours.clock(it.time)}" == name
   ) else panic("there should be one such meteor")
-  (meteor, Evidence(clear.sky, gap_aims, Clouds(3)).streaks.has(camera.measure(meteor)))
+  (meteor, Evidence(clear.night, gap_aims, Clouds(3)).streaks.has(camera.measure(meteor)))
 }
 
 test "a meteor is hidden by the clouds of the moment that it falls" {

@@ -130,11 +130,11 @@ test "any tracks at all can be fitted" (tracks: List<(u8, i8, u16)>) {
 }
 
 // Fits each shower from the streaks that really are its own.
-fn true_fits(sky: Night, aims: [Aim]) -> List<(Fit, Direction)> {
-  caught = camera.catches(sky, aims)
-  List.filled_by(sky.showers.size, index => {
+fn true_fits(night: Night, aims: [Aim]) -> List<(Fit, Direction)> {
+  caught = camera.catches(night, aims)
+  List.filled_by(night.showers.size, index => {
     members = caught.filter(meteor => meteor.origin == :shower(index))
-    (fit(members.map(meteor => camera.measure(meteor).track)), sky.showers[index].source)
+    (fit(members.map(meteor => camera.measure(meteor).track)), night.showers[index].source)
   })
 }
 
@@ -143,8 +143,8 @@ test "on real nights, a firm fit is as near the truth as it says, and moving the
   fixed = List.filled(8, Aim { azimuth: 0.0, altitude: 50.0 })
   var firm_roving = 0, firm_fixed = 0
   for number in 1..=30 {
-    sky = Night(number, :quiet)
-    (moved, stayed) = (true_fits(sky, roving), true_fits(sky, fixed))
+    night = Night(number, :quiet)
+    (moved, stayed) = (true_fits(night, roving), true_fits(night, fixed))
     firm_roving += moved.count(((found, _)) => found.verdict == :firm)
     firm_fixed += stayed.count(((found, _)) => found.verdict == :firm)
     for (found, truth) in moved + stayed {

@@ -80,10 +80,10 @@ test "a shower's group, however few its tracks, never gets a far shower of anoth
   last_hour: Hour,
   has_empty_group: Bool,
 ) {
-  sky = Night(number, difficulty)
-  caught = camera.catches(sky, still_aims(last_hour + 1))
+  night = Night(number, difficulty)
+  caught = camera.catches(night, still_aims(last_hour + 1))
   streaks = caught.map(camera.measure)
-  for index, own in sky.showers {
+  for index, own in night.showers {
     var book = Notebook()
     for at, meteor in caught {
       if meteor.origin == :shower(index) { book.put([at], :a) }
@@ -91,7 +91,7 @@ test "a shower's group, however few its tracks, never gets a far shower of anoth
 
     in_play = Group.all[..if has_empty_group { 2 } else { 1 }]
     summaries = in_play.map(group => summarize(group, book, streaks))
-    for other in sky.showers {
+    for other in night.showers {
       if (other.speed - own.speed).abs() < 9.0 or separation(other.source, own.source) < 20.0 {
         continue
       }

@@ -39,20 +39,20 @@ fn digits(numbers: [F64]) -> Text { numbers.map(number => number.to_fixed(6)).jo
 fn place_digits(places: [Direction]) -> Text { digits(places.flat_map(at => [at.x, at.y, at.z])) }
 
 // All that a player can see of a night: each shower, each meteor, and the streaks that are caught.
-fn transcript(sky: Night) -> Text {
-  var text = "{sky.month.title}\n"
-  for shower in sky.showers {
+fn transcript(night: Night) -> Text {
+  var text = "{night.month.title}\n"
+  for shower in night.showers {
     text.add("{place_digits([shower.source])} {digits([shower.speed])} {shower.busiest}\n")
   }
 
-  for meteor in sky.meteors {
+  for meteor in night.meteors {
     text.add(if meteor.origin is :shower(index) { "{index} " } else { "stray " })
     text.add("{meteor.hour} {digits([meteor.time, meteor.speed, meteor.brightness])} ")
     text.add("{place_digits([meteor.path.start, meteor.path.end])}\n")
   }
 
   aims = List.filled_by(8, hour => Aim { azimuth: F64(hour * 45), altitude: F64(30 + hour * 8) })
-  for streak in camera.catches(sky, aims).map(camera.measure) {
+  for streak in camera.catches(night, aims).map(camera.measure) {
     text.add("{streak.speed} {digits([streak.time, streak.length, streak.brightness])} ")
     text.add("{place_digits([streak.track.origin, streak.track.heading])}\n")
   }

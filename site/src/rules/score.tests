@@ -65,10 +65,10 @@ test "an hour that's two or more out gets nothing, on either side" {
 }
 
 test "the whole truth scores 100" {
-  sky = Night(each(1..6), :storm)
-  meteors = camera.catches(sky, List.filled(8, Aim { azimuth: 0.0, altitude: 90.0 }))
+  night = Night(each(1..6), :storm)
+  meteors = camera.catches(night, List.filled(8, Aim { azimuth: 0.0, altitude: 90.0 }))
   var book = Notebook()
-  for index, shower in sky.showers {
+  for index, shower in night.showers {
     book.mark_source(Group.all[index], shower.source)
     book.mark_busiest(Group.all[index], shower.busiest)
   }
@@ -77,7 +77,7 @@ test "the whole truth scores 100" {
     if meteor.origin is :shower(index) { book.put([streak], Group.all[index]) }
   }
 
-  expect total(judge(sky.showers, meteors, book)) == 100
+  expect total(judge(night.showers, meteors, book)) == 100
 }
 
 test rank {

@@ -43,13 +43,13 @@ test "any one wrong streak that spoils a shower's firm fit is its only misfit" (
   turn: u8,
   position: u8,
 ) {
-  sky = Night(number, difficulty)
+  night = Night(number, difficulty)
   aims = List.filled_by(8, hour => Aim { azimuth: F64((150 + hour * turn) % 360), altitude: 55.0 })
 
   // With one speed for all, a streak can only be a misfit for its direction.
-  caught = camera.catches(sky, aims)
+  caught = camera.catches(night, aims)
     .map(meteor => (meteor.origin, Streak { ..camera.measure(meteor), speed: 40 }))
-  for index in 0..sky.showers.size {
+  for index in 0..night.showers.size {
     good = caught.filter(((origin, _)) => origin == :shower(index)).map(((_, streak)) => streak)
     firm = summary_of(good).firm_source() else continue
     at = position % (good.size + 1)

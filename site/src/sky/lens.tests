@@ -39,9 +39,10 @@ fn is_on_canvas(point: Point, size: Point) -> Bool {
 
 test "no meteor is left out of the picture on a wide screen, or out of the print" {
   size = each(vec2(1520.0, 990.0), vec2(1200.0, 800.0))
-  sky = each(Night(3, :quiet), Night(731, :storm))
-  chart = Lens.fitted(sky.month.horizon(hours.middle), size, 1.0)
-  expect sky.meteors.count(meteor => not is_on_canvas(chart.point(meteor.path.middle()), size)) == 0
+  night = each(Night(3, :quiet), Night(731, :storm))
+  chart = Lens.fitted(night.month.horizon(hours.middle), size, 1.0)
+  expect night.meteors.count(meteor => not is_on_canvas(chart.point(meteor.path.middle()), size))
+    == 0
 }
 
 type Side = Int where 50 <= it <= 8192

@@ -16,7 +16,7 @@ pub var developed_until = hours.dawn
 // The meteors that are picked out in the picture.
 pub var spotlight: Origin? = none
 
-live true_showers: List<Shower> = session.truth?.sky.showers else []
+live true_showers: List<Shower> = session.truth?.night.showers else []
 live names = atlas.shower_names(@true_showers.map(shower => shower.source))
 
 pub live showers = List.filled_by(@names.size, index => {

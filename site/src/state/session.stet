@@ -27,11 +27,11 @@ live difficulty = @game.difficulty
 
 // The night has the answers, so it stays private. Other files get its evidence, and at last its
 // truth, and package.stet doesn't let them make a night of their own.
-live sky = Night(@number, @difficulty)
+live night = Night(@number, @difficulty)
 live aims = @game.aims
 pub live clouds = @game.clouds()
-pub live evidence = Evidence(@sky, @aims, @clouds)
-pub live truth = Truth.of(@sky, @game)
+pub live evidence = Evidence(@night, @aims, @clouds)
+pub live truth = Truth.of(@night, @game)
 
 // The clear share that was forecast for each exposed hour. A clear night has none.
 pub live shares: List<Percent> = if @clouds is some(clouds) {

@@ -2,7 +2,7 @@
 import ../paint/colors
 import ../rules/evidence { Truth }
 import ../rules/hours
-import ../rules/night { Night, Origin }
+import ../rules/night { Night, Origin, peak_activity }
 import ../rules/score { Outcome }
 import ../state/ending
 import ../state/records
@@ -16,7 +16,7 @@ pub view Results(truth: Truth) {
       <div>
         <h2>{score.rank(truth.score)}</h2>
         <p class="fell">
-          "{truth.sky.meteors.size.with_commas()} meteors fell, and you caught {truth.caught.size}."
+          "{truth.night.meteors.size.with_commas()} meteors fell, and you caught {truth.caught.size}."
         </p>
         if session.is_cloudy {
           <p class="fell">"{truth.hidden} more crossed your ring behind cloud."</p>
@@ -28,18 +28,18 @@ pub view Results(truth: Truth) {
     }
     <p class="hint">"Choose a shower to pick it out in the picture."</p>
     for index, outcome in truth.outcomes key index {
-      <ShowerCard sky={truth.sky} index={index} outcome={outcome}/>
+      <ShowerCard night={truth.night} index={index} outcome={outcome}/>
     }
     <StrayCard truth={truth}/>
     <SaveButton truth={truth}/>
   </section>
 }
 
-view ShowerCard(sky: Night, index: Size, outcome: Outcome) {
+view ShowerCard(night: Night, index: Size, outcome: Outcome) {
   live shower = outcome.shower
 
   <article style.--hue={colors.hue(@shower.speed)}>
-    <Heading sky={sky} origin={:shower(index)} name={ending.showers[index].name}>
+    <Heading night={night} origin={:shower(index)} name={ending.showers[index].name}>
       "{@shower.speed.to_fixed(0)} km/s · busiest {hours.span(@shower.busiest)}"
     </Heading>
     if outcome.finding is some(finding) {
@@ -73,15 +73,15 @@ view StrayCard(truth: Truth) {
   live left_loose = @loose.count(at => truth.caught[at].origin == :stray)
 
   <article class="strays">
-    <Heading sky={truth.sky} origin={:stray} name="Strays">
+    <Heading night={truth.night} origin={:stray} name="Strays">
       "You caught {@caught}, and left {@left_loose} loose"
     </Heading>
   </article>
 }
 
 // The bars are how many really fell in each hour, over the whole sky.
-view Heading(sky: Night, origin: Origin, name: Str, children: view()) {
-  live counts = sky.hourly_counts(origin)
+view Heading(night: Night, origin: Origin, name: Str, children: view()) {
+  live counts = night.hourly_counts(origin)
 
   <header>
     <div>
@@ -102,7 +102,7 @@ view Heading(sky: Night, origin: Origin, name: Str, children: view()) {
       aria-label="Meteors each hour: {@counts.map(count => "{count}").join(", ")}"
     >
       for hour in hours.all {
-        <span style.--share={F64(@counts[hour]) / F64(night.peak_activity)}></span>
+        <span style.--share={F64(@counts[hour]) / F64(peak_activity)}></span>
       }
     </div>
   </header>

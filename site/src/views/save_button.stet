@@ -18,7 +18,7 @@ fn save_picture(truth: Truth) {
   scene = Exposure { ..scenes.picture, from: 0.0, until: hours.dawn, is_labeled: true, pins: [] }
   name = "meteors-night-{session.game.number}.png"
   caption = "{session.title} · Score {truth.score}"
-  picture = await print.make(scene, truth.sky, scenes.faint_stars, caption)
+  picture = await print.make(scene, truth.night, scenes.faint_stars, caption)
     else return toasts.show("This browser couldn't make the picture.", kind: :error)
   Files.download(File([picture], name, type: "image/png"))
 }

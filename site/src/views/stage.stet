@@ -64,7 +64,7 @@ pub view Stage() {
 
     await next_draw()
     pen = pen_for(document.element("canvas#sky")) else return
-    if session.truth is some(truth) { exposure.paint(pen, scenes.picture, truth.sky.meteors) }
+    if session.truth is some(truth) { exposure.paint(pen, scenes.picture, truth.night.meteors) }
   }
 
   <div class="stage" on.mount={follow_size(element)}>
