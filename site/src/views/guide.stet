@@ -2,6 +2,7 @@
 import ../paint/colors
 import ../rules/forecast { best_gap }
 import ../rules/sphere { cosine, sine }
+import ../rules/weather { Weather }
 import ../state/session
 import ../state/sorting
 import ../state/watch
@@ -72,41 +73,41 @@ view Streak(x: F64, y: F64, to_x: F64, to_y: F64) {
 
 // A line on what to do next.
 pub view Coach() {
-  <p class="coach" role="status">{next_step()}</p>
+  <p class="coach" role="status">{advice(next_step(), session.game.weather)}</p>
 }
 
-fn next_step() -> Text {
+type Step = wait | aim_elsewhere | gather | keep_watching(firm: Size) | mark | develop
+
+fn next_step() -> Step {
   firm = sorting.summaries.count(summary => summary.fit.verdict == :firm)
-  wanted = session.game.difficulty.shower_count
-  if watch.is_exposing and session.is_cloudy {
-    "The shutter is open. Only meteors in the ring are kept, and cloud hides any that fall behind it."
-  } else if watch.is_exposing {
-    "The shutter is open. Meteors flash all over the sky, but only those in the ring are kept."
-  } else if watch.phase == :dawn and session.game.unfinished().is_empty() {
-    "Every group is marked. Streaks that are still loose count as strays. Develop the night when you're ready."
-  } else if session.is_cloudy {
-    step_under_cloud(firm, wanted)
+  if watch.is_exposing {
+    :wait
   } else if watch.phase == :dawn {
-    "Dawn. Gather each of the {wanted} showers into a group, and mark its source and its busiest hour."
-  } else if session.game.aims.size == 1 {
-    "Aim somewhere else for the next hour, so that the new tracks cut across these."
+    if session.game.unfinished().is_empty() { :develop } else { :mark }
+  } else if session.game.aims.size == 1 or (session.is_cloudy and watch.streaks.is_empty()) {
+    :aim_elsewhere
   } else if firm == 0 {
-    "Where several tracks of one color cross, choose Gather and click. Choose Aim to move the camera again."
+    :gather
   } else {
-    "You have {firm} of {wanted} sources firm. Keep moving the camera, and watch for each shower's busiest hour."
+    :keep_watching(firm)
   }
 }
 
-fn step_under_cloud(firm: Size, wanted: Size) -> Text {
+fn advice(step: Step, weather: Weather) -> Text {
+  wanted = session.game.difficulty.shower_count
   gaps = "The best gaps are about {best_gap}% clear."
   bars = "A low bar may just mean cloud."
-  if watch.phase == :dawn {
-    "Dawn. Gather each of the {wanted} showers, and mark its source and its busiest hour. {bars}"
-  } else if session.game.aims.size == 1 or watch.streaks.is_empty() {
-    "Aim for a gap somewhere else, so that your tracks will cross. {gaps}"
-  } else if firm == 0 {
-    "Where tracks of one color cross, choose Gather and click. Then aim again. {gaps}"
-  } else {
-    "You have {firm} of {wanted} sources firm. Keep following the gaps, and watch for each busiest hour. {bars}"
+  match (step, weather) {
+    (:wait, :clear) => "The shutter is open. Meteors flash all over the sky, but only those in the ring are kept."
+    (:wait, :cloudy) => "The shutter is open. Only meteors in the ring are kept, and cloud hides any that fall behind it."
+    (:aim_elsewhere, :clear) => "Aim somewhere else for the next hour, so that the new tracks cut across these."
+    (:aim_elsewhere, :cloudy) => "Aim for a gap somewhere else, so that your tracks will cross. {gaps}"
+    (:gather, :clear) => "Where several tracks of one color cross, choose Gather and click. Choose Aim to move the camera again."
+    (:gather, :cloudy) => "Where tracks of one color cross, choose Gather and click. Then aim again. {gaps}"
+    (:keep_watching(firm), :clear) => "You have {firm} of {wanted} sources firm. Keep moving the camera, and watch for each shower's busiest hour."
+    (:keep_watching(firm), :cloudy) => "You have {firm} of {wanted} sources firm. Keep following the gaps, and watch for each busiest hour. {bars}"
+    (:mark, :clear) => "Dawn. Gather each of the {wanted} showers into a group, and mark its source and its busiest hour."
+    (:mark, :cloudy) => "Dawn. Gather each of the {wanted} showers, and mark its source and its busiest hour. {bars}"
+    (:develop, _) => "Every group is marked. Streaks that are still loose count as strays. Develop the night when you're ready."
   }
 }
