@@ -96,7 +96,7 @@ fn paint_figures(pen: Pen, lens: Lens) {
   pen.stroke()
 
   // On a small screen the names would crowd out the streaks, until it's zoomed in.
-  if lens.radius < 230.0 { return }
+  if lens.is_small() { return }
   pen.font = "italic 11px Georgia, serif"
   pen.fill_style = "rgb(150 170 225 / 0.5)"
   for figure in atlas.constellations {

@@ -78,6 +78,6 @@ fn paint_source(pen: Pen, lens: Lens, named: NamedShower) {
   pen.stroke_style = color
   pen.line_width = 2
   pen.stroke()
-  pen.font = "italic {if lens.radius < 230.0 { 13 } else { 17 }}px Georgia, serif"
+  pen.font = "italic {if lens.is_small() { 13 } else { 17 }}px Georgia, serif"
   label(pen, named.name, center + vec2(0.0, 26.0), "white")
 }

@@ -42,6 +42,9 @@ pub fn Lens.pixels_from(self, arc: Arc, point: Point) -> F64 {
   (point - start.mix(end, share.clamp(0.0, 1.0))).length()
 }
 
+// Whether the sky is drawn so small, as on a phone, that words would crowd it.
+pub fn Lens.is_small(self) -> Bool { @radius < 230.0 }
+
 // Places far below the horizon are too stretched to be worth drawing.
 pub fn Lens.reaches(self, place: Direction) -> Bool { place.dot(@horizon.zenith) > -0.8 }
 

@@ -98,16 +98,21 @@ fn advice(step: Step, weather: Weather) -> Text {
   gaps = "The best gaps are about {best_gap}% clear."
   bars = "A low bar may just mean cloud."
   match (step, weather) {
-    (:wait, :clear) => "The shutter is open. Meteors flash all over the sky, but only those in the ring are kept."
+    (:wait, :clear) =>
+      "The shutter is open. Meteors flash all over the sky, but only those in the ring are kept."
     (:wait, :cloudy) => "The shutter is open. Only meteors in the ring are kept, and cloud hides any that fall behind it."
-    (:aim_elsewhere, :clear) => "Aim somewhere else for the next hour, so that the new tracks cut across these."
-    (:aim_elsewhere, :cloudy) => "Aim for a gap somewhere else, so that your tracks will cross. {gaps}"
+    (:aim_elsewhere, :clear) =>
+      "Aim somewhere else for the next hour, so that the new tracks cut across these."
+    (:aim_elsewhere, :cloudy) =>
+      "Aim for a gap somewhere else, so that your tracks will cross. {gaps}"
     (:gather, :clear) => "Where several tracks of one color cross, choose Gather and click. Choose Aim to move the camera again."
-    (:gather, :cloudy) => "Where tracks of one color cross, choose Gather and click. Then aim again. {gaps}"
+    (:gather, :cloudy) =>
+      "Where tracks of one color cross, choose Gather and click. Then aim again. {gaps}"
     (:keep_watching(firm), :clear) => "You have {firm} of {wanted} sources firm. Keep moving the camera, and watch for each shower's busiest hour."
     (:keep_watching(firm), :cloudy) => "You have {firm} of {wanted} sources firm. Keep following the gaps, and watch for each busiest hour. {bars}"
     (:mark, :clear) => "Dawn. Gather each of the {wanted} showers into a group, and mark its source and its busiest hour."
-    (:mark, :cloudy) => "Dawn. Gather each of the {wanted} showers, and mark its source and its busiest hour. {bars}"
+    (:mark, :cloudy) =>
+      "Dawn. Gather each of the {wanted} showers, and mark its source and its busiest hour. {bars}"
     (:develop, _) => "Every group is marked. Streaks that are still loose count as strays. Develop the night when you're ready."
   }
 }

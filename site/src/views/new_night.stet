@@ -7,13 +7,13 @@ import ../state/records
 import ../state/resets
 import ../state/session
 
-table outline(difficulty: Difficulty) -> Str {
+table describe_sky(difficulty: Difficulty) -> Str {
   :quiet => "Three showers, each with a speed of its own."
   :busy  => "Four showers, two of them at the same speed."
   :storm => "Five showers at three speeds, and twice the strays."
 }
 
-table outlook(weather: Weather) -> Str {
+table describe_weather(weather: Weather) -> Str {
   :clear  => "Nothing gets in the camera's way."
   :cloudy => "The same meteors, behind drifting cloud. Aim for the gaps."
 }
@@ -48,7 +48,7 @@ pub view NewNight(on.close) {
               if records.best_scores(@weather).get(choice) is some(best) {
                 <span class="badge">"Best {best}"</span>
               }
-              <small>{outline(choice)}</small>
+              <small>{describe_sky(choice)}</small>
             </span>
           </label>
         }
@@ -64,7 +64,7 @@ pub view NewNight(on.close) {
               checked={@weather == choice}
               on.change={@weather = choice}
             />
-            <span><b>{choice.title}</b><small>{outlook(choice)}</small></span>
+            <span><b>{choice.title}</b><small>{describe_weather(choice)}</small></span>
           </label>
         }
       </fieldset>
